@@ -1,0 +1,3 @@
+# Discharge Test Grader
+
+An HTTP service that grades battery discharge tests. SPEC.md describes it.

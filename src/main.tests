@@ -1,0 +1,36 @@
+// These tests run the real server on a simulated network, disk and clock.
+import server/access_test { Customer }
+import server/request_search
+import server/scenarios { TestClient, anonymous, as_user }
+
+fn with_server(scenario: fn()) { scenarios.run(main, scenario) }
+
+fn sign_up(name: Str) -> TestClient {
+  as_user(name).with_login(anonymous().post("/join", "name={name}&password={name}+password", :form))
+}
+
+fn log_in(name: Str) -> TestClient {
+  as_user(name)
+    .with_login(anonymous().post("/login", "name={name}&password={name}+password", :form))
+}
+
+test "a member creates a site, which needs a name" with scenarios {
+  with_server(() => {
+    ann = sign_up("ann")
+    expect ann.post("/sites", `{"name":"Depot"}`).text_at("name") == "Depot"
+    expect ann.post("/sites", `{"name":" "}`).status() == 400
+    expect anonymous().post("/sites", `{"name":"Depot"}`).status() == 401
+  })
+}
+
+// The next two tests find each route by themselves, starting from what this sets up.
+fn set_up_customer(name: Str) -> Customer { Customer { people: [sign_up(name), log_in(name)] } }
+
+test "each route keeps customers apart" with scenarios {
+  set_time_limit(5m)
+  access_test.run(with_server, set_up_customer)
+}
+
+test "no sequence of requests breaks a rule" (seed: request_search.Seed) with scenarios {
+  request_search.run(with_server, seed, set_up_customer)
+}
