@@ -1,0 +1,110 @@
+// Follows a discharge test one sample at a time, finds its end, and grades it.
+import ./capacity { Celsius, Grade, Percent, RateMinutes }
+
+// A reading may be negative, since an exhausted jar can reverse.
+pub type Volts = Decimal(6)
+pub type EndVolts = Volts where 0 < it <= 100
+pub type IntervalSeconds = Decimal(3) where 0 < it <= 86_400
+
+// What the technician declares about a test.
+pub data Setup { rate_minutes: RateMinutes, end_volts: EndVolts, interval_seconds: IntervalSeconds }
+
+// `volts` has a reading for each jar.
+pub data Sample { at: Moment, temperature: Celsius, volts: List<Volts> }
+
+// Why a sample can't follow the one before it.
+pub type Break = not_later | gap
+
+spec fn has_low_jar(sample: Sample, setup: Setup) -> Bool {
+  any volts in sample.volts { volts < setup.end_volts }
+}
+
+spec fn follows(earlier: Sample, later: Sample, setup: Setup) -> Bool {
+  0 < later.at.micros() - earlier.at.micros() <= setup.interval_seconds.units * 1_000
+}
+
+// `counted` is every sample that counts toward the result.
+pub type Discharge {
+  pub readonly setup: Setup,
+  first: Sample,
+  latest: Sample,
+  counted: ProofOnly<List<Sample>>,
+}
+  claim @counted.size > 0 and @counted[0] == @first and @counted[@counted.size - 1] == @latest
+  claim @first.at <= @latest.at
+
+  // No sample counts after one that has a jar below the end voltage.
+  claim every i in 0..@counted.size - 1 { not has_low_jar(@counted[i], @setup) }
+
+  // There's no gap between the samples that count.
+  claim every i in 1..@counted.size { follows(@counted[i - 1], @counted[i], @setup) }
+
+// The load is taken to begin at the first sample.
+pub fn Discharge.new(setup: Setup, first: Sample) -> Discharge {
+  claim result.setup == setup and result.counted == [first]
+
+  Discharge { setup, first, latest: first, counted: proof_only([first]) }
+}
+
+pub fn Discharge.has_ended(self) -> Bool {
+  claim result == has_low_jar(@latest, @setup)
+
+  @latest.volts.any(volts => volts < @setup.end_volts)
+}
+
+// Counts the next sample, unless the test has already ended.
+pub fn Discharge.add(edit self, take sample: Sample) {
+  claim @setup == old @setup
+  claim fails
+    == (not has_low_jar(old @latest, @setup) and not follows(old @latest, old sample, @setup))
+  claim if fails or has_low_jar(old @latest, @setup) {
+    identical(self, old self)
+  } else {
+    @counted == old @counted + [old sample]
+  }
+
+  if @has_ended() { return }
+  step = sample.at - @latest.at
+  if step <= 0s { fail Break.not_later }
+  if step > Duration.from_ms(@setup.interval_seconds.units) { fail Break.gap }
+  @counted = proof_only(@counted + [sample])
+  @latest = sample
+}
+
+// `temperature` is the one that the capacity was corrected from.
+pub data Outcome {
+  started_at: Moment,
+  ended_at: Moment,
+  temperature: Celsius,
+  delivered: Percent,
+  corrected: Percent,
+  grade: Grade,
+}
+
+// Returns none if the test hasn't ended.
+pub fn Discharge.outcome(self) -> Outcome? {
+  claim (result is not none) == has_low_jar(@latest, @setup)
+  claim if result is some(outcome) {
+    lasted = @latest.at.micros() - @first.at.micros()
+    outcome.started_at == @first.at
+      and outcome.ended_at == @latest.at
+      and outcome.temperature == @first.temperature
+      and capacity.is_rounded_down(outcome.delivered, lasted, @setup.rate_minutes, 25)
+      and capacity.is_rounded_down(
+        outcome.corrected, lasted, @setup.rate_minutes, @first.temperature,
+      )
+      and outcome.grade == capacity.grade(outcome.corrected)
+  }
+
+  if not @has_ended() { return none }
+  lasted = @latest.at - @first.at
+  corrected = capacity.corrected(lasted, @setup.rate_minutes, @first.temperature)
+  Outcome {
+    started_at: @first.at,
+    ended_at: @latest.at,
+    temperature: @first.temperature,
+    delivered: capacity.delivered(lasted, @setup.rate_minutes),
+    corrected,
+    grade: capacity.grade(corrected),
+  }
+}
