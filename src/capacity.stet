@@ -7,9 +7,11 @@
 // The time for which the string is rated to carry the test's load.
 pub type RateMinutes = Int where 1 <= it <= 100_000
 
+pub type Degrees = Decimal(6)
+
 // No battery room is outside this range, so a reading that is comes from a failed sensor, or is in
 // Fahrenheit.
-pub type Celsius = Decimal(6) where -40 <= it <= 60
+pub type Celsius = Degrees where -40 <= it <= 60
 
 pub type Percent = Decimal(1)
 pub type Grade = replace | watch | pass

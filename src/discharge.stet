@@ -27,7 +27,7 @@ spec fn follows(earlier: Sample, later: Sample, setup: Setup) -> Bool {
 pub type Discharge {
   pub readonly setup: Setup,
   first: Sample,
-  latest: Sample,
+  pub readonly latest: Sample,
   counted: ProofOnly<List<Sample>>,
 }
   claim @counted.size > 0 and @counted[0] == @first and @counted[@counted.size - 1] == @latest

@@ -1,0 +1,133 @@
+// Reads a logger's recording as far as the test's end, and grades it. A recording is CSV:
+//
+//     time,temperature_c,J1,J2
+//     2027-01-05T09:00:00Z,21.5,2.08,2.07
+import csv
+import error
+import streams
+import time
+import ./capacity { Celsius, Degrees }
+import ./discharge { Break, Discharge, Outcome, Sample, Setup, Volts }
+import ./jars { Jar }
+
+const max_jars = 1_000
+const max_jar_name_bytes = 100
+const max_line_bytes = 256 << 10
+
+// The jars' columns come after these.
+const leading_columns: List<Text> = ["time", "temperature_c"]
+
+pub table Reason  | message: Literal {
+  bad_csv         | "it isn't a row of CSV in UTF-8"
+  too_long        | "it's over 256 KiB, or has more than 1,000 jars"
+  bad_header      | "the header must be time, temperature_c, and then a column for each jar"
+  bad_jar_name    | "each jar needs a name of its own, of 1 to 100 bytes"
+  wrong_width     | "it doesn't have one cell for each column"
+  bad_time        | "the time must be like 2027-01-05T09:00:00Z, with a zone or an offset"
+  bad_temperature | "the temperature must be -40 to 60 °C, with at most six decimal places"
+  bad_voltage     | "each voltage must be a number with at most six decimal places"
+  out_of_order    | "its time isn't later than the previous sample's"
+  gap             | "the time since the previous sample is longer than the declared interval"
+  no_end          | "the recording stops before any jar is below the end voltage"
+}
+
+// Why a recording can't be graded. Lines are counted from 1.
+pub data Refusal { line: Int, reason: Reason }
+
+// `end_line` is where the last sample that counts is in the file, and `weakest` is as of then.
+pub data Report {
+  outcome: Outcome,
+  end_line: Int,
+  jar_count: Int,
+  jars_below_end: Int,
+  weakest: List<Jar>,
+}
+
+// Holds one line at a time, and reads no line after the test's end. So whatever a logger wrote
+// while it was being unhooked can't get a recording refused.
+pub fn grade(setup: Setup, source: fn() -> List<u8>? fails error.Error) -> Report {
+  var rows = Rows()
+  if not rows.next(source) { fail Refusal { line: 1, reason: :bad_header } }
+  names = rows.jar_names()
+
+  var discharge = Discharge(setup, rows.next_sample(names.size, source))
+  loop {
+    if discharge.outcome() is some(outcome) {
+      at_end =
+        List.filled_by(names.size, i => Jar { name: names[i], volts: discharge.latest.volts[i] })
+      return Report {
+        outcome,
+        end_line: rows.lines.number,
+        jar_count: names.size,
+        jars_below_end: at_end.count(jar => jar.volts < setup.end_volts),
+        weakest: jars.weakest(at_end),
+      }
+    }
+
+    sample = rows.next_sample(names.size, source)
+    discharge.add(sample) catch broken {
+      fail rows.refusal(match broken {
+        :gap => :gap
+        :not_later => :out_of_order
+      })
+    }
+  }
+}
+
+type Rows { lines: streams.LineReader, parser: csv.LineReader }
+
+fn Rows.new() -> Rows {
+  Rows {
+    lines: streams.LineReader.new_fail_fast(max_line_bytes),
+    parser: csv.line_reader_with(csv.Options { max_cells: leading_columns.size + max_jars }),
+  }
+}
+
+fn Rows.refusal(self, reason: Reason) -> Refusal { Refusal { line: @lines.number, reason } }
+
+// Moves to the next line that isn't blank, or returns false if there's none.
+fn Rows.next(edit self, source: fn() -> List<u8>? fails error.Error) -> Bool {
+  loop {
+    has_line = @lines.next(() => source()) catch streams.LineTooLong(long) {
+      fail Refusal { line: long.number, reason: :too_long }
+    }
+
+    if not has_line { return false }
+    match @parser.add_line(@lines.line_with_ending()) {
+      :row => return true
+      :need_input => if @parser.is_mid_row() { fail @refusal(:bad_csv) }
+      :invalid(:too_many_cells) => fail @refusal(:too_long)
+      :invalid(_) => fail @refusal(:bad_csv)
+    }
+  }
+}
+
+// Reads the current row as the header.
+fn Rows.jar_names(self) -> List<Text> {
+  cells = @parser.row.map(cell => Text(cell.trim()))
+  leading = cells.first_items(leading_columns.size).map(cell => cell.lower_ascii())
+  if leading != leading_columns or cells.size == leading.size { fail @refusal(:bad_header) }
+
+  names = copy cells[leading.size..]
+  all_fit = names.all(name => 1 <= name.size <= max_jar_name_bytes)
+  if not all_fit or Set.of(names).size != names.size { fail @refusal(:bad_jar_name) }
+  names
+}
+
+fn Rows.next_sample(
+  edit self,
+  jar_count: Int,
+  source: fn() -> List<u8>? fails error.Error,
+) -> Sample {
+  if not @next(source) { fail @refusal(:no_end) }
+  cells = @parser.row
+  if cells.size != leading_columns.size + jar_count { fail @refusal(:wrong_width) }
+
+  at = time.parse(cells[0].trim()) else fail @refusal(:bad_time)
+  degrees = Degrees.read(cells[1].trim()) else fail @refusal(:bad_temperature)
+  temperature = Celsius.of(degrees) else fail @refusal(:bad_temperature)
+  volts = cells[leading_columns.size..].map(
+    cell => Volts.read(cell.trim()) else fail @refusal(:bad_voltage)
+  )
+  Sample { at, temperature, volts }
+}
