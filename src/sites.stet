@@ -1,18 +1,86 @@
-// The routes for sites.
+// The routes for sites and their technicians.
+import error
 import json { Json }
 import server/http { Created, Reply, Request, Response, SignedIn }
+import server/members
 import server/verbs { Verbs }
+import ./access { Role }
+import ./paging { Paging }
 import ./state { database, Name, Site }
 
-pub fn add_routes(edit router: http.Router<Text>) { router.write("POST /sites", create) }
+pub fn add_routes(edit router: http.Router<Text>) {
+  router.write("POST /sites", create)
+  router.read("GET /sites", list)
+  router.read("GET /sites/:site", show)
+  router.write("POST /sites/:site/technicians", add_technician)
+  router.write("DELETE /sites/:site/technicians/:id", remove_technician)
+}
 
-data NewSite is Json { name: Name }
-data SiteView is Json { id: Text, name: Text }
+data Named is Json { name: Name }
+data SiteSummary is Json { id: Text, name: Text, role: Role }
 
-fn create(caller: SignedIn<Text>, request: Request, new: NewSite) -> Response {
+fn create(caller: SignedIn<Text>, request: Request, new: Named) -> Response {
   database.write(request, caller, (state, tx) => {
     id = tx.new_id()
     state.put_site(id, Site { name: new.name, owner: tx.user_id })
-    Created(SiteView { id, name: new.name }).respond()
+    Created(SiteSummary { id, name: new.name, role: :owner }).respond()
+  })
+}
+
+data SiteList { sites: List<SiteSummary>, next: Text? }
+SiteList is Json { writes_null = true }
+
+fn list(caller: SignedIn<Text>, request: Request, paging: Paging) -> SiteList {
+  database.read(request, state => {
+    page = state.sites_of(caller.id, paging.from, paging.limit)
+    sites = page.items.map(((id, site)) => {
+      SiteSummary { id, name: site.name, role: access.role_at(site, caller.id) }
+    })
+
+    SiteList { sites, next: page.next }
+  })
+}
+
+data Person is Json { id: Text, name: Text }
+data SiteDetails is Json { id: Text, name: Text, owner: Person, technicians: List<Person> }
+
+fn person(everyone: members.Members, id: Str) -> Person {
+  member = everyone.get(id) else panic("members are never removed")
+  Person { id, name: member.name }
+}
+
+fn show(caller: SignedIn<Text>, site: Str) -> SiteDetails {
+  found = access.viewer_for(database.state(), caller, site).site
+  everyone = database.members()
+  SiteDetails {
+    id: site,
+    name: found.name,
+    owner: person(everyone, found.owner),
+    technicians: found.technicians.map(id => person(everyone, id)),
+  }
+}
+
+fn add_technician(caller: SignedIn<Text>, request: Request, site: Str, wanted: Named) -> Response {
+  database.write(request, caller, (state, tx) => {
+    var managed = access.viewer_for(state, caller, site).site_to_manage()
+    member = tx.members.by_name(wanted.name)
+      else fail error.new(422, "nobody has signed up with that name", code: "no_such_member")
+    if managed.admits(member.id) {
+      fail error.conflict("they're already at this site", code: "already_added")
+    }
+
+    managed.technicians.push(member.id)
+    state.put_site(site, managed)
+    Created(Person { id: member.id, name: member.name }).respond()
+  })
+}
+
+fn remove_technician(caller: SignedIn<Text>, request: Request, site: Str, id: Str) -> Response {
+  database.write(request, caller, (state, tx) => {
+    var managed = access.viewer_for(state, caller, site).site_to_manage()
+    _ = managed.technicians.remove(error.found(managed.technicians.find(id)))
+    state.put_site(site, managed)
+    tx.allow_when_full()
+    http.empty(204)
   })
 }

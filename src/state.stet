@@ -5,13 +5,39 @@ import server/store
 // A name that a person chooses, such as a site's.
 pub type Name = Text where 1 <= it.size <= 100 and not it.is_blank(), "must be 1 to 100 bytes"
 
-// `owner` is a member's id.
-pub data Site { name: Name, owner: Text }
+// `owner` and `technicians` are members' ids.
+pub data Site { name: Name, owner: Text, technicians: List<Text> = [] }
 
-pub type State { sites: store.Table<Text, Site> = store.Table() }
+pub fn Site.admits(self, member: Str) -> Bool { @owner == member or @technicians.has(member) }
+
+data SiteIndexes { person: store.Index<Text> }
+
+SiteIndexes is store.Indexes<Text, Site> {
+  fn add_keys(edit self, _id: Text, site: Site) {
+    @person.add(site.owner)
+    for technician in site.technicians { @person.add(technician) }
+  }
+}
+
+pub type State { sites: store.Table<Text, Site, store.InMemory, SiteIndexes> = store.Table() }
 pub State is store.Tables
 
 pub const database = saved_state.Database<State>.new()
+
+// Returns the site only to its owner or one of its technicians.
+pub fn State.site_of(self, member: Str, id: Str) -> Site? {
+  claim (result is not none)
+    == (@sites.row(id) is some(site) and (site.owner == member or site.technicians.has(member)))
+  claim if result is not none { result == @sites.row(id) }
+
+  site = try @sites.get(id)
+  if site.admits(member) { site } else { none }
+}
+
+// Returns a page of the sites that a member owns or is a technician at, each with its id.
+pub fn State.sites_of(self, member: Str, cursor: Str, limit: Int) -> store.Page<(Text, Site)> {
+  @sites.all_with_key(it => it.person, member).page(cursor, limit, (id, site) => (id, site))
+}
 
 pub fn State.put_site(edit self, id: Str, take site: Site) { @sites.put(id, site) }
 
@@ -24,5 +50,19 @@ pub State is saved_state.Stored {
     by_owner = sites.all_old_rows(before.sites, site => site.owner == tx.user_id)
       and sites.all_new_values(before.sites, site => site.owner, id => id == tx.user_id)
     tx.guard_rule("only its owner creates or changes a site", by_owner)
+
+    // A request may go over a quota, so these have messages, which are sent with a 409.
+    site_count = sites.count_by(it => it.person, tx.user_id)
+    tx.guard_rule(
+      "a member who has 10,000 sites creates no more",
+      site_count <= max(10_000, before.sites.count_by(it => it.person, tx.user_id)),
+      message: "You have too many sites.",
+    )
+
+    tx.guard_rule(
+      "a site has at most 200 technicians",
+      sites.all_new_values(before.sites, site => site.technicians.size, count => count <= 200),
+      message: "This site has too many technicians.",
+    )
   }
 }
