@@ -4,7 +4,8 @@ import ./capacity { Celsius, Grade, Percent, RateMinutes }
 // A reading may be negative, since an exhausted jar can reverse.
 pub type Volts = Decimal(6)
 pub type EndVolts = Volts where 0 < it <= 100
-pub type IntervalSeconds = Decimal(3) where 0 < it <= 86_400
+pub type Seconds = Decimal(3)
+pub type IntervalSeconds = Seconds where 0 < it <= 86_400
 
 // What the technician declares about a test.
 pub data Setup { rate_minutes: RateMinutes, end_volts: EndVolts, interval_seconds: IntervalSeconds }

@@ -3,6 +3,7 @@
 import cores
 import settings
 import system
+import server/attachments
 import server/auth
 import server/config
 import server/http
@@ -11,10 +12,12 @@ import server/saved_state
 import ./accounts
 import ./sites
 import ./state { database }
+import ./uploads
 
 fn add_routes(edit router: http.Router<Text>) {
   accounts.add_routes(edit router)
   sites.add_routes(edit router)
+  uploads.add_routes(edit router)
   router.health("/healthz", () => true)
 }
 
@@ -29,8 +32,11 @@ fn main() {
   port = settings.port("PORT") else 8080
   http_config = http.Config { max_body: 65_536, logged_params: ["site", "id"] }
 
-  // A browser's form can't send a bearer token, so sessions are kept in a cookie.
-  options = saved_state.Options { members: members.Options { token_transport: :cookie } }
+  options = saved_state.Options {
+    // A browser's form can't send a bearer token, so sessions are kept in a cookie.
+    members: members.Options { token_transport: :cookie },
+    files: attachments.Options { max_bytes_per_owner: uploads.max_bytes_per_site },
+  }
 
   // Check the settings first, since opening the data may upgrade it, and that can't be undone.
   http_config.validate(host)

@@ -1,8 +1,10 @@
 // These tests run the real server on a simulated network, disk and clock.
 import json
+import multipart
+import tasks
 import server/access_test { Customer }
 import server/request_search
-import server/scenarios { Reply, TestClient, anonymous, as_user }
+import server/scenarios { Reply, TestClient, anonymous, as_user, wait }
 
 fn with_server(scenario: fn()) { scenarios.run(main, scenario) }
 
@@ -69,12 +71,102 @@ test "only the owner chooses technicians, from members who aren't there yet" wit
   })
 }
 
+// The last sample is 162 s in, which is 90% of 3 minutes.
+const passing = """
+  time,temperature_c,J1,J2,J3,J4
+  2027-01-05T09:00:00Z,25,2.10,2.10,2.10,2.10
+  2027-01-05T09:01:00Z,25,2.00,1.95,2.00,1.98
+  2027-01-05T09:02:00Z,25,1.95,1.85,1.96,1.90
+  2027-01-05T09:02:42Z,25,1.90,1.74,1.91,1.80
+
+  """
+
+fn fields(string: Str, rate_minutes: Str = "3") -> List<multipart.Part> {
+  [
+    :field("string", string),
+    :field("rate_minutes", rate_minutes),
+    :field("end_volts", "1.75"),
+    :field("interval_seconds", "60"),
+  ]
+}
+
+fn file(recording: [u8]) -> List<multipart.Part> {
+  [:file("recording", "log.csv", "text/csv", recording)]
+}
+
+fn post_form(client: TestClient, site: Str, parts: [multipart.Part]) -> Reply {
+  form = multipart.encode(parts) catch _ { panic("the test wrote a bad form") }
+  client.with_header("content-type", form.content_type)
+    .call_with_bytes("POST", "{site}/tests", form.body)
+}
+
+fn upload(client: TestClient, site: Str, string: Str, recording: [u8] = passing) -> Reply {
+  post_form(client, site, fields(string) + file(recording))
+}
+
+test "an upload is graded, wherever its file is in the form" with scenarios {
+  with_server(() => {
+    (ann, bo) = (sign_up("ann"), sign_up("bo"))
+    site = new_site(ann, "Depot")
+    _ = add_technician(ann, site, "bo")
+    reply = post_form(bo, site, each(fields(" A ") + file(passing), file(passing) + fields("A")))
+    expect reply.status() == 201
+    expect reply.text_at("string") == "A" and reply.text_at("grade") == "pass"
+    expect reply.json_at("corrected_percent") == "90.0"
+    expect reply.text_at("ended_at") == "2027-01-05T09:02:42.000Z"
+    expect [0, 1, 2].map(i => reply.text_at("weakest_jars.{i}.name")) == ["J2", "J4", "J1"]
+    expect upload(sign_up("cy"), site, "A").status() == 404
+  })
+}
+
+test "a recording with a gap is refused, and says where" with scenarios {
+  with_server(() => {
+    ann = sign_up("ann")
+    site = new_site(ann, "Depot")
+    reply = upload(ann, site, "A", passing.replace("09:02:00", "09:02:01"))
+    expect reply.status() == 422 and reply.text_at("error") == "gap"
+    expect reply.text_at("message").starts_with("line 4: ")
+  })
+}
+
+test "a form with a missing or bad field is refused" with scenarios {
+  with_server(() => {
+    ann = sign_up("ann")
+    site = new_site(ann, "Depot")
+    expect post_form(ann, site, fields("A")).text_at("field") == "recording"
+    expect ann.post("{site}/tests", "string=A", :form).status() == 415
+    for at, name in ["string", "rate_minutes", "end_volts", "interval_seconds"] {
+      var parts = fields("A") + file(passing)
+      parts[at] = :field(name, if at == 0 { " " } else { "0" })
+      expect post_form(ann, site, parts).text_at("field") == name
+      _ = parts.remove(at)
+      expect post_form(ann, site, parts).text_at("field") == name
+    }
+  })
+}
+
+test "a technician who's removed during an upload adds nothing" with scenarios {
+  with_server(() => {
+    (ann, bo) = (sign_up("ann"), sign_up("bo"))
+    site = new_site(ann, "Depot")
+    bo_id = add_technician(ann, site, "bo").text_at("id")
+    statuses = tasks.map_index(2, i => {
+      if i == 0 { return upload(bo.with_slow_body(10s), site, "A").status() }
+      wait(5s)
+      ann.delete("{site}/technicians/{bo_id}").status()
+    })
+
+    expect statuses == [404, 204]
+  })
+}
+
 // The next two tests find each route by themselves, starting from what this sets up.
 fn set_up_customer(name: Str) -> Customer {
   (owner, technician, spare) = (sign_up(name), sign_up("{name}-tech"), sign_up("{name}-spare"))
   site = new_site(owner, "{name} depot")
   _ = add_technician(owner, site, "{name}-tech")
   spare_id = add_technician(owner, site, "{name}-spare").text_at("id")
+  _ = upload(technician, site, "{name} string")
   Customer {
     people: [owner, technician],
     refused: [(technician, "POST DELETE /sites/:site/technicians/*")],

@@ -34,6 +34,10 @@ pub table Reason  | message: Literal {
 // Why a recording can't be graded. Lines are counted from 1.
 pub data Refusal { line: Int, reason: Reason }
 
+pub fn Refusal.error(self) -> error.Error {
+  error.new(422, "line {@line}: {@reason.message}", code: "{@reason}")
+}
+
 // `end_line` is where the last sample that counts is in the file, and `weakest` is as of then.
 pub data Report {
   outcome: Outcome,

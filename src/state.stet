@@ -1,8 +1,12 @@
 // The stored data, and the rules that every change to it follows.
+import server/attachments
+import server/private_rows { Private }
 import server/saved_state { Tx }
 import server/store
+import ./discharge { Setup }
+import ./recording { Report }
 
-// A name that a person chooses, such as a site's.
+// A name that a person chooses, for a site or a string.
 pub type Name = Text where 1 <= it.size <= 100 and not it.is_blank(), "must be 1 to 100 bytes"
 
 // `owner` and `technicians` are members' ids.
@@ -19,7 +23,22 @@ SiteIndexes is store.Indexes<Text, Site> {
   }
 }
 
-pub type State { sites: store.Table<Text, Site, store.InMemory, SiteIndexes> = store.Table() }
+// A graded test of one string, with the recording that it was graded from.
+pub data Test {
+  string: Name,
+  setup: Setup,
+  report: Report,
+  recording: attachments.File,
+  uploaded_by: Text,  // a member's id
+  uploaded_at: Moment,
+}
+
+// A test's key is its site's id and its own, and its row belongs to the site.
+pub type State {
+  sites: store.Table<Text, Site, store.InMemory, SiteIndexes> = store.Table(),
+  pub tests: store.Table<(Text, Text), Private<Test>> = store.Table(),
+}
+
 pub State is store.Tables
 
 pub const database = saved_state.Database<State>.new()
@@ -43,13 +62,23 @@ pub fn State.put_site(edit self, id: Str, take site: Site) { @sites.put(id, site
 
 pub State is saved_state.Stored {
   keeps_members = true
+  keeps_files = true
 
   fn rules(before: State, after: State, edit tx: Tx) {
-    State { sites } = after  // A new table won't compile until it's listed here.
+    State { sites, tests } = after  // A new table won't compile until it's listed here.
 
     by_owner = sites.all_old_rows(before.sites, site => site.owner == tx.user_id)
       and sites.all_new_values(before.sites, site => site.owner, id => id == tx.user_id)
     tx.guard_rule("only its owner creates or changes a site", by_owner)
+
+    are_fixed = tests.all_old_rows(before.tests, _ => false)
+    tx.guard_rule("a test is never changed or removed", are_fixed)
+
+    by_site_people = tests.all_changes(before.tests, ((site_id, _), _, new) => {
+      new?.owner == site_id and before.sites.get(site_id) is some(site) and site.admits(tx.user_id)
+    })
+
+    tx.guard_rule("only a site's owner and technicians add its tests", by_site_people)
 
     // A request may go over a quota, so these have messages, which are sent with a 409.
     site_count = sites.count_by(it => it.person, tx.user_id)

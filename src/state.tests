@@ -1,13 +1,36 @@
 // These tests break each rule in `State.rules` on purpose. The routes never do, so nothing else
 // would notice if a rule were weakened or removed.
+import ./discharge { Outcome }
 
 const depot = Site { name: "Depot", owner: "ann", technicians: ["bo"] }
 
-// Returns whether the rules let `user_id` make this edit, starting from a State with Ann's depot,
-// where Bo is a technician.
+fn test_at(site: Str, string: Name = "A") -> Private<Test> {
+  start = Moment.epoch()
+  outcome = Outcome {
+    started_at: start,
+    ended_at: start,
+    temperature: 25,
+    delivered: 0,
+    corrected: 0,
+    grade: :replace,
+  }
+
+  Private(site, Test {
+    string,
+    setup: Setup { rate_minutes: 60, end_volts: 1.75, interval_seconds: 60 },
+    report: Report { outcome, end_line: 2, jar_count: 1, jars_below_end: 1, weakest: [] },
+    recording: attachments.fake_file(),
+    uploaded_by: "bo",
+    uploaded_at: start,
+  })
+}
+
+// Returns whether the rules let `user_id` make this edit. Ann owns a depot that has one test, and
+// Bo is a technician there.
 fn is_allowed(user_id: Str, make_edit: fn(edit State)) -> Bool {
   var before = State {}
   before.put_site("depot", depot)
+  before.tests.insert(("depot", "first"), test_at("depot"))
   var after = copy before, tx = saved_state.fake_tx(user_id, Moment.epoch())
   make_edit(edit after)
   saved_state.run_rules(before, after, edit tx)
@@ -30,4 +53,22 @@ test "a site has at most 200 technicians" {
   count = each(200, 201)
   crowded = Site { ..depot, technicians: List.filled_by(count, i => "member {i}") }
   expect is_allowed("ann", state => state.put_site("depot", crowded)) == (count == 200)
+}
+
+test "a test is never changed or removed" {
+  expect not is_allowed("ann", state => state.tests.remove(("depot", "first")))
+  expect not is_allowed("ann", state => state.tests.put(("depot", "first"), test_at("depot", "B")))
+}
+
+test "only a site's owner and technicians add its tests" {
+  expect is_allowed(
+    each("ann", "bo"),
+    state => state.tests.insert(("depot", "2"), test_at("depot", "B")),
+  )
+  expect not is_allowed(
+    each("cy", ""),
+    state => state.tests.insert(("depot", "2"), test_at("depot", "B")),
+  )
+  expect not is_allowed("ann", state => state.tests.insert(("yard", "2"), test_at("yard")))
+  expect not is_allowed("ann", state => state.tests.insert(("depot", "2"), test_at("yard")))
 }

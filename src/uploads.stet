@@ -1,0 +1,129 @@
+// The route that takes a technician's form, grades its recording, and saves the two together.
+import error
+import file_changes { Spool }
+import multipart
+import tasks
+import server/attachments
+import server/http { Request, SignedIn }
+import server/private_rows { Private }
+import server/rules
+import server/slots
+import server/verbs { Verbs }
+import ./access
+import ./capacity { RateMinutes }
+import ./discharge { EndVolts, IntervalSeconds, Seconds, Setup, Volts }
+import ./recording { Refusal, Report }
+import ./state { database, Name, Test }
+import ./views { TestView }
+
+pub const max_bytes_per_site = 16 << 30
+const max_form_bytes = 256 << 20
+
+// Each upload takes disk space before any quota counts it.
+const uploads_at_once = slots.Limit { name: "uploads", max_per_key: 8 }
+
+pub fn add_routes(edit router: http.Router<Text>) {
+  options = http.Options { max_body: max_form_bytes, stream_body: true, time_limit: 2h, cpu: 60s }
+  router.with(options, group => group.write_stream("POST /sites/:site/tests", upload))
+}
+
+fn upload(caller: SignedIn<Text>, edit out: http.Stream, site: Str, request: Request) {
+  _ = access.viewer_for(database.state(), caller, site)  // Turn a stranger away before the body.
+  view = slots.try_run(uploads_at_once, caller.id, () => {
+    // The recording waits on disk, since the fields that grade it may come after it in the form.
+    file_changes.spool_with(database.upload_folder().path, held: 256 << 10, spool => {
+      declared = read_form(request, edit out, edit spool)
+      report = grade(declared.setup, edit spool)
+      save(caller, site, declared, report, edit spool)
+    })
+  }) else fail error.new(429, "you have too many uploads under way", code: "too_many_uploads")
+
+  out.send(http.json_of(201, view))
+}
+
+data Declared { string: Name, setup: Setup }
+
+// Copies the form's recording into `spool`, and returns its other fields.
+fn read_form(request: Request, edit out: http.Stream, edit spool: Spool) -> Declared {
+  var form = multipart.form(request.header("content-type"), max_files: 1)
+  if form.next_file(() => out.next_chunk(request))?.field_name != "recording" {
+    fail error.with_field(error.bad_request("must be a file"), "recording")
+  }
+
+  while form.next_chunk(() => out.next_chunk(request)) is some(chunk) { spool.add(chunk) }
+
+  fields = form.finish()
+  Declared {
+    string: field(fields, "string", "must be 1 to 100 bytes", text => Name.of(text)),
+    setup: Setup {
+      rate_minutes: field(
+        fields,
+        "rate_minutes",
+        "must be a whole number from 1 to 100,000",
+        text => RateMinutes.of(try text.to_int()),
+      ),
+      end_volts: field(
+        fields,
+        "end_volts",
+        "must be above 0 and at most 100, to six decimal places",
+        text => EndVolts.of(try Volts.read(text)),
+      ),
+      interval_seconds: field(
+        fields,
+        "interval_seconds",
+        "must be from 0.001 to 86,400, to three decimal places",
+        text => IntervalSeconds.of(try Seconds.read(text)),
+      ),
+    },
+  }
+}
+
+fn field<T: Owned>(fields: multipart.Fields, name: Str, rule: Literal, parse: fn(Str) -> T?) -> T {
+  text = error.check_field(name, fields.get(name), "is needed")
+  error.check_field(name, parse(text.trim()), rule)
+}
+
+fn grade(setup: Setup, edit spool: Spool) -> Report {
+  var at: Size = 0
+  recording.grade(setup, () => next_chunk(edit spool, edit at)) catch Refusal(refusal) {
+    fail refusal.error()
+  }
+}
+
+fn next_chunk(edit spool: Spool, edit at: Size) -> List<u8>? {
+  if not tasks.yield_now() { fail error.unavailable("the upload was stopped") }
+  spool.next(edit at) catch failure { fail failure.error() }
+}
+
+fn save(
+  caller: SignedIn<Text>,
+  site: Str,
+  declared: Declared,
+  report: Report,
+  edit spool: Spool,
+) -> TestView {
+  var at: Size = 0
+  attachments.create(
+    rules.caller(caller),
+    site,
+    database.upload_folder(),
+    max_form_bytes,
+    () => next_chunk(edit spool, edit at),
+    database,
+    (state, tx, file) => {
+      _ = access.viewer_for(state, caller, site)  // They may have been removed meanwhile.
+      id = tx.new_id()
+      test = Test {
+        string: declared.string,
+        setup: declared.setup,
+        report,
+        recording: file,
+        uploaded_by: tx.user_id,
+        uploaded_at: tx.now,
+      }
+
+      state.tests.insert((site, id), Private(site, test))
+      views.of_test(id, test)
+    },
+  )
+}

@@ -1,0 +1,50 @@
+// A test as clients see it.
+import json { Json }
+import ./capacity { Degrees, Grade, Percent }
+import ./discharge { Seconds, Volts }
+import ./state { Test }
+
+pub data JarView { name: Text, volts: Volts }
+
+pub data TestView {
+  id: Text,
+  string: Text,
+  grade: Grade,
+  corrected_percent: Percent,
+  delivered_percent: Percent,
+  temperature_c: Degrees,
+  started_at: Moment,
+  ended_at: Moment,
+  rate_minutes: Int,
+  end_volts: Volts,
+  interval_seconds: Seconds,
+  jar_count: Int,
+  jars_below_end: Int,
+  weakest_jars: List<JarView>,
+  uploaded_by: Text,
+  uploaded_at: Moment,
+}
+
+pub TestView is Json
+
+pub fn of_test(id: Str, test: Test) -> TestView {
+  outcome = test.report.outcome
+  TestView {
+    id,
+    string: test.string,
+    grade: outcome.grade,
+    corrected_percent: outcome.corrected,
+    delivered_percent: outcome.delivered,
+    temperature_c: outcome.temperature,
+    started_at: outcome.started_at,
+    ended_at: outcome.ended_at,
+    rate_minutes: test.setup.rate_minutes,
+    end_volts: test.setup.end_volts,
+    interval_seconds: test.setup.interval_seconds,
+    jar_count: test.report.jar_count,
+    jars_below_end: test.report.jars_below_end,
+    weakest_jars: test.report.weakest.map(jar => JarView { name: jar.name, volts: jar.volts }),
+    uploaded_by: test.uploaded_by,
+    uploaded_at: test.uploaded_at,
+  }
+}
