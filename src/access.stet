@@ -2,7 +2,8 @@
 // owner chooses the technicians.
 import error
 import server/http { SignedIn }
-import ./state { Site, State }
+import server/private_rows { Private, Reader }
+import ./state { Site, State, Test }
 
 pub type Role = owner | technician
 
@@ -12,14 +13,15 @@ pub fn role_at(site: Site, member: Str) -> Role {
 }
 
 // Someone who has been let into a site.
-pub check Viewer { pub readonly site: Site, role: Role }
+pub check Viewer { pub readonly site: Site, role: Role, reader: Reader }
 
 // Anyone else gets 404, as if the site didn't exist.
 pub fn viewer_for(state: State, caller: SignedIn<Text>, site_id: Str) -> Viewer {
   claim succeeds == (state.site_of(caller.id, site_id) is not none)
+  claim if succeeds { result.reader.owner == site_id }
 
   site = error.found(state.site_of(caller.id, site_id))
-  Viewer { role: role_at(site, caller.id), site }
+  Viewer { role: role_at(site, caller.id), site, reader: private_rows.read_as(site_id) }
 }
 
 pub fn Viewer.site_to_manage(self) -> Site {
@@ -28,4 +30,15 @@ pub fn Viewer.site_to_manage(self) -> Site {
   }
 
   @site
+}
+
+// Returns none for another site's test.
+pub fn Viewer.read_test(self, stored: Private<Test>) -> Test? {
+  claim if result is not none { stored.owner == @reader.owner }
+
+  stored.read(@reader)
+}
+
+pub fn Viewer.test(self, state: State, id: Str) -> Test {
+  error.found(@read_test(error.found(state.tests.get((@reader.owner, id)))))
 }

@@ -8,16 +8,24 @@ import server/auth
 import server/config
 import server/http
 import server/members
+import server/private_rows
 import server/saved_state
+import ./access
 import ./accounts
+import ./history
 import ./sites
 import ./state { database }
 import ./uploads
+
+// A saved test can only be read for someone whom its site admits. That takes this claim, and those
+// in access.stet and on `State.site_of`.
+claim never uses private_rows.read_as except [access.viewer_for]
 
 fn add_routes(edit router: http.Router<Text>) {
   accounts.add_routes(edit router)
   sites.add_routes(edit router)
   uploads.add_routes(edit router)
+  history.add_routes(edit router)
   router.health("/healthz", () => true)
 }
 

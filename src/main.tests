@@ -1,10 +1,13 @@
 // These tests run the real server on a simulated network, disk and clock.
+import codec
 import json
 import multipart
+import sha256
 import tasks
 import server/access_test { Customer }
 import server/request_search
-import server/scenarios { Reply, TestClient, anonymous, as_user, wait }
+import server/scenarios { Reply, TestClient, anonymous, as_user, power_loss, start, wait }
+import server/two_worlds
 
 fn with_server(scenario: fn()) { scenarios.run(main, scenario) }
 
@@ -126,6 +129,7 @@ test "a recording with a gap is refused, and says where" with scenarios {
     reply = upload(ann, site, "A", passing.replace("09:02:00", "09:02:01"))
     expect reply.status() == 422 and reply.text_at("error") == "gap"
     expect reply.text_at("message").starts_with("line 4: ")
+    expect ann.get("{site}/tests").int_at("tests.size") == 0
   })
 }
 
@@ -157,6 +161,58 @@ test "a technician who's removed during an upload adds nothing" with scenarios {
     })
 
     expect statuses == [404, 204]
+    expect ann.get("{site}/tests").int_at("tests.size") == 0
+  })
+}
+
+test "a grade and its whole recording outlast a power failure" with scenarios {
+  with_server(() => {
+    ann = sign_up("ann")
+    site = new_site(ann, "Depot")
+
+    // This is too large to wait in memory, and isn't CSV after the test's end.
+    recording = concat([passing, List.filled(400_000, u8(0xff))])
+    graded = upload(ann, site, "A", recording)
+    power_loss()
+    start([])
+    expect ann.get("{site}/tests/{graded.text_at("id")}").body == graded.body
+    expect ann.get(graded.text_at("recording.url")).bytes() == recording
+    expect graded.text_at("recording.sha256") == codec.hex(sha256.sha256(recording))
+  })
+}
+
+fn run_in(year: Int) -> Text { passing.replace("2027", "{year}") }
+
+// The string and year of each test in a list.
+fn listed(reply: Reply) -> List<Text> {
+  List.filled_by(reply.int_at("tests.size"), i => {
+    "{reply.text_at("tests.{i}.string")} {reply.text_at("tests.{i}.started_at").first_bytes(4)}"
+  })
+}
+
+test "a history is in order of string and test date, whatever the order of upload" with scenarios {
+  with_server(() => {
+    ann = sign_up("ann")
+    site = new_site(ann, "Depot")
+    _ = upload(ann, new_site(ann, "Yard"), "A")
+    for (string, year) in [("A1", 2024), ("A", 2026), ("A", 2025)] {
+      expect upload(ann, site, string, run_in(year)).status() == 201
+    }
+
+    expect listed(ann.get("{site}/tests")) == ["A 2025", "A 2026", "A1 2024"]
+    expect listed(ann.get("{site}/tests?string=A")) == ["A 2025", "A 2026"]
+    expect listed(ann.get("{site}/tests?string=B")) == []
+
+    next = ann.get("{site}/tests?limit=2").text_at("next")
+    expect listed(ann.get("{site}/tests?limit=2&from={next}")) == ["A1 2024"]
+  })
+}
+
+test "nobody outside a site can tell that it has a test" with scenarios {
+  two_worlds.run(with_server, worlds => {
+    (ann, bo) = (sign_up("ann"), set_up_customer("bo").people[0])
+    site = new_site(ann, "Depot")
+    _ = worlds.secretly(owner: ann, outsiders: [bo, anonymous()], () => upload(ann, site, "A"))
   })
 }
 

@@ -33,10 +33,20 @@ pub data Test {
   uploaded_at: Moment,
 }
 
+// `history` has a site's tests by string, and then by when they were run.
+pub data TestIndexes { history: store.Index<(Text, Text, Moment)> }
+
+pub TestIndexes is store.Indexes<(Text, Text), Private<Test>> {
+  fn add_keys(edit self, _key: (Text, Text), stored: Private<Test>) {
+    test = stored.read_for_index(@history)
+    @history.add((stored.owner, test.string, test.report.outcome.started_at))
+  }
+}
+
 // A test's key is its site's id and its own, and its row belongs to the site.
 pub type State {
   sites: store.Table<Text, Site, store.InMemory, SiteIndexes> = store.Table(),
-  pub tests: store.Table<(Text, Text), Private<Test>> = store.Table(),
+  pub tests: store.Table<(Text, Text), Private<Test>, store.InMemory, TestIndexes> = store.Table(),
 }
 
 pub State is store.Tables
@@ -59,6 +69,15 @@ pub fn State.sites_of(self, member: Str, cursor: Str, limit: Int) -> store.Page<
 }
 
 pub fn State.put_site(edit self, id: Str, take site: Site) { @sites.put(id, site) }
+
+pub type History =
+  store.Iter<(Text, Text), Private<Test>, store.InMemory, store.ByIndex<(Text, Text, Moment)>>
+
+// A site's tests, or just one string's, by string and then oldest first.
+pub fn State.history(self, site: Str, string: Str?) -> History {
+  all = @tests.all_by(it => it.history)
+  if string is some(only) { all.under((site, only)) } else { all.under(site) }
+}
 
 pub State is saved_state.Stored {
   keeps_members = true

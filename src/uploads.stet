@@ -123,7 +123,7 @@ fn save(
       }
 
       state.tests.insert((site, id), Private(site, test))
-      views.of_test(id, test)
+      views.of_test(site, id, test)
     },
   )
 }

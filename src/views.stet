@@ -6,6 +6,9 @@ import ./state { Test }
 
 pub data JarView { name: Text, volts: Volts }
 
+// `end_line` is the line of the sample that ended the test.
+pub data RecordingView { url: Text, bytes: Int, sha256: Text, end_line: Int }
+
 pub data TestView {
   id: Text,
   string: Text,
@@ -23,11 +26,12 @@ pub data TestView {
   weakest_jars: List<JarView>,
   uploaded_by: Text,
   uploaded_at: Moment,
+  recording: RecordingView,
 }
 
 pub TestView is Json
 
-pub fn of_test(id: Str, test: Test) -> TestView {
+pub fn of_test(site: Str, id: Str, test: Test) -> TestView {
   outcome = test.report.outcome
   TestView {
     id,
@@ -46,5 +50,11 @@ pub fn of_test(id: Str, test: Test) -> TestView {
     weakest_jars: test.report.weakest.map(jar => JarView { name: jar.name, volts: jar.volts }),
     uploaded_by: test.uploaded_by,
     uploaded_at: test.uploaded_at,
+    recording: RecordingView {
+      url: "/sites/{site}/tests/{id}/recording",
+      bytes: test.recording.blob.size,
+      sha256: test.recording.sha256,
+      end_line: test.report.end_line,
+    },
   }
 }
