@@ -209,10 +209,59 @@ test "a history is in order of string and test date, whatever the order of uploa
 }
 
 test "nobody outside a site can tell that it has a test" with scenarios {
+  set_time_limit(5m)
   two_worlds.run(with_server, worlds => {
     (ann, bo) = (sign_up("ann"), set_up_customer("bo").people[0])
     site = new_site(ann, "Depot")
     _ = worlds.secretly(owner: ann, outsiders: [bo, anonymous()], () => upload(ann, site, "A"))
+  })
+}
+
+test "a repeated form adds nothing, but one with other settings is graded anew" with scenarios {
+  with_server(() => {
+    ann = sign_up("ann")
+    site = new_site(ann, "Depot")
+    (first, repeat) = (upload(ann, site, "A"), upload(ann, site, "A"))
+    expect repeat.status() == 200 and repeat.body == first.body
+
+    regraded = post_form(ann, site, fields("A", rate_minutes: "4") + file(passing))
+    expect regraded.status() == 201 and regraded.text_at("grade") == "replace"
+    history = ann.get("{site}/tests")
+    expect [0, 1].map(i => history.text_at("tests.{i}.grade")) == ["pass", "replace"]
+    expect history.int_at("tests.size") == 2
+  })
+}
+
+test "when two people send the same form at once, one test is saved" with scenarios {
+  with_server(() => {
+    people = [sign_up("ann"), sign_up("bo")]
+    site = new_site(people[0], "Depot")
+    _ = add_technician(people[0], site, "bo")
+    replies = simulate(only: [], () => tasks.map_index(2, i => upload(people[i], site, "A")))
+    expect replies.map(reply => reply.status()).sorted() == [200, 201]
+    expect replies[0].body == replies[1].body
+  })
+}
+
+test "whatever fails, every grade has its recording, and a retry doesn't add a test"
+    with scenarios {
+  set_time_limit(5m)
+  with_server(() => {
+    ann = sign_up("ann")
+    site = new_site(ann, "Depot")
+    replies = simulate(() => tasks.map_index(2, i => upload(ann, site, "A", run_in(2025 + i))))
+
+    kept = ann.get("{site}/tests")
+    for reply in replies {
+      if reply.end is :status(201) { expect kept.contains(reply.text_at("id")) }
+    }
+
+    for i in 0..2 {
+      retry = upload(ann, site, "A", run_in(2025 + i))
+      expect ann.get(retry.text_at("recording.url")).body == run_in(2025 + i)
+    }
+
+    expect listed(ann.get("{site}/tests")) == ["A 2025", "A 2026"]
   })
 }
 

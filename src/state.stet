@@ -33,13 +33,22 @@ pub data Test {
   uploaded_at: Moment,
 }
 
+// Two uploads with the same key are one form that was sent twice.
+pub type UploadKey = (Text, Text, Text, Int, Int, Int)
+
+fn Test.upload_key(self, site: Str) -> UploadKey {
+  Setup { rate_minutes, end_volts, interval_seconds } = @setup
+  (site, @string, @recording.sha256, rate_minutes, end_volts.units, interval_seconds.units)
+}
+
 // `history` has a site's tests by string, and then by when they were run.
-pub data TestIndexes { history: store.Index<(Text, Text, Moment)> }
+pub data TestIndexes { history: store.Index<(Text, Text, Moment)>, upload: store.Index<UploadKey> }
 
 pub TestIndexes is store.Indexes<(Text, Text), Private<Test>> {
   fn add_keys(edit self, _key: (Text, Text), stored: Private<Test>) {
     test = stored.read_for_index(@history)
     @history.add((stored.owner, test.string, test.report.outcome.started_at))
+    @upload.add_unique(test.upload_key(stored.owner))
   }
 }
 
@@ -69,6 +78,12 @@ pub fn State.sites_of(self, member: Str, cursor: Str, limit: Int) -> store.Page<
 }
 
 pub fn State.put_site(edit self, id: Str, take site: Site) { @sites.put(id, site) }
+
+// Returns the id of the site's test that has the same string, setup and recording, if there is one.
+pub fn State.find_repeated(self, site: Str, test: Test) -> Text? {
+  ((_, id), _) = try @tests.find(it => it.upload, test.upload_key(site))
+  id
+}
 
 pub type History =
   store.Iter<(Text, Text), Private<Test>, store.InMemory, store.ByIndex<(Text, Text, Moment)>>

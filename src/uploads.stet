@@ -29,7 +29,7 @@ pub fn add_routes(edit router: http.Router<Text>) {
 
 fn upload(caller: SignedIn<Text>, edit out: http.Stream, site: Str, request: Request) {
   _ = access.viewer_for(database.state(), caller, site)  // Turn a stranger away before the body.
-  view = slots.try_run(uploads_at_once, caller.id, () => {
+  saved = slots.try_run(uploads_at_once, caller.id, () => {
     // The recording waits on disk, since the fields that grade it may come after it in the form.
     file_changes.spool_with(database.upload_folder().path, held: 256 << 10, spool => {
       declared = read_form(request, edit out, edit spool)
@@ -38,7 +38,7 @@ fn upload(caller: SignedIn<Text>, edit out: http.Stream, site: Str, request: Req
     })
   }) else fail error.new(429, "you have too many uploads under way", code: "too_many_uploads")
 
-  out.send(http.json_of(201, view))
+  out.send(http.json_of(if saved.is_new { 201 } else { 200 }, saved.view))
 }
 
 data Declared { string: Name, setup: Setup }
@@ -95,13 +95,17 @@ fn next_chunk(edit spool: Spool, edit at: Size) -> List<u8>? {
   spool.next(edit at) catch failure { fail failure.error() }
 }
 
+data Saved { view: TestView, is_new: Bool }
+
+// A client that got no reply sends its form again, so a repeat gets the first test and adds
+// nothing.
 fn save(
   caller: SignedIn<Text>,
   site: Str,
   declared: Declared,
   report: Report,
   edit spool: Spool,
-) -> TestView {
+) -> Saved {
   var at: Size = 0
   attachments.create(
     rules.caller(caller),
@@ -111,8 +115,7 @@ fn save(
     () => next_chunk(edit spool, edit at),
     database,
     (state, tx, file) => {
-      _ = access.viewer_for(state, caller, site)  // They may have been removed meanwhile.
-      id = tx.new_id()
+      viewer = access.viewer_for(state, caller, site)  // They may have been removed meanwhile.
       test = Test {
         string: declared.string,
         setup: declared.setup,
@@ -122,8 +125,14 @@ fn save(
         uploaded_at: tx.now,
       }
 
+      if state.find_repeated(site, test) is some(first_id) {
+        first = viewer.test(state, first_id)
+        return Saved { view: views.of_test(site, first_id, first), is_new: false }
+      }
+
+      id = tx.new_id()
       state.tests.insert((site, id), Private(site, test))
-      views.of_test(site, id, test)
+      Saved { view: views.of_test(site, id, test), is_new: true }
     },
   )
 }
