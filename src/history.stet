@@ -1,10 +1,12 @@
 // The routes that show a site's tests and their recordings.
 import json { Json }
 import server/attachments
-import server/http { Request, SignedIn }
+import server/http { Request, Response, SignedIn }
+import server/sheets
 import server/verbs { Verbs }
 import ./access
 import ./paging { Paging }
+import ./sheet
 import ./state { database, Name }
 import ./views { TestView }
 
@@ -12,6 +14,7 @@ pub fn add_routes(edit router: http.Router<Text>) {
   router.read("GET /sites/:site/tests", list)
   router.read("GET /sites/:site/tests/:id", show)
   router.stream("GET /sites/:site/tests/:id/recording", send_recording)
+  router.read("GET /sites/:site/history.csv", download_sheet)
 }
 
 // With no `string`, the history is of all of the site's strings.
@@ -61,4 +64,18 @@ fn send_recording(
     "recording-{id}.csv",
     edit out,
   )
+}
+
+// A site's quota of tests keeps this small enough to build in memory.
+fn download_sheet(caller: SignedIn<Text>, request: Request, site: Str, filter: Filter) -> Response {
+  database.read(request, state => {
+    viewer = access.viewer_for(state, caller, site)
+    var rows = sheet.new()
+    for row in state.history(site, filter.string) {
+      test = viewer.read_test(row.value()) else panic("a site's history has only its own tests")
+      sheet.add_test(edit rows, views.of_test(site, row.key().1, test))
+    }
+
+    sheets.download("history.csv", rows)
+  })
 }

@@ -1,5 +1,6 @@
 // These tests run the real server on a simulated network, disk and clock.
 import codec
+import csv
 import json
 import multipart
 import sha256
@@ -262,6 +263,49 @@ test "whatever fails, every grade has its recording, and a retry doesn't add a t
     }
 
     expect listed(ann.get("{site}/tests")) == ["A 2025", "A 2026"]
+  })
+}
+
+test "a string's history downloads as a sheet that names each recording" with scenarios {
+  with_server(() => {
+    ann = sign_up("ann")
+    site = new_site(ann, "Depot")
+    cold = upload(ann, site, "A", passing.replace(",25,", ",15,"))
+    _ = upload(ann, site, "A", run_in(2026))
+    _ = upload(ann, site, "B")
+    expect csv.rows(ann.get("{site}/history.csv").body, ',').size == 4
+
+    reply = ann.get("{site}/history.csv?string=A")
+    expect reply.header("content-disposition").contains("history.csv")
+    [headings, older, newer] = csv.rows(reply.body, ',') else panic("it should have two tests")
+    expect older[1].starts_with("2026")
+    expect List.filled_by(headings.size, i => "{headings[i]}={newer[i]}") == [
+      "string=A",
+      "started_at=2027-01-05T09:00:00.000Z",
+      "ended_at=2027-01-05T09:02:42.000Z",
+      "grade=pass",
+      "corrected_percent=95.7",
+      "delivered_percent=90.0",
+      "temperature_c=15",
+      "rate_minutes=3",
+      "end_volts=1.75",
+      "interval_seconds=60",
+      "jar_count=4",
+      "jars_below_end=1",
+      "weakest_jars=J2 (1.74 V); J4 (1.8 V); J1 (1.9 V)",
+      "recording_url={cold.text_at("recording.url")}",
+      "recording_sha256={cold.text_at("recording.sha256")}",
+    ]
+  })
+}
+
+test "a string's or a jar's name can't run as a formula in the sheet" with scenarios {
+  with_server(() => {
+    ann = sign_up("ann")
+    site = new_site(ann, "Depot")
+    _ = upload(ann, site, "=1+1", passing.replace("J2", "=2+2"))
+    row = csv.rows(ann.get("{site}/history.csv").body, ',')[1]
+    expect row[0] == "'=1+1" and row[12].starts_with("'=2+2")
   })
 }
 

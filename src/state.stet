@@ -127,5 +127,11 @@ pub State is saved_state.Stored {
       sites.all_new_values(before.sites, site => site.technicians.size, count => count <= 200),
       message: "This site has too many technicians.",
     )
+
+    tx.guard_rule(
+      "a site has at most 20,000 tests",
+      tests.all_changes(before.tests, ((site_id, _), _, _) => tests.count_under(site_id) <= 20_000),
+      message: "This site has too many tests.",
+    )
   }
 }

@@ -72,3 +72,16 @@ test "only a site's owner and technicians add its tests" {
   expect not is_allowed("ann", state => state.tests.insert(("yard", "2"), test_at("yard")))
   expect not is_allowed("ann", state => state.tests.insert(("depot", "2"), test_at("yard")))
 }
+
+test "a site has at most 20,000 tests" {
+  set_time_limit(2m)
+  count = each(20_000, 20_001)
+  allowed = is_allowed(
+    "ann",
+    state => for i in 1..count {
+      state.tests.insert(("depot", "{i}"), test_at("depot", "S{i}"))
+    },
+  )
+
+  expect allowed == (count == 20_000)
+}
