@@ -13,6 +13,7 @@ import server/saved_state
 import ./access
 import ./accounts
 import ./history
+import ./pages
 import ./sites
 import ./state { database }
 import ./uploads
@@ -26,6 +27,7 @@ fn add_routes(edit router: http.Router<Text>) {
   sites.add_routes(edit router)
   uploads.add_routes(edit router)
   history.add_routes(edit router)
+  pages.add_routes(edit router)
   router.health("/healthz", () => true)
 }
 
@@ -55,7 +57,7 @@ fn main() {
         port,
         http_config,
         sign_in,
-        http.coded_errors,
+        pages.errors,
         add_routes,
         store: database.upkeep(),
       )

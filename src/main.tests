@@ -309,6 +309,37 @@ test "a string's or a jar's name can't run as a formula in the sheet" with scena
   })
 }
 
+fn in_browser(client: TestClient) -> TestClient {
+  client.with_header("accept", "text/html,*/*;q=0.8")
+}
+
+test "a technician logs in, uploads and reads the grade in a browser" with scenarios {
+  with_server(() => {
+    (ann, guest) = (sign_up("ann"), in_browser(anonymous()))
+    expect guest.get("/").contains(`action="/login"`)
+    expect guest.post("/join", "name=bo&password=bo+long+password", :form).header("location") == "/"
+    login = guest.post("/login", "name=bo&password=bo+long+password", :form)
+    expect login.header("location") == "/"
+
+    bo = in_browser(as_user("bo").with_login(login))
+    site = new_site(ann, "Depot")
+    _ = add_technician(ann, site, "bo")
+    expect bo.get("/").contains("{site}/upload")
+    form = bo.get("{site}/upload").body
+    for name in ["string", "rate_minutes", "end_volts", "interval_seconds", "recording"] {
+      expect form.contains("name=\"{name}\"")
+    }
+
+    report = bo.get(upload(bo, site, "<A>").header("location")).body
+    expect report.contains("String &lt;A&gt;: pass") and report.contains("90.0%")
+    expect report.contains("J2, at 1.74 V")
+
+    refused = upload(bo, site, "A", passing.replace("09:02:00", "09:02:01"))
+    expect refused.status() == 422 and refused.body.contains("<p>line 4: ")
+    expect bo.post("/logout", "", :form).header("location") == "/"
+  })
+}
+
 // The next two tests find each route by themselves, starting from what this sets up.
 fn set_up_customer(name: Str) -> Customer {
   (owner, technician, spare) = (sign_up(name), sign_up("{name}-tech"), sign_up("{name}-spare"))

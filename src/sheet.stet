@@ -1,6 +1,6 @@
 // Lays out a history as a sheet, with a row for each test.
 import csv
-import ./views { TestView }
+import ./views { short, TestView }
 
 const headings: List<Text> = [
   "string", "started_at", "ended_at", "grade", "corrected_percent", "delivered_percent",
@@ -36,5 +36,3 @@ pub fn add_test(edit sheet: csv.Writer, test: TestView) {
     test.recording.sha256,
   ])
 }
-
-fn short<D: Decimal>(number: D) -> Text { number.text().without_trailing_zeros() }

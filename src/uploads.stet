@@ -12,6 +12,7 @@ import server/verbs { Verbs }
 import ./access
 import ./capacity { RateMinutes }
 import ./discharge { EndVolts, IntervalSeconds, Seconds, Setup, Volts }
+import ./pages
 import ./recording { Refusal, Report }
 import ./state { database, Name, Test }
 import ./views { TestView }
@@ -29,6 +30,7 @@ pub fn add_routes(edit router: http.Router<Text>) {
 
 fn upload(caller: SignedIn<Text>, edit out: http.Stream, site: Str, request: Request) {
   _ = access.viewer_for(database.state(), caller, site)  // Turn a stranger away before the body.
+  wants_page = pages.is_from_browser(request)
   saved = slots.try_run(uploads_at_once, caller.id, () => {
     // The recording waits on disk, since the fields that grade it may come after it in the form.
     file_changes.spool_with(database.upload_folder().path, held: 256 << 10, spool => {
@@ -38,7 +40,13 @@ fn upload(caller: SignedIn<Text>, edit out: http.Stream, site: Str, request: Req
     })
   }) else fail error.new(429, "you have too many uploads under way", code: "too_many_uploads")
 
-  out.send(http.json_of(if saved.is_new { 201 } else { 200 }, saved.view))
+  out.send(
+    if wants_page {
+      http.redirect("/sites/{site}/tests/{saved.view.id}/report")
+    } else {
+      http.json_of(if saved.is_new { 201 } else { 200 }, saved.view)
+    }
+  )
 }
 
 data Declared { string: Name, setup: Setup }

@@ -58,3 +58,6 @@ pub fn of_test(site: Str, id: Str, test: Test) -> TestView {
     },
   }
 }
+
+// A number for people to read, such as 1.75 and not 1.750000.
+pub fn short<D: Decimal>(number: D) -> Text { number.text().without_trailing_zeros() }

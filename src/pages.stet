@@ -1,0 +1,122 @@
+// What a technician sees in a browser: their sites, the upload form, and a test's grade.
+import error
+import markup
+import server/http { IfSignedIn, Request, Response, SignedIn }
+import server/page
+import server/verbs { Verbs }
+import ./access
+import ./paging { Paging }
+import ./state { database }
+import ./views
+
+pub fn add_routes(edit router: http.Router<Text>) {
+  router.read("GET /", home)
+  router.read("GET /sites/:site/upload", upload_form)
+  router.read("GET /sites/:site/tests/:id/report", report)
+}
+
+// Programs and browsers post the same forms. A program gets JSON, and a browser is sent to a page.
+pub fn is_from_browser(request: Request) -> Bool {
+  request.accepts(["application/json", "text/html"]) == "text/html"
+}
+
+pub fn errors(request: Request, failure: error.Error) -> Response {
+  // The failure may be that the accept header can't be read.
+  wants_page = is_from_browser(request) catch _ { false }
+  response = if wants_page {
+    layout(failure.status, "That didn't work", "<p>{failure.public_message()}</p>")
+  } else {
+    http.coded_errors(request, failure)
+  }
+
+  response.header("vary", "accept")
+}
+
+fn layout(status: u16, title: Str, content: Html) -> Response {
+  page.html(status, """
+    <!doctype html>
+    <html lang="en">
+    <meta charset="utf-8">
+    <meta name="viewport" content="width=device-width">
+    <title>{title}</title>
+    <nav><a href="/">Discharge Test Grader</a></nav>
+    <h1>{title}</h1>
+    {content}
+    </html>
+    """)
+}
+
+const login_form: Html = """
+  <form method="post" action="/login">
+    <p><label>Name <input name="name" required></label></p>
+    <p><label>Password <input name="password" type="password" required></label></p>
+    <p><button>Log in</button> <button formaction="/join">Sign up</button></p>
+  </form>
+  """
+
+fn home(visitor: IfSignedIn<Text>, paging: Paging) -> Response {
+  caller = visitor.caller else return layout(200, "Log in", login_form)
+  found = database.state().sites_of(caller.id, paging.from, paging.limit)
+  var lines = List<Html>()
+  if found.items.is_empty() {
+    lines.push("<p>Ask a site's owner to add you as a technician.</p>")
+  }
+
+  for (id, site) in found.items {
+    lines.push("""
+      <p>{site.name}: <a href="/sites/{id}/upload">upload a test</a>,
+        or <a href="/sites/{id}/history.csv">download the history</a></p>
+      """)
+  }
+
+  if found.next is some(next) { lines.push("<p><a href='/?from={next}'>More sites</a></p>") }
+  lines.push("<form method='post' action='/logout'><button>Log out</button></form>")
+  layout(200, "Your sites", "{lines}")
+}
+
+fn upload_form(caller: SignedIn<Text>, site: Str) -> Response {
+  name = access.viewer_for(database.state(), caller, site).site.name
+  layout(
+    200,
+    "Upload a test at {name}",
+    """
+      <form method="post" action="/sites/{site}/tests" enctype="multipart/form-data">
+        <p><label>String <input name="string" required></label></p>
+        <p><label>Test rate in minutes, such as 180 for the 3-hour rate
+          <input name="rate_minutes" type="number" min="1" required></label></p>
+        <p><label>End voltage per jar
+          <input name="end_volts" type="number" min="0" step="any" required></label></p>
+        <p><label>Sample interval in seconds
+          <input name="interval_seconds" type="number" min="0" step="any" required></label></p>
+        <p><label>Recording, as CSV with the columns time, temperature_c, and one for each jar
+          <input name="recording" type="file" required></label></p>
+        <p><button>Grade it</button></p>
+      </form>
+      """,
+  )
+}
+
+fn report(caller: SignedIn<Text>, site: Str, id: Str) -> Response {
+  state = database.state()
+  test = views.of_test(site, id, access.viewer_for(state, caller, site).test(state, id))
+  var weakest = List<Html>()
+  for jar in test.weakest_jars {
+    weakest.push("<li>{jar.name}, at {views.short(jar.volts)} V</li>")
+  }
+
+  layout(
+    200,
+    "String {test.string}: {test.grade.name}",
+    """
+      <p>Its corrected capacity is <b>{test.corrected_percent}%</b>. It delivered
+        {test.delivered_percent}% of the {test.rate_minutes}-minute rate at
+        {views.short(test.temperature_c)} °C.</p>
+      <p>The test began at {test.started_at.text()}, and ended at {test.ended_at.text()} with
+        {test.jars_below_end} of {test.jar_count} jars below {views.short(test.end_volts)} V.
+        The weakest were:</p>
+      <ol>{weakest}</ol>
+      <p><a href="/sites/{site}/tests/{id}/recording">Download the recording</a>, or
+        <a href="/sites/{site}/history.csv?string={test.string}">this string's history</a>.</p>
+      """,
+  )
+}
