@@ -166,6 +166,16 @@ test "a technician who's removed during an upload adds nothing" with scenarios {
   })
 }
 
+test "one member has at most eight uploads under way" with scenarios {
+  with_server(() => {
+    ann = sign_up("ann")
+    site = new_site(ann, "Depot")
+    statuses = tasks.map_index(9, i => upload(ann.with_slow_body(10s), site, "S{i}").status())
+    expect statuses.sorted() == List.filled(8, 201) + [429]
+    expect upload(ann, site, "A").status() == 201
+  })
+}
+
 test "a grade and its whole recording outlast a power failure" with scenarios {
   with_server(() => {
     ann = sign_up("ann")
