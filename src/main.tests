@@ -7,7 +7,9 @@ import sha256
 import tasks
 import server/access_test { Customer }
 import server/request_search
-import server/scenarios { Reply, TestClient, anonymous, as_user, power_loss, start, wait }
+import server/scenarios {
+  Reply, TestClient, anonymous, as_user, power_loss, set_disk_fault, start, wait,
+}
 import server/two_worlds
 
 fn with_server(scenario: fn()) { scenarios.run(main, scenario) }
@@ -189,6 +191,18 @@ test "a grade and its whole recording outlast a power failure" with scenarios {
     expect ann.get("{site}/tests/{graded.text_at("id")}").body == graded.body
     expect ann.get(graded.text_at("recording.url")).bytes() == recording
     expect graded.text_at("recording.sha256") == codec.hex(sha256.sha256(recording))
+  })
+}
+
+test "a large upload to a full disk saves nothing, and works once there's room" with scenarios {
+  with_server(() => {
+    ann = sign_up("ann")
+    site = new_site(ann, "Depot")
+    recording = passing + "\n".repeat(400_000)
+    set_disk_fault(:full)
+    expect upload(ann, site, "A", recording).status() == 507
+    set_disk_fault(:ok)
+    expect upload(ann, site, "A", recording).status() == 201
   })
 }
 
