@@ -19,6 +19,10 @@ SPEC.md leaves these open. Each has the answer that the program uses today.
    if it was stopped after the rated time.
 6. **Can a mistaken upload be withdrawn?** No. Uploading the recording again with the right settings
    adds a second test, and both stay in the history.
+7. **Should an implausible capacity be refused?** It isn't. A rate that's typed in hours, such as 3 for
+   180, gives thousands of percent and a pass.
+8. **Who may sign up?** Anyone who can reach the server, and any member may create sites. An owner can
+   add any member as a technician, without asking them.
 
 ## Rules that must always hold
 1. A test ends at the first sample in which any one jar is below the end voltage, and nothing that
@@ -30,3 +34,26 @@ SPEC.md leaves these open. Each has the answer that the program uses today.
 5. Every grade is backed by the recording that it came from, byte for byte, and neither is ever
    changed or lost.
 6. Only a site's owner and technicians see or add its tests, and only its owner chooses them.
+
+## Other rules
+- A site's owner may upload too, and its technicians see all of its history. Anyone else gets 404.
+- A removed technician's tests stay. An upload of theirs that's under way is refused.
+- Accounts and sites can't be deleted or renamed, and a site keeps its owner.
+- A string exists once it has a test. Its name is trimmed, and upper and lower case differ.
+- A history is in order of string, then of when each test began, and then of upload.
+- The same recording, sent again for the same string with the same settings, gets 200 and the first
+  test. A new test gets 201. A refused recording isn't kept.
+- A jar that's exactly at the end voltage doesn't end the test. If one is below it in the first
+  sample, the capacity is 0.0%. Capacity can be over 100%.
+- Up to the end, a recording is refused if a time isn't later than the one before, a cell is empty or
+  isn't a number, a number has over six decimal places, or a temperature is outside −40 to 60 °C.
+  Blank lines are skipped. Whatever follows the end is kept, but isn't read.
+- Every column after `temperature_c` is a jar, and needs a name of its own.
+- The weakest jars are ranked by their volts at the end, and a tie goes to the earlier column.
+  `jars_below_end` counts all that were below the end voltage, which may be more than the three.
+- In the sheet, a name that a spreadsheet would run or convert has a ' before it.
+- A form may have 256 MiB, and take two hours to send. A recording may have 1,000 jars and 256 KiB in
+  a line, and a name 100 bytes. The rate is 1 to 100,000 whole minutes, the end voltage is at most
+  100 V, and the interval is 1 ms to a day.
+- A site may have 200 technicians, 20,000 tests and 16 GiB of recordings. A member may have eight
+  uploads under way, and can't create a site once they're at 10,000.

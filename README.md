@@ -1,3 +1,77 @@
 # Discharge Test Grader
 
-An HTTP service that grades battery discharge tests. SPEC.md describes it.
+An HTTP service that grades discharge tests of lead-acid battery strings. A technician uploads a
+logger's recording. The service finds the test's end, works out the temperature-corrected capacity,
+grades the string as pass, watch or replace, and names its three weakest jars. It keeps each
+recording with its grade, and a site's owner downloads the history as a sheet.
+
+## Running it
+
+    stet build && tmp/main
+
+It listens on http://127.0.0.1:8080 and saves to data/. HOST, PORT and DATA change those, and HOSTS
+lists its public names. A technician can log in and upload from a browser at that address. Sites are
+set up through the API:
+
+    curl -c cookies 127.0.0.1:8080/join -d 'name=ann&password=a+long+password'
+    SITE=$(curl -b cookies 127.0.0.1:8080/sites --json '{"name": "Depot"}' | cut -d '"' -f 4)
+
+    cat > recording.csv <<END
+    time,temperature_c,J1,J2,J3,J4
+    2027-01-05T09:00:00Z,20,2.08,2.07,2.08,2.08
+    2027-01-05T09:20:00Z,20,1.97,1.93,1.97,1.95
+    2027-01-05T09:40:00Z,21,1.92,1.83,1.91,1.88
+    2027-01-05T09:51:00Z,21,1.88,1.74,1.87,1.81
+    END
+
+    curl -b cookies 127.0.0.1:8080/sites/$SITE/tests -F recording=@recording.csv \
+      -F string=A -F rate_minutes=60 -F end_volts=1.75 -F interval_seconds=1200
+    curl -b cookies "127.0.0.1:8080/sites/$SITE/history.csv?string=A"
+
+That string delivered 85.0% at 20 °C, which is 87.6% corrected, so its grade is watch.
+
+| Route | What it does |
+|-|-|
+| `POST /join`, `/login`, `/logout` | Accounts, with a `name` and a `password`. The session is a cookie |
+| `POST /sites` | Creates a site with a `name`, which the caller owns |
+| `GET /sites`, `/sites/:site` | The caller's sites, or one site's people |
+| `POST /sites/:site/technicians` | The owner adds a member by `name` |
+| `DELETE /sites/:site/technicians/:id` | The owner removes one |
+| `POST /sites/:site/tests` | Grades the multipart form above, or gives 422 with the line and the reason |
+| `GET /sites/:site/tests`, `/sites/:site/history.csv` | The history, as JSON or a sheet. `?string=` picks one string |
+| `GET /sites/:site/tests/:id`, and `…/recording` | One test, and the file that it was graded from |
+
+A JSON list comes in pages. Pass its `next` as `?from=`, and a `limit` of up to 200.
+
+## How a recording is graded
+A recording is CSV in UTF-8. Its columns are `time` (RFC 3339), `temperature_c`, and then each jar's
+volts under the jar's name. Its first sample must be the moment that the load was applied.
+
+The test ends at the first sample in which any jar is below `end_volts`. The recording is refused if
+two samples up to and including that one are more than `interval_seconds` apart.
+
+    corrected capacity = (end time − start time) / rate_minutes / (1 + 0.006 × (T − 25))
+
+T is the first sample's temperature in °C. **The exact value is rounded down to a tenth of a
+percent,** and nothing is rounded before that. From 90.0% the string passes, from 80.0% to 89.9% it's
+watched, and below 80.0% it's replaced. NOTES.md has the questions behind these choices.
+
+## What's proved, checked and tested
+Proved, for any samples:
+- A test has a result exactly when a sample has a jar below the end voltage, and no later sample
+  changes that result.
+- Up to the end, a sample is refused exactly when it follows a gap or isn't later than the one before.
+- Capacity is the formula's exact value rounded down, and the grade follows from it by the thresholds.
+  At 25 °C or more, a string that lasts under 90% of its time never passes. At 25 °C or less, one
+  that lasts for all of it always does.
+- The three jars that are picked from a sample are its lowest, in order.
+
+It's also proved that a saved test is only opened for its site's owner or technicians, taking the
+sign-in and the store on trust.
+
+Checked on every change to the data: a test is never changed or removed, only a site's people add its
+tests, only its owner changes a site, and the quotas hold.
+
+Only tested: reading the form and the CSV into samples, stopping at a refused one, taking the weakest
+jars from the last, and what the JSON, the sheet and the pages show. So is keeping each grade with its
+recording through crashes, disk faults, retries and simultaneous uploads.
