@@ -364,6 +364,66 @@ test "a technician logs in, uploads and reads the grade in a browser" with scena
   })
 }
 
+// No two of this test's figures are equal, so none can be shown in another's place. It ends with
+// four jars below the end voltage, and J1 exactly at it.
+const cold_and_worn = """
+  time,temperature_c,J1,J2,J3,J4,J5,J6
+  2027-01-05T09:00:00Z,14.5,2.10,2.01,2.02,2.10,2.10,2.03
+  2027-01-05T09:01:00Z,16,2.00,1.95,2.00,1.98,1.97,1.96
+  2027-01-05T09:02:00Z,17,1.80,1.85,1.81,1.90,1.88,1.89
+  2027-01-05T09:02:20Z,18,1.75,1.74,1.90,1.62,1.73,1.70
+  2027-01-05T09:02:30Z,19,1.10,1.20,1.30,1.40,1.50,1.60
+
+  """
+
+test "a test's JSON has each of its figures, in the upload's reply, alone and in a list"
+    with scenarios {
+  with_server(() => {
+    (ann, bo) = (sign_up("ann"), sign_up("bo"))
+    site = new_site(ann, "Depot")
+    bo_id = add_technician(ann, site, "bo").text_at("id")
+    reply = upload(bo, site, "A", cold_and_worn)
+    (id, uploaded_at) = (reply.text_at("id"), reply.text_at("uploaded_at"))
+    expect uploaded_at.starts_with("2027-03-01T09:00:")
+
+    expected = """
+      \{"id":"{id}","string":"A","grade":"watch","corrected_percent":83.0,"delivered_percent":77.7,
+      "temperature_c":14.500000,
+      "started_at":"2027-01-05T09:00:00.000Z","ended_at":"2027-01-05T09:02:20.000Z",
+      "rate_minutes":3,"end_volts":1.750000,"interval_seconds":60.000,
+      "jar_count":6,"jars_below_end":4,"weakest_jars":[\{"name":"J4","volts":1.620000},
+      \{"name":"J6","volts":1.700000},\{"name":"J5","volts":1.730000}],
+      "uploaded_by":"{bo_id}","uploaded_at":"{uploaded_at}",
+      "recording":\{"url":"{site}/tests/{id}/recording","bytes":{cold_and_worn.size},
+      "sha256":"{codec.hex(sha256.sha256(cold_and_worn))}","end_line":5}}
+      """.replace("\n", "")
+
+    expect reply.body == expected
+    expect ann.get("{site}/tests/{id}").body == expected
+    expect ann.get("{site}/tests").json_at("tests.0") == expected
+  })
+}
+
+test "a test's report page has each of its figures, and links to what backs them" with scenarios {
+  with_server(() => {
+    ann = sign_up("ann")
+    site = new_site(ann, "Depot")
+    test_path = "{site}/tests/{upload(ann, site, "A&B", cold_and_worn).text_at("id")}"
+    page = ann.get("{test_path}/report").body.words().list().join(" ")
+    for passage in [
+      "<h1>String A&amp;B: watch</h1>",
+      "corrected capacity is <b>83.0%</b>. It delivered 77.7% of the 3-minute rate at 14.5 °C.",
+      "began at 2027-01-05T09:00:00.000Z, and ended at 2027-01-05T09:02:20.000Z",
+      "with 4 of 6 jars below 1.75 V.",
+      "<ol><li>J4, at 1.62 V</li><li>J6, at 1.7 V</li><li>J5, at 1.73 V</li></ol>",
+      "href=\"{test_path}/recording\"",
+      "href=\"{site}/history.csv?string=A%26B\"",
+    ] {
+      expect page.contains(passage)
+    }
+  })
+}
+
 // The next two tests find each route by themselves, starting from what this sets up.
 fn set_up_customer(name: Str) -> Customer {
   (owner, technician, spare) = (sign_up(name), sign_up("{name}-tech"), sign_up("{name}-spare"))
