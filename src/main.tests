@@ -87,12 +87,17 @@ const passing = """
 
   """
 
-fn fields(string: Str, rate_minutes: Str = "3") -> List<multipart.Part> {
+fn fields(
+  string: Str,
+  rate_minutes: Str = "3",
+  end_volts: Str = "1.75",
+  interval_seconds: Str = "60",
+) -> List<multipart.Part> {
   [
     :field("string", string),
     :field("rate_minutes", rate_minutes),
-    :field("end_volts", "1.75"),
-    :field("interval_seconds", "60"),
+    :field("end_volts", end_volts),
+    :field("interval_seconds", interval_seconds),
   ]
 }
 
@@ -254,6 +259,47 @@ test "a repeated form adds nothing, but one with other settings is graded anew" 
     history = ann.get("{site}/tests")
     expect [0, 1].map(i => history.text_at("tests.{i}.grade")) == ["pass", "replace"]
     expect history.int_at("tests.size") == 2
+  })
+}
+
+test "a recording that's sent again with the right end voltage gets its new grade" with scenarios {
+  with_server(() => {
+    ann = sign_up("ann")
+    site = new_site(ann, "Depot")
+    mistaken = post_form(ann, site, fields("A", end_volts: "1.86") + file(passing))
+    expect mistaken.text_at("grade") == "replace"
+
+    corrected = upload(ann, site, "A")
+    expect corrected.status() == 201 and corrected.text_at("grade") == "pass"
+  })
+}
+
+test "a form is a repeat only if its site, string, settings and recording all match"
+    with scenarios {
+  with_server(() => {
+    ann = sign_up("ann")
+    site = new_site(ann, "Depot")
+    first = upload(ann, site, "A")
+    for form in [
+      fields("a") + file(passing),
+      fields("A", rate_minutes: "2") + file(passing),
+      fields("A", end_volts: "1.750001") + file(passing),
+      fields("A", interval_seconds: "60.001") + file(passing),
+      fields("A") + file(passing + "unhooked"),
+    ] {
+      (new, repeat) = (post_form(ann, site, form), post_form(ann, site, form))
+      expect new.status() == 201 and repeat.status() == 200 and repeat.body == new.body
+    }
+
+    expect upload(ann, new_site(ann, "Yard"), "A").status() == 201
+
+    // A shorter interval makes this recording's pauses into gaps, though it was graded before.
+    too_short = post_form(ann, site, fields("A", interval_seconds: "59.999") + file(passing))
+    expect too_short.text_at("error") == "gap"
+
+    respelled = post_form(ann, site, fields(" A", "03", "1.750", "60.0") + file(passing))
+    expect respelled.status() == 200 and respelled.body == first.body
+    expect ann.get("{site}/tests").int_at("tests.size") == 6
   })
 }
 

@@ -41,6 +41,16 @@ fn Test.upload_key(self, site: Str) -> UploadKey {
   (site, @string, @recording.sha256, rate_minutes, end_volts.units, interval_seconds.units)
 }
 
+// Two uploads are taken for one exactly when they have the same site, string, recording and setup.
+// This compares the whole Setup, so a field that's added to it has to go in the key.
+pub proof fn only_a_repeat_shares_a_key(a: Test, a_site: Str, b: Test, b_site: Str) {
+  claim (a.upload_key(a_site) == b.upload_key(b_site))
+    == (a_site == b_site
+      and a.string == b.string
+      and a.recording.sha256 == b.recording.sha256
+      and a.setup == b.setup)
+}
+
 // `history` has a site's tests by string, and then by when they were run.
 pub data TestIndexes { history: store.Index<(Text, Text, Moment)>, upload: store.Index<UploadKey> }
 
