@@ -22,6 +22,12 @@ import ./uploads
 // in access.stet and on `State.site_of`.
 claim never uses private_rows.read_as except [access.viewer_for]
 
+// The store is told to hold each site to 16 GiB of recordings. No test could fill that, so
+// main.tests tries the quota at a smaller size.
+claim before saved_state.Database.open(_, options) {
+  options.files.max_bytes_per_owner == 16 * 1_024 * 1_024 * 1_024
+}
+
 fn add_routes(edit router: http.Router<Text>) {
   accounts.add_routes(edit router)
   sites.add_routes(edit router)
@@ -35,8 +41,10 @@ fn sign_in(request: http.SignInRequest) -> auth.SignIn<Text> {
   members.identify_caller(request, database.members())
 }
 
+fn main() { serve(uploads.max_bytes_per_site) }
+
 // HOSTS lists the names that the server answers to, and DATA is the folder for its data.
-fn main() {
+fn serve(max_bytes_per_site: Size) {
   system.private_file_modes()  // so that this machine's other users can't read what it saves
   host = settings.host("HOST") else "127.0.0.1"
   port = settings.port("PORT") else 8080
@@ -45,7 +53,7 @@ fn main() {
   options = saved_state.Options {
     // A browser's form can't send a bearer token, so sessions are kept in a cookie.
     members: members.Options { token_transport: :cookie },
-    files: attachments.Options { max_bytes_per_owner: uploads.max_bytes_per_site },
+    files: attachments.Options { max_bytes_per_owner: max_bytes_per_site },
   }
 
   // Check the settings first, since opening the data may upgrade it, and that can't be undone.

@@ -213,6 +213,43 @@ test "a large upload to a full disk saves nothing, and works once there's room" 
 
 fn run_in(year: Int) -> Text { passing.replace("2027", "{year}") }
 
+fn serve_with_room_for_two() -> u8 {
+  serve(2 * passing.size) catch failure { panic("the server failed: {failure}") }
+  0
+}
+
+test "a site's recordings share one quota, whoever sends them" with scenarios {
+  scenarios.run(serve_with_room_for_two, () => {
+    (ann, bo) = (sign_up("ann"), sign_up("bo"))
+    site = new_site(ann, "Depot")
+    _ = add_technician(ann, site, "bo")
+
+    // Neither a repeat nor a refused recording takes any room.
+    expect upload(ann, site, "A").status() == 201
+    expect upload(ann, site, "A").status() == 200
+    expect upload(ann, site, "A", passing.replace("1.74", "1.75")).status() == 422
+    expect upload(bo, site, "B", passing + "\n").text_at("error") == "over_quota"
+    expect upload(bo, site, "B").status() == 201
+
+    refused = upload(ann, site, "C")
+    expect refused.status() == 403 and refused.text_at("error") == "over_quota"
+    expect upload(bo, site, "B").status() == 200
+    expect listed(ann.get("{site}/tests")) == ["A 2027", "B 2027"]
+    expect upload(ann, new_site(ann, "Yard"), "C").status() == 201
+  })
+}
+
+test "uploads that race for a site's last room don't go over its quota" with scenarios {
+  scenarios.run(serve_with_room_for_two, () => {
+    ann = sign_up("ann")
+    site = new_site(ann, "Depot")
+    _ = upload(ann, site, "A")
+    statuses = simulate(only: [], () => tasks.map_index(2, i => upload(ann, site, "S{i}").status()))
+    expect statuses.sorted() == [201, 403]
+    expect ann.get("{site}/tests").int_at("tests.size") == 2
+  })
+}
+
 // The string and year of each test in a list.
 fn listed(reply: Reply) -> List<Text> {
   List.filled_by(reply.int_at("tests.size"), i => {
