@@ -1,4 +1,5 @@
 // Follows a discharge test one sample at a time, finds its end, and grades it.
+import server/store
 import ./capacity { Celsius, Grade, Percent, RateMinutes }
 
 // A reading may be negative, since an exhausted jar can reverse.
@@ -73,14 +74,20 @@ pub fn Discharge.add(edit self, take sample: Sample) {
 }
 
 // `temperature` is the one that the capacity was corrected from.
-pub data Outcome {
-  started_at: Moment,
-  ended_at: Moment,
-  temperature: Celsius,
-  delivered: Percent,
-  corrected: Percent,
-  grade: Grade,
+pub type Outcome {
+  pub readonly started_at: Moment,
+  pub readonly ended_at: Moment,
+  pub readonly temperature: Celsius,
+  pub readonly delivered: Percent,
+  pub readonly corrected: Percent,
+  pub readonly grade: Grade,
 }
+  // Every grade follows from its corrected capacity. The store also tests this of each one that it
+  // reads, so new thresholds need a new version of this type.
+  claim (@grade is :pass) == (@corrected.units >= 900)
+  claim (@grade is :replace) == (@corrected.units < 800)
+
+pub Outcome is store.Row, Equal
 
 // Returns none if the test hasn't ended.
 pub fn Discharge.outcome(self) -> Outcome? {

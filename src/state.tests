@@ -1,23 +1,18 @@
 // These tests break each rule in `State.rules` on purpose. The routes never do, so nothing else
 // would notice if a rule were weakened or removed.
-import ./discharge { Outcome }
+import ./discharge { Discharge, Sample }
 
 const depot = Site { name: "Depot", owner: "ann", technicians: ["bo"] }
 
 fn test_at(site: Str, string: Name = "A") -> Private<Test> {
   start = Moment.epoch()
-  outcome = Outcome {
-    started_at: start,
-    ended_at: start,
-    temperature: 25,
-    delivered: 0,
-    corrected: 0,
-    grade: :replace,
-  }
+  setup = Setup { rate_minutes: 60, end_volts: 1.75, interval_seconds: 60 }
+  outcome = Discharge(setup, Sample { at: start, temperature: 25, volts: [1.7] }).outcome()
+    else panic("its first sample ends it")
 
   Private(site, Test {
     string,
-    setup: Setup { rate_minutes: 60, end_volts: 1.75, interval_seconds: 60 },
+    setup,
     report: Report { outcome, end_line: 2, jar_count: 1, jars_below_end: 1, weakest: [] },
     recording: attachments.fake_file(),
     uploaded_by: "bo",
