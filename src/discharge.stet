@@ -17,11 +17,11 @@ pub data Sample { at: Moment, temperature: Celsius, volts: List<Volts> }
 // Why a sample can't follow the one before it.
 pub type Break = not_later | gap
 
-spec fn has_low_jar(sample: Sample, setup: Setup) -> Bool {
+pub spec fn has_low_jar(sample: Sample, setup: Setup) -> Bool {
   any volts in sample.volts { volts < setup.end_volts }
 }
 
-spec fn follows(earlier: Sample, later: Sample, setup: Setup) -> Bool {
+pub spec fn follows(earlier: Sample, later: Sample, setup: Setup) -> Bool {
   0 < later.at.micros() - earlier.at.micros() <= setup.interval_seconds.units * 1_000
 }
 
@@ -30,7 +30,7 @@ pub type Discharge {
   pub readonly setup: Setup,
   first: Sample,
   pub readonly latest: Sample,
-  counted: ProofOnly<List<Sample>>,
+  pub readonly counted: ProofOnly<List<Sample>>,
 }
   claim @counted.size > 0 and @counted[0] == @first and @counted[@counted.size - 1] == @latest
   claim @first.at <= @latest.at
@@ -89,20 +89,21 @@ pub type Outcome {
 
 pub Outcome is store.Row, Equal
 
+// Whether this is the outcome of a test that ran from `first` to `end`.
+pub spec fn is_outcome_of(outcome: Outcome, setup: Setup, first: Sample, end: Sample) -> Bool {
+  lasted = end.at.micros() - first.at.micros()
+  outcome.started_at == first.at
+    and outcome.ended_at == end.at
+    and outcome.temperature == first.temperature
+    and capacity.is_rounded_down(outcome.delivered, lasted, setup.rate_minutes, 25)
+    and capacity.is_rounded_down(outcome.corrected, lasted, setup.rate_minutes, first.temperature)
+    and outcome.grade == capacity.grade(outcome.corrected)
+}
+
 // Returns none if the test hasn't ended.
 pub fn Discharge.outcome(self) -> Outcome? {
   claim (result is not none) == has_low_jar(@latest, @setup)
-  claim if result is some(outcome) {
-    lasted = @latest.at.micros() - @first.at.micros()
-    outcome.started_at == @first.at
-      and outcome.ended_at == @latest.at
-      and outcome.temperature == @first.temperature
-      and capacity.is_rounded_down(outcome.delivered, lasted, @setup.rate_minutes, 25)
-      and capacity.is_rounded_down(
-        outcome.corrected, lasted, @setup.rate_minutes, @first.temperature,
-      )
-      and outcome.grade == capacity.grade(outcome.corrected)
-  }
+  claim if result is some(outcome) { is_outcome_of(outcome, @setup, @first, @latest) }
 
   if not @has_ended() { return none }
   lasted = @latest.at - @first.at

@@ -7,7 +7,9 @@ import error
 import streams
 import time
 import ./capacity { Celsius, Degrees }
-import ./discharge { Break, Discharge, Outcome, Sample, Setup, Volts }
+import ./discharge {
+  follows, has_low_jar, is_outcome_of, Break, Discharge, Outcome, Sample, Setup, Volts,
+}
 import ./jars { Jar }
 
 const max_jars = 1_000
@@ -47,25 +49,61 @@ pub data Report {
   weakest: List<Jar>,
 }
 
+// The samples that `grade` has read so far, in order.
+spec fn samples_read() -> [Sample] { Rows.next_sample.calls.filter_map(call => call.result) }
+
+// Whether each sample follows the one before with no gap, and none comes after a low jar.
+spec fn is_unbroken(samples: [Sample], setup: Setup) -> Bool {
+  every i in 1..samples.size {
+    follows(samples[i - 1], samples[i], setup) and not has_low_jar(samples[i - 1], setup)
+  }
+}
+
+spec fn jars_in(sample: Sample, names: [Text]) -> [Jar] {
+  range_list(0, min(names.size, sample.volts.size))
+    .map(i => Jar { name: names[i], volts: sample.volts[i] })
+}
+
+// Whether the report counts and ranks the jars as they were in `end`.
+spec fn has_jars_of(report: Report, setup: Setup, names: [Text], end: Sample) -> Bool {
+  report.jar_count == names.size == end.volts.size
+    and report.jars_below_end == end.volts.count(volts => volts < setup.end_volts)
+    and jars.are_weakest(report.weakest, jars_in(end, names))
+}
+
+spec fn was_unreadable() -> Bool { Rows.read_header failed _ or Rows.next_sample failed _ }
+
 // Holds one line at a time, and reads no line after the test's end. So whatever a logger wrote
 // while it was being unhooked can't get a recording refused.
 pub fn grade(setup: Setup, source: fn() -> List<u8>? fails error.Error) -> Report {
-  var rows = Rows()
-  if not rows.next(source) { fail Refusal { line: 1, reason: :bad_header } }
-  names = rows.jar_names()
+  // A recording is refused exactly when a line up to its end is unreadable or missing, or a sample
+  // there follows a gap or is out of order.
+  claim fails == (was_unreadable() or not is_unbroken(samples_read(), setup))
 
+  // Nothing more is read after a refusal, or after a sample that has a low jar.
+  claim before Rows.next {
+    not was_unreadable()
+      and is_unbroken(samples_read(), setup)
+      and every sample in samples_read() { not has_low_jar(sample, setup) }
+  }
+
+  // The last sample that's read has a low jar. It ends the time that's credited, and the weakest
+  // jars are its lowest.
+  claim if succeeds {
+    samples_read().last() is some(end)
+      and has_low_jar(end, setup)
+      and is_outcome_of(result.outcome, setup, samples_read()[0], end)
+      and any Rows.read_header returned names { has_jars_of(result, setup, names, end) }
+  }
+
+  var rows = Rows()
+  names = rows.read_header(source)
   var discharge = Discharge(setup, rows.next_sample(names.size, source))
   loop {
+    invariant discharge.setup == setup and discharge.counted == samples_read()
+
     if discharge.outcome() is some(outcome) {
-      at_end =
-        List.filled_by(names.size, i => Jar { name: names[i], volts: discharge.latest.volts[i] })
-      return Report {
-        outcome,
-        end_line: rows.lines.number,
-        jar_count: names.size,
-        jars_below_end: at_end.count(jar => jar.volts < setup.end_volts),
-        weakest: jars.weakest(at_end),
-      }
+      return Report(setup, outcome, rows.lines.number, names, discharge.latest)
     }
 
     sample = rows.next_sample(names.size, source)
@@ -75,6 +113,21 @@ pub fn grade(setup: Setup, source: fn() -> List<u8>? fails error.Error) -> Repor
         :not_later => :out_of_order
       })
     }
+  }
+}
+
+fn Report.new(setup: Setup, outcome: Outcome, end_line: Int, names: [Text], end: Sample) -> Report {
+  require names.size == end.volts.size
+  claim result.outcome == outcome and has_jars_of(result, setup, names, end)
+
+  at_end = List.filled_by(names.size, i => Jar { name: names[i], volts: end.volts[i] })
+  prove at_end == jars_in(end, names)
+  Report {
+    outcome,
+    end_line,
+    jar_count: names.size,
+    jars_below_end: end.volts.count(volts => volts < setup.end_volts),
+    weakest: jars.weakest(at_end),
   }
 }
 
@@ -106,8 +159,9 @@ fn Rows.next(edit self, source: fn() -> List<u8>? fails error.Error) -> Bool {
   }
 }
 
-// Reads the current row as the header.
-fn Rows.jar_names(self) -> List<Text> {
+// Returns the jars' names.
+fn Rows.read_header(edit self, source: fn() -> List<u8>? fails error.Error) -> List<Text> {
+  if not @next(source) { fail Refusal { line: 1, reason: :bad_header } }
   cells = @parser.row.map(cell => Text(cell.trim()))
   leading = cells.first_items(leading_columns.size).map(cell => cell.lower_ascii())
   if leading != leading_columns or cells.size == leading.size { fail @refusal(:bad_header) }
@@ -123,6 +177,16 @@ fn Rows.next_sample(
   jar_count: Int,
   source: fn() -> List<u8>? fails error.Error,
 ) -> Sample {
+  // Each reading comes from its own column of the row.
+  claim if succeeds {
+    row = @parser.row
+    row.size == 2 + jar_count
+      and result.volts.size == jar_count
+      and time.parse(row[0].trim()) == result.at
+      and Degrees.read(row[1].trim()) == result.temperature
+      and every i in 0..jar_count { Volts.read(row[2 + i].trim()) == result.volts[i] }
+  }
+
   if not @next(source) { fail @refusal(:no_end) }
   cells = @parser.row
   if cells.size != leading_columns.size + jar_count { fail @refusal(:wrong_width) }
