@@ -45,6 +45,11 @@ test "no bytes after the end change the result" (tail: List<u8>) {
   expect grade_bytes(concat([whole, tail])) == grade_bytes(whole)
 }
 
+test "nor does a line after the end that's too long, or a quote that's never closed" {
+  tail = each("2".repeat(300_000), "\"2,2\n")
+  expect grade_bytes(whole + tail, each(4_096, 1 << 20)) == grade_bytes(whole)
+}
+
 test "a bad header is refused" {
   (text, reason) = each(
     ("", Reason.bad_header),
@@ -81,40 +86,94 @@ test "a bad sample before the end is refused, with its line" {
   expect refusal_of("{start}{line}\n") == Refusal { line: 3, reason }
 }
 
-// One row of a generated recording. A pause of 61 s is a gap, and 1,749 mV ends the test.
+// One row of a generated recording. A pause of 61 s is a gap, and under 1,750 mV ends the test. A
+// row that isn't worn has its readings raised by 3 mV, so that many recordings run for a while.
 type Pause = Int where 55 <= it <= 61
-type Millivolts = Int where 1_749 <= it <= 1_756
+type Millivolts = Int where 1_747 <= it <= 1_756
 type WholeDegrees = Int where -40 <= it <= 60
-data Row { pause: Pause, degrees: WholeDegrees, millivolts: [Millivolts; 2] }
+type JarCount = Int where 1 <= it <= 5
 
-// SPEC.md and README.md, done the slow way: the capacity in tenths, or none if it's refused.
-fn modeled_tenths(rows: [Row], rate_minutes: Int) -> Int? {
-  end = try rows.find_where(row => row.millivolts.any(millivolts => millivolts < 1_750))
-  pauses = rows[1..end + 1].map(row => Int(row.pause))
-  if pauses.any(pause => pause > 60) { return none }
+data Row {
+  pause: Pause,
+  degrees: WholeDegrees,
+  millivolts: [Millivolts; 5],
+  is_worn: Bool,
+  follows_blank_line: Bool,
+}
 
-  expected_ms = rate_minutes * 60 * (1_000 + 6 * (rows[0].degrees - 25))
+fn Row.readings(self, jar_count: JarCount) -> List<Int> {
+  @millivolts[..jar_count].map(millivolts => millivolts + if @is_worn { 0 } else { 3 })
+}
+
+fn as_csv(rows: [Row], jar_count: JarCount) -> Text {
+  var text = "time,temperature_c", at = Moment.epoch()
+  for jar in 0..jar_count { text.add(",J{jar}") }
+  for row in rows {
+    at += Duration.from_seconds(row.pause)
+    if row.follows_blank_line { text.add("\n") }
+    text.add("\n{at},{row.degrees}")
+    for millivolts in row.readings(jar_count) { text.add(",1.{millivolts - 1_000}") }
+  }
+
+  text + "\n"
+}
+
+// The line that the last of these rows is on.
+fn last_line(rows: [Row]) -> Int { 1 + rows.size + rows.count(row => row.follows_blank_line) }
+
+// The rest is SPEC.md, README.md and NOTES.md, done the slow way.
+fn modeled_tenths(seconds: Int, rate_minutes: Int, degrees: Int) -> Int {
+  expected_ms = rate_minutes * 60 * (1_000 + 6 * (degrees - 25))
   var tenths = 0
-  while (tenths + 1) * expected_ms <= pauses.sum() * 1_000 * 1_000 { tenths += 1 }
+  while (tenths + 1) * expected_ms <= seconds * 1_000 * 1_000 { tenths += 1 }
   tenths
 }
 
-test "grading matches a plain model" (rows: List<Row>) {
-  var text = Text(header), at = Moment.epoch()
-  for row in rows {
-    at += Duration.from_seconds(row.pause)
-    text.add("{at},{row.degrees},1.{row.millivolts[0] - 1_000},1.{row.millivolts[1] - 1_000}\n")
+fn modeled_weakest(readings: [Int]) -> List<Jar> {
+  var ranked = List<Jar>()
+  for millivolts in 1_740..1_760 {
+    for jar, reading in readings {
+      if reading == millivolts {
+        ranked.push(Jar { name: "J{jar}", volts: Volts.units(reading * 1_000) })
+      }
+    }
   }
 
-  tenths = modeled_tenths(rows, 2) else {
-    expect refusal_of(text)?.reason is some(:gap | :no_end)
+  ranked.first_items(3)
+}
+
+test "grading matches a plain model" (rows: List<Row>, jar_count: JarCount) {
+  text = as_csv(rows, jar_count)
+  end = rows.find_where(row => row.readings(jar_count).any(millivolts => millivolts < 1_750))
+  counted = if end is some(at) { rows[..at + 1] } else { rows[..] }
+  for at in 1..counted.size {
+    if counted[at].pause > 60 {
+      expect refusal_of(text) == Refusal { line: last_line(rows[..at + 1]), reason: :gap }
+      return
+    }
+  }
+
+  if end is none {
+    expect refusal_of(text) == Refusal { line: last_line(rows), reason: :no_end }
     return
   }
 
-  outcome = grade_bytes(text).outcome
-  expect outcome.corrected.units == tenths
-  expect outcome.grade
+  report = grade_bytes(text)
+  seconds = counted[1..].sum(row => Int(row.pause))
+  tenths = modeled_tenths(seconds, 2, rows[0].degrees)
+  expect report.outcome.corrected.units == tenths
+  expect report.outcome.grade
     == if tenths < 800 { Grade.replace } else if tenths < 900 { :watch } else { :pass }
+  expect report.outcome.delivered.units == modeled_tenths(seconds, 2, 25)
+  expect report.outcome.temperature.units == rows[0].degrees * 1_000_000
+  expect report.outcome.started_at.seconds() == rows[0].pause
+  expect report.outcome.ended_at.seconds() == rows[0].pause + seconds
+
+  at_end = counted[counted.size - 1].readings(jar_count)
+  expect report.end_line == last_line(counted)
+  expect report.jar_count == jar_count
+  expect report.jars_below_end == at_end.count(millivolts => millivolts < 1_750)
+  expect report.weakest == modeled_weakest(at_end)
 }
 
 test "a damaged recording is graded or refused, and never panics" (at: u8, byte: u8) {
