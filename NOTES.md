@@ -23,6 +23,9 @@ SPEC.md leaves these open. Each has the answer that the program uses today.
    180, gives thousands of percent and a pass.
 8. **Who may sign up?** Anyone who can reach the server, and any member may create sites. An owner can
    add any member as a technician, without asking them.
+9. **What if a logger's times are finer than a microsecond?** Its recording is refused, as one with
+   over-precise volts is. Dropping the extra digits could hide a gap or lift a grade, if only by
+   nanoseconds. Extra zeros are fine.
 
 ## Rules that must always hold
 1. A test ends at the first sample in which any one jar is below the end voltage, and nothing that
@@ -46,8 +49,8 @@ SPEC.md leaves these open. Each has the answer that the program uses today.
 - A jar that's exactly at the end voltage doesn't end the test. If one is below it in the first
   sample, the capacity is 0.0%. Capacity can be over 100%.
 - Up to the end, a recording is refused if a time isn't later than the one before, a cell is empty or
-  isn't a number, a number has over six decimal places, or a temperature is outside −40 to 60 °C.
-  Blank lines are skipped. Whatever follows the end is kept, but isn't read.
+  isn't a number, a number or a time's seconds need over six decimal places, or a temperature is
+  outside −40 to 60 °C. Blank lines are skipped. Whatever follows the end is kept, but isn't read.
 - Every column after `temperature_c` is a jar, and needs a name of its own.
 - The weakest jars are ranked by their volts at the end, and a tie goes to the earlier column.
   `jars_below_end` counts all that were below the end voltage, which may be more than the three.

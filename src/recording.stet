@@ -25,7 +25,7 @@ pub table Reason  | message: Literal {
   bad_header      | "the header must be time, temperature_c, and then a column for each jar"
   bad_jar_name    | "each jar needs a name of its own, of 1 to 100 bytes"
   wrong_width     | "it doesn't have one cell for each column"
-  bad_time        | "the time must be like 2027-01-05T09:00:00Z, with a zone or an offset"
+  bad_time        | "the time must be like 2027-01-05T09:00:00Z, with a zone and to at most 1 µs"
   bad_temperature | "the temperature must be -40 to 60 °C, with at most six decimal places"
   bad_voltage     | "each voltage must be a number with at most six decimal places"
   out_of_order    | "its time isn't later than the previous sample's"
@@ -191,11 +191,22 @@ fn Rows.next_sample(
   cells = @parser.row
   if cells.size != leading_columns.size + jar_count { fail @refusal(:wrong_width) }
 
-  at = time.parse(cells[0].trim()) else fail @refusal(:bad_time)
+  at = read_time(cells[0].trim()) else fail @refusal(:bad_time)
   degrees = Degrees.read(cells[1].trim()) else fail @refusal(:bad_temperature)
   temperature = Celsius.of(degrees) else fail @refusal(:bad_temperature)
   volts = cells[leading_columns.size..].map(
     cell => Volts.read(cell.trim()) else fail @refusal(:bad_voltage)
   )
   Sample { at, temperature, volts }
+}
+
+const digits = ascii_set("0123456789")
+
+// `time.parse` would drop whatever is finer than a microsecond, which could hide a gap or lift a
+// grade.
+fn read_time(text: Str) -> Moment? {
+  fraction = text.bytes.cut('.').1 else []
+  places = fraction[..fraction.skip(0, digits)]
+  if places.size > 6 and places[6..].any(digit => digit != '0') { return none }
+  time.parse(text)
 }

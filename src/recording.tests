@@ -86,6 +86,22 @@ test "a bad sample before the end is refused, with its line" {
   expect refusal_of("{start}{line}\n") == Refusal { line: 3, reason }
 }
 
+test "a time that's finer than a microsecond is refused, since rounding it could flatter a string" {
+  // This is a gap, by 900 ns.
+  expect refusal_of(start + "2027-01-05T09:01:00.0000009Z,25,2,1.7\n")
+    == Refusal { line: 3, reason: :bad_time }
+
+  // This falls just short of 80%.
+  short = whole
+    .replace("09:01:45Z", "09:01:36Z")
+    .replace("09:00:00Z", each("09:00:00.0000009Z", "10:00:00.0000000001+01:00"))
+  expect refusal_of(short) == Refusal { line: 2, reason: :bad_time }
+
+  expect grade_bytes(
+    whole.replace("45Z", each("45.000001Z", "45.000001000+00:00"))
+  ).outcome.ended_at == time.parse("2027-01-05T09:01:45.000001Z")
+}
+
 // One row of a generated recording. A pause of 61 s is a gap, and under 1,750 mV ends the test. A
 // row that isn't worn has its readings raised by 3 mV, so that many recordings run for a while.
 type Pause = Int where 55 <= it <= 61
