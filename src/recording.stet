@@ -144,12 +144,23 @@ fn Rows.refusal(self, reason: Reason) -> Refusal { Refusal { line: @lines.number
 
 // Moves to the next line that isn't blank, or returns false if there's none.
 fn Rows.next(edit self, source: fn() -> List<u8>? fails error.Error) -> Bool {
+  // It never passes over a row, or a line that isn't CSV.
+  claim before csv.LineReader.add_line {
+    every csv.LineReader.add_line returned earlier { earlier is :need_input }
+  }
+
+  claim if succeeds {
+    result == (csv.LineReader.add_line returned :row)
+      and csv.LineReader.add_line never returned :invalid(_)
+  }
+
   loop {
     has_line = @lines.next(() => source()) catch streams.LineTooLong(long) {
       fail Refusal { line: long.number, reason: :too_long }
     }
 
     if not has_line { return false }
+    if @lines.line().trim().is_empty() { continue }
     match @parser.add_line(@lines.line_with_ending()) {
       :row => return true
       :need_input => if @parser.is_mid_row() { fail @refusal(:bad_csv) }

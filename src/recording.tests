@@ -41,6 +41,13 @@ test "the usual variations of CSV are read alike" {
   expect grade_bytes(variation) == grade_bytes(whole)
 }
 
+test "a blank line is skipped, even if it has spaces, but a row of empty cells is refused" {
+  blank = each("", "\r", "  ", " \t\r")
+  report = grade_bytes(whole.replace("\n", "\n{blank}\n"))
+  expect report.outcome == grade_bytes(whole).outcome and report.end_line == 7
+  expect refusal_of("{start},,,\n") == Refusal { line: 3, reason: :bad_time }
+}
+
 test "no bytes after the end change the result" (tail: List<u8>) {
   expect grade_bytes(concat([whole, tail])) == grade_bytes(whole)
 }
