@@ -6,6 +6,7 @@ import csv
 import error
 import streams
 import time
+import server/store
 import ./capacity { Celsius, Degrees }
 import ./discharge {
   follows, has_low_jar, is_outcome_of, Break, Discharge, Outcome, Sample, Setup, Volts,
@@ -41,12 +42,25 @@ pub fn Refusal.error(self) -> error.Error {
 }
 
 // `end_line` is where the last sample that counts is in the file, and `weakest` is as of then.
-pub data Report {
-  outcome: Outcome,
-  end_line: Int,
-  jar_count: Int,
-  jars_below_end: Int,
-  weakest: List<Jar>,
+pub type Report {
+  pub readonly outcome: Outcome,
+  pub readonly end_line: Int,
+  pub readonly jar_count: Int,
+  pub readonly jars_below_end: Int,
+  pub readonly weakest: List<Jar>,
+}
+
+pub Report is store.Row, Equal
+
+// Whether the capacities follow from the report's times and temperature at this rate, and its
+// weakest jar is below this end voltage.
+pub spec fn agrees_with(report: Report, setup: Setup) -> Bool {
+  outcome = report.outcome
+  lasted = outcome.ended_at.micros() - outcome.started_at.micros()
+  capacity.is_rounded_down(outcome.delivered, lasted, setup.rate_minutes, 25)
+    and capacity.is_rounded_down(outcome.corrected, lasted, setup.rate_minutes, outcome.temperature)
+    and report.weakest.size > 0
+    and report.weakest[0].volts < setup.end_volts
 }
 
 // The samples that `grade` has read so far, in order.
@@ -95,6 +109,9 @@ pub fn grade(setup: Setup, source: fn() -> List<u8>? fails error.Error) -> Repor
       and is_outcome_of(result.outcome, setup, samples_read()[0], end)
       and any Rows.read_header returned names { has_jars_of(result, setup, names, end) }
   }
+
+  // This is the part of that which a saved test can be held to, without its samples.
+  claim if succeeds { agrees_with(result, setup) }
 
   var rows = Rows()
   names = rows.read_header(source)

@@ -4,7 +4,7 @@ import server/private_rows { Private }
 import server/saved_state { Tx }
 import server/store
 import ./discharge { Setup }
-import ./recording { Report }
+import ./recording { agrees_with, Report }
 
 // A name that a person chooses, for a site or a string.
 pub type Name = Text where 1 <= it.size <= 100 and not it.is_blank(), "must be 1 to 100 bytes"
@@ -24,13 +24,31 @@ SiteIndexes is store.Indexes<Text, Site> {
 }
 
 // A graded test of one string, with the recording that it was graded from.
-pub data Test {
+pub type Test {
+  pub readonly string: Name,
+  pub readonly setup: Setup,
+  pub readonly report: Report,
+  pub readonly recording: attachments.File,
+  pub readonly uploaded_by: Text,  // a member's id
+  pub readonly uploaded_at: Moment,
+}
+  // The store also tests this of each one that it reads, so a new formula needs a new version of
+  // this type.
+  claim agrees_with(@report, @setup)
+
+pub Test is store.Row, Equal
+
+// Makes a test that's uploaded by this change.
+pub fn Test.new(
+  tx: Tx,
   string: Name,
   setup: Setup,
   report: Report,
   recording: attachments.File,
-  uploaded_by: Text,  // a member's id
-  uploaded_at: Moment,
+) -> Test {
+  proved require agrees_with(report, setup)
+
+  Test { string, setup, report, recording, uploaded_by: tx.user_id, uploaded_at: tx.now }
 }
 
 // Two uploads with the same key are one form that was sent twice.

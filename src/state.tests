@@ -1,23 +1,15 @@
 // These tests break each rule in `State.rules` on purpose. The routes never do, so nothing else
 // would notice if a rule were weakened or removed.
-import ./discharge { Discharge, Sample }
 
 const depot = Site { name: "Depot", owner: "ann", technicians: ["bo"] }
 
-fn test_at(site: Str, string: Name = "A") -> Private<Test> {
-  start = Moment.epoch()
-  setup = Setup { rate_minutes: 60, end_volts: 1.75, interval_seconds: 60 }
-  outcome = Discharge(setup, Sample { at: start, temperature: 25, volts: [1.7] }).outcome()
-    else panic("its first sample ends it")
+const hour_rate = Setup { rate_minutes: 60, end_volts: 1.75, interval_seconds: 60 }
 
-  Private(site, Test {
-    string,
-    setup,
-    report: Report { outcome, end_line: 2, jar_count: 1, jars_below_end: 1, weakest: [] },
-    recording: attachments.fake_file(),
-    uploaded_by: "bo",
-    uploaded_at: start,
-  })
+fn test_at(site: Str, string: Name = "A") -> Private<Test> {
+  var unread: List<u8>? = copy "time,temperature_c,J1\n2027-01-05T09:00:00Z,25,1.7\n".bytes
+  report = recording.grade(hour_rate, () => unread.take()) catch _ { panic("it can be graded") }
+  tx = saved_state.fake_tx("bo", Moment.epoch())
+  Private(site, Test(tx, string, hour_rate, report, attachments.fake_file()))
 }
 
 // Returns whether the rules let `user_id` make this edit. Ann owns a depot that has one test, and

@@ -13,7 +13,7 @@ import ./access
 import ./capacity { RateMinutes }
 import ./discharge { EndVolts, IntervalSeconds, Seconds, Setup, Volts }
 import ./pages
-import ./recording { Refusal, Report }
+import ./recording { agrees_with, Refusal, Report }
 import ./state { database, Name, Test }
 import ./views { TestView }
 
@@ -92,6 +92,8 @@ fn field<T: Owned>(fields: multipart.Fields, name: Str, rule: Literal, parse: fn
 }
 
 fn grade(setup: Setup, edit spool: Spool) -> Report {
+  claim if succeeds { agrees_with(result, setup) }
+
   var at: Size = 0
   recording.grade(setup, () => next_chunk(edit spool, edit at)) catch Refusal(refusal) {
     fail refusal.error()
@@ -114,6 +116,8 @@ fn save(
   report: Report,
   edit spool: Spool,
 ) -> Saved {
+  proved require agrees_with(report, declared.setup)
+
   var at: Size = 0
   attachments.create(
     rules.caller(caller),
@@ -124,15 +128,7 @@ fn save(
     database,
     (state, tx, file) => {
       viewer = access.viewer_for(state, caller, site)  // They may have been removed meanwhile.
-      test = Test {
-        string: declared.string,
-        setup: declared.setup,
-        report,
-        recording: file,
-        uploaded_by: tx.user_id,
-        uploaded_at: tx.now,
-      }
-
+      test = Test(tx, declared.string, declared.setup, report, file)
       if state.find_repeated(site, test) is some(first_id) {
         first = viewer.test(state, first_id)
         return Saved { view: views.of_test(site, first_id, first), is_new: false }
