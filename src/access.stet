@@ -3,6 +3,7 @@
 import error
 import server/http { SignedIn }
 import server/private_rows { Private, Reader }
+import server/saved_state { Tx }
 import ./state { Site, State, Test }
 
 pub type Role = owner | technician
@@ -16,12 +17,24 @@ pub fn role_at(site: Site, member: Str) -> Role {
 pub check Viewer { pub readonly site: Site, role: Role, reader: Reader }
 
 // Anyone else gets 404, as if the site didn't exist.
+fn admit(state: State, member: Str, site_id: Str) -> Viewer {
+  site = error.found(state.site_of(member, site_id))
+  Viewer { role: role_at(site, member), site, reader: private_rows.read_as(site_id) }
+}
+
 pub fn viewer_for(state: State, caller: SignedIn<Text>, site_id: Str) -> Viewer {
   claim succeeds == (state.site_of(caller.id, site_id) is not none)
   claim if succeeds { result.reader.owner == site_id }
 
-  site = error.found(state.site_of(caller.id, site_id))
-  Viewer { role: role_at(site, caller.id), site, reader: private_rows.read_as(site_id) }
+  admit(state, caller.id, site_id)
+}
+
+// The same inside a change, for the member whom `State.rules` holds to account for it.
+pub fn writer_for(state: State, tx: Tx, site_id: Str) -> Viewer {
+  claim succeeds == (state.site_of(tx.user_id, site_id) is not none)
+  claim if succeeds { result.reader.owner == site_id }
+
+  admit(state, tx.user_id, site_id)
 }
 
 pub fn Viewer.site_to_manage(self) -> Site {

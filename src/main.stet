@@ -20,7 +20,7 @@ import ./uploads
 
 // A saved test can only be read for someone whom its site admits. That takes this claim, and those
 // in access.stet and on `State.site_of`.
-claim never uses private_rows.read_as except [access.viewer_for]
+claim never uses private_rows.read_as except [access.viewer_for, access.writer_for]
 
 // The store is told to hold each site to 16 GiB of recordings. No test could fill that, so
 // main.tests tries the quota at a smaller size.

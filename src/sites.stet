@@ -22,7 +22,7 @@ data SiteSummary is Json { id: Text, name: Text, role: Role }
 fn create(caller: SignedIn<Text>, request: Request, new: Named) -> Response {
   database.write(request, caller, (state, tx) => {
     id = tx.new_id()
-    state.put_site(id, Site { name: new.name, owner: tx.user_id })
+    state.add_site(id, Site { name: new.name, owner: tx.user_id })
     Created(SiteSummary { id, name: new.name, role: :owner }).respond()
   })
 }
@@ -62,7 +62,7 @@ fn show(caller: SignedIn<Text>, site: Str) -> SiteDetails {
 
 fn add_technician(caller: SignedIn<Text>, request: Request, site: Str, wanted: Named) -> Response {
   database.write(request, caller, (state, tx) => {
-    var managed = access.viewer_for(state, caller, site).site_to_manage()
+    var managed = access.writer_for(state, tx, site).site_to_manage()
     member = tx.members.by_name(wanted.name)
       else fail error.new(422, "nobody has signed up with that name", code: "no_such_member")
     if managed.admits(member.id) {
@@ -77,7 +77,7 @@ fn add_technician(caller: SignedIn<Text>, request: Request, site: Str, wanted: N
 
 fn remove_technician(caller: SignedIn<Text>, request: Request, site: Str, id: Str) -> Response {
   database.write(request, caller, (state, tx) => {
-    var managed = access.viewer_for(state, caller, site).site_to_manage()
+    var managed = access.writer_for(state, tx, site).site_to_manage()
     _ = managed.technicians.remove(error.found(managed.technicians.find(id)))
     state.put_site(site, managed)
     tx.allow_when_full()

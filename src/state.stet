@@ -105,6 +105,7 @@ pub fn State.sites_of(self, member: Str, cursor: Str, limit: Int) -> store.Page<
   @sites.all_with_key(it => it.person, member).page(cursor, limit, (id, site) => (id, site))
 }
 
+pub fn State.add_site(edit self, id: Str, take site: Site) { @sites.insert(id, site) }
 pub fn State.put_site(edit self, id: Str, take site: Site) { @sites.put(id, site) }
 
 // Returns the id of the site's test that has the same string, setup and recording, if there is one.
@@ -131,16 +132,25 @@ pub State is saved_state.Stored {
 
     by_owner = sites.all_old_rows(before.sites, site => site.owner == tx.user_id)
       and sites.all_new_values(before.sites, site => site.owner, id => id == tx.user_id)
-    tx.guard_rule("only its owner creates or changes a site", by_owner)
+    kept_by_owner = tx.keeps_rule("only its owner creates or changes a site", by_owner)
+    proved require kept_by_owner
+
+    // Its tests would be lost with it.
+    sites_stay = sites.all_changes(before.sites, (_, _, new) => new is not none)
+    kept_sites_stay = tx.keeps_rule("a site is never removed", sites_stay)
+    proved require kept_sites_stay
 
     are_fixed = tests.all_old_rows(before.tests, _ => false)
-    tx.guard_rule("a test is never changed or removed", are_fixed)
+    kept_are_fixed = tx.keeps_rule("a test is never changed or removed", are_fixed)
+    proved require kept_are_fixed
 
     by_site_people = tests.all_changes(before.tests, ((site_id, _), _, new) => {
       new?.owner == site_id and before.sites.get(site_id) is some(site) and site.admits(tx.user_id)
     })
 
-    tx.guard_rule("only a site's owner and technicians add its tests", by_site_people)
+    kept_by_site_people =
+      tx.keeps_rule("only a site's owner and technicians add its tests", by_site_people)
+    proved require kept_by_site_people
 
     // A request may go over a quota, so these have messages, which are sent with a 409.
     site_count = sites.count_by(it => it.person, tx.user_id)

@@ -31,6 +31,11 @@ test "only its owner creates or changes a site" {
   expect not is_allowed("bo", state => state.put_site("yard", depot))
 }
 
+test "a site keeps its owner, and is never removed" {
+  expect not is_allowed("ann", state => state.put_site("depot", Site { ..depot, owner: "bo" }))
+  expect not is_allowed("ann", state => state.sites.remove("depot"))
+}
+
 test "a member who has 10,000 sites creates no more" {
   expect is_allowed("ann", state => for i in 1..10_000 { state.put_site("{i}", depot) })
   expect not is_allowed("ann", state => for i in 1..10_001 { state.put_site("{i}", depot) })

@@ -127,7 +127,7 @@ fn save(
     () => next_chunk(edit spool, edit at),
     database,
     (state, tx, file) => {
-      viewer = access.viewer_for(state, caller, site)  // They may have been removed meanwhile.
+      viewer = access.writer_for(state, tx, site)  // They may have been removed meanwhile.
       test = Test(tx, declared.string, declared.setup, report, file)
       if state.find_repeated(site, test) is some(first_id) {
         first = viewer.test(state, first_id)
