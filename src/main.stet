@@ -14,13 +14,15 @@ import ./access
 import ./accounts
 import ./history
 import ./pages
+import ./privacy
 import ./sites
 import ./state { database }
 import ./uploads
 
-// A saved test can only be read for someone whom its site admits. That takes this claim, and those
-// in access.stet and on `State.site_of`.
+// A saved test can only be read for someone whom its site admits. That takes these claims, and
+// those in access.stet and on `State.site_of`.
 claim never uses private_rows.read_as except [access.viewer_for, access.writer_for]
+claim never uses private_rows.Private.read_for_index except [state.TestIndexes.add_keys]
 
 // The store is told to hold each site to 16 GiB of recordings. No test could fill that, so
 // main.tests tries the quota at a smaller size.

@@ -284,6 +284,30 @@ test "nobody outside a site can tell that it has a test" with scenarios {
   })
 }
 
+test "nobody outside a site can tell that it exists" with scenarios {
+  set_time_limit(5m)
+  two_worlds.run(with_server, worlds => {
+    (ann, bo) = (sign_up("ann"), sign_up("bo"))
+    _ = worlds.secretly(owner: ann, outsiders: [bo], () => ann.post("/sites", `{"name":"Depot"}`))
+  })
+}
+
+test "a cursor from another site's history shows nothing of that site" with scenarios {
+  with_server(() => {
+    people = [sign_up("ann"), sign_up("bo")]
+    sites = people.map(owner => new_site(owner, "Depot"))
+    for i in 0..2 {
+      for year in [2025, 2026] { _ = upload(people[i], sites[i], "S{i}", run_in(year)) }
+    }
+
+    // The store ignores a cursor from another range, and starts at the first page.
+    for i in 0..2 {
+      foreign = people[1 - i].get("{sites[1 - i]}/tests?limit=1").text_at("next")
+      expect listed(people[i].get("{sites[i]}/tests?from={foreign}")) == ["S{i} 2025", "S{i} 2026"]
+    }
+  })
+}
+
 test "a repeated form adds nothing, but one with other settings is graded anew" with scenarios {
   with_server(() => {
     ann = sign_up("ann")
