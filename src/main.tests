@@ -157,6 +157,41 @@ test "a form with a missing or bad field is refused" with scenarios {
   })
 }
 
+test "a form's fields are taken up to their limits, and refused past them" with scenarios {
+  with_server(() => {
+    ann = sign_up("ann")
+    site = new_site(ann, "Depot")
+    for (name, form) in [
+      ("string", fields("é".repeat(50) + "A")),
+      ("rate_minutes", fields("A", rate_minutes: "100001")),
+      ("rate_minutes", fields("A", rate_minutes: "2.5")),
+      ("end_volts", fields("A", end_volts: "100.000001")),
+      ("end_volts", fields("A", end_volts: "1.7500001")),
+      ("end_volts", fields("A") + [:field("end_volts", "1.5")]),
+      ("interval_seconds", fields("A", interval_seconds: "86400.001")),
+      ("interval_seconds", fields("A", interval_seconds: "59.9999")),
+    ] {
+      refused = post_form(ann, site, form + file(passing))
+      expect refused.status() == 400 and refused.text_at("field") == name
+    }
+
+    // The store works a capacity out again as it reads it, so these also have to outlast a restart.
+    for (form, degrees, end, percent) in [
+      (fields("A", "1", "0.000001", "0.001"), 25, "05T09:00:00.001", "0.0"),
+      (fields("B", "1", "1.75", "86400"), -40, "06T09:00:00", "236065.5"),
+      (fields("é".repeat(50), "100000", "100", "86400"), 60, "06T09:00:00", "1.1"),
+    ] {
+      recording = "time,temperature_c,J1\n2027-01-05T09:00:00Z,{degrees},100\n2027-01-{end}Z,25,0\n"
+      expect post_form(ann, site, form + file(recording)).json_at("corrected_percent") == percent
+    }
+
+    saved = ann.get("{site}/tests")
+    power_loss()
+    start([])
+    expect saved.int_at("tests.size") == 3 and ann.get("{site}/tests").body == saved.body
+  })
+}
+
 test "a technician who's removed during an upload adds nothing" with scenarios {
   with_server(() => {
     (ann, bo) = (sign_up("ann"), sign_up("bo"))

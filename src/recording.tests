@@ -80,6 +80,8 @@ test "a bad sample before the end is refused, with its line" {
     ("2027-01-05T09:00:00Z,25,2,2", :out_of_order),
     ("2027-01-05T09:01:00,25,2,2", :bad_time),
     ("2027-01-05T09:01:00Z,77,2,2", :bad_temperature),
+    ("2027-01-05T09:01:00Z,60.000001,2,2", :bad_temperature),
+    ("2027-01-05T09:01:00Z,-40.000001,2,2", :bad_temperature),
     ("2027-01-05T09:01:00Z,25,,1.7", :bad_voltage),
     ("2027-01-05T09:01:00Z,25,NaN,2", :bad_voltage),
     ("2027-01-05T09:01:00Z,25,2,1.7499999", :bad_voltage),
@@ -91,6 +93,15 @@ test "a bad sample before the end is refused, with its line" {
   )
 
   expect refusal_of("{start}{line}\n") == Refusal { line: 3, reason }
+}
+
+test "a jar's name may have 100 bytes, and a line 256 KiB with its ending" {
+  name = "é".repeat(50)
+  expect grade_bytes(whole.replace(",B", ",{name}")).weakest[0].name == name
+
+  last = "2027-01-05T09:01:00Z,25,2,1.7"
+  expect refusal_of("{start}{last.pad_end(262_143)}\n") is none
+  expect refusal_of("{start}{last.pad_end(262_144)}\n") == Refusal { line: 3, reason: :too_long }
 }
 
 test "a time that's finer than a microsecond is refused, since rounding it could flatter a string" {
