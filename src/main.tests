@@ -323,7 +323,9 @@ test "nobody outside a site can tell that it exists" with scenarios {
   set_time_limit(5m)
   two_worlds.run(with_server, worlds => {
     (ann, bo) = (sign_up("ann"), sign_up("bo"))
-    _ = worlds.secretly(owner: ann, outsiders: [bo], () => ann.post("/sites", `{"name":"Depot"}`))
+    site =
+      worlds.secretly(owner: ann, outsiders: [bo], () => ann.post("/sites", `{"name":"Depot"}`))
+    expect upload(bo, "/sites/{site.text_at("id")}", "A").status() == 404
   })
 }
 
