@@ -248,6 +248,8 @@ test "a large upload to a full disk saves nothing, and works once there's room" 
 
 fn run_in(year: Int) -> Text { passing.replace("2027", "{year}") }
 
+expect uploads.max_bytes_per_site == 17_179_869_184  // 16 GiB
+
 fn serve_with_room_for_two() -> u8 {
   serve(2 * passing.size) catch failure { panic("the server failed: {failure}") }
   0
@@ -545,6 +547,16 @@ test "a test's JSON has each of its figures, in the upload's reply, alone and in
     expect reply.body == expected
     expect ann.get("{site}/tests/{id}").body == expected
     expect ann.get("{site}/tests").json_at("tests.0") == expected
+  })
+}
+
+test "a test's row in the sheet has each of its figures" with scenarios {
+  with_server(() => {
+    ann = sign_up("ann")
+    site = new_site(ann, "Depot")
+    _ = upload(ann, site, "A", cold_and_worn)
+    expect csv.rows(ann.get("{site}/history.csv").body, ',')[1][3..13].join(",")
+      == "watch,83.0,77.7,14.5,3,1.75,60,6,4,J4 (1.62 V); J6 (1.7 V); J5 (1.73 V)"
   })
 }
 
