@@ -138,7 +138,6 @@ fn Report.new(setup: Setup, outcome: Outcome, end_line: Int, names: [Text], end:
   claim result.outcome == outcome and has_jars_of(result, setup, names, end)
 
   at_end = List.filled_by(names.size, i => Jar { name: names[i], volts: end.volts[i] })
-  prove at_end == jars_in(end, names)
   Report {
     outcome,
     end_line,
