@@ -9,7 +9,8 @@ SPEC.md leaves these open. Each has the answer that the program uses today.
    battery's rating tables, which the form doesn't have.
 2. **Which correction, and which thresholds?** The reference is 25 °C, with 0.6% for each degree, and
    the grades change at 90% and 80%. Those are common values for lead-acid, and no maker's table is
-   used. A battery engineer should confirm them, above all for rates under an hour.
+   used. A battery engineer should confirm them, above all for rates under an hour. Saved tests
+   are held to them too, so a change has to say what becomes of the grades that were already given.
 3. **Which temperature?** The first sample's, since jars follow the room slowly and a load bank warms
    the room during the test.
 4. **Where is the sample interval declared?** In the form. Nothing limits it by the rate, and the end
@@ -26,6 +27,9 @@ SPEC.md leaves these open. Each has the answer that the program uses today.
 9. **What if a logger's times are finer than a microsecond?** Its recording is refused, as one with
    over-precise volts is. Dropping the extra digits could hide a gap or lift a grade, if only by
    nanoseconds. Extra zeros are fine.
+10. **What if a recording is cut off in its last cell?** A last line needs no line ending, so 1.95 that's
+    cut to 1 is read as 1 V. It ends the test and names a sound jar, where a refusal might be better.
+    Requiring a line ending would catch that, but would refuse some whole files.
 
 ## Rules that must always hold
 1. A test ends at the first sample in which any one jar is below the end voltage, and nothing that
@@ -56,7 +60,8 @@ SPEC.md leaves these open. Each has the answer that the program uses today.
   `jars_below_end` counts all that were below the end voltage, which may be more than the three.
 - In the sheet, a name that a spreadsheet would run or convert has a ' before it.
 - A form may have 256 MiB, and take two hours to send. A recording may have 1,000 jars and 256 KiB in
-  a line, and a name 100 bytes. The rate is 1 to 100,000 whole minutes, the end voltage is at most
-  100 V, and the interval is 1 ms to a day.
+  a line with its ending, and a name 100 bytes. The rate is 1 to 100,000 whole minutes, the end
+  voltage is at most 100 V, and the interval is 1 ms to a day. A field that's sent twice is refused.
 - A site may have 200 technicians, 20,000 tests and 16 GiB of recordings. A member may have eight
-  uploads under way, and can't create a site once they're at 10,000.
+  uploads under way, and can't create a site once they're at 10,000. A recording that doesn't fit its
+  site's room gets 403, but a repeated form takes no room and still gets its first test.

@@ -57,21 +57,48 @@ percent,** and nothing is rounded before that. From 90.0% the string passes, fro
 watched, and below 80.0% it's replaced. NOTES.md has the questions behind these choices.
 
 ## What's proved, checked and tested
-Proved, for any samples:
-- A test has a result exactly when a sample has a jar below the end voltage, and no later sample
-  changes that result.
-- Up to the end, a sample is refused exactly when it follows a gap or isn't later than the one before.
+**Proved of grading,** for any recording, from the samples that are read out of it:
+- The test ends at the first sample with a jar below the end voltage, and no later line is read.
+- A recording is refused exactly when, up to its end, the reader refuses or runs out of lines, or a
+  sample follows a gap or isn't later than the one before. A refusal ends the grading.
 - Capacity is the formula's exact value rounded down, and the grade follows from it by the thresholds.
   At 25 °C or more, a string that lasts under 90% of its time never passes. At 25 °C or less, one
   that lasts for all of it always does.
-- The three jars that are picked from a sample are its lowest, in order.
+- The weakest jars are the three lowest in the sample that ended the test, in order, and
+  `jars_below_end` is the count of that sample's jars that are below the end voltage.
+- Each of a sample's readings comes from its own column, and no row that the CSV parser gives is
+  skipped.
 
-It's also proved that a saved test is only opened for its site's owner or technicians, taking the
-sign-in and the store on trust.
+Those proofs stop at the reader. Which text it accepts, the values and jar names that it reads from
+that text, line numbers, a refusal's reason and the order of jars that tie are only tested, mostly
+against a plain model.
 
-Checked on every change to the data: a test is never changed or removed, only a site's people add its
-tests, only its owner changes a site, and the quotas hold.
+**Proved of saved data,** for every route:
+- A test's grade follows from its corrected capacity. Both capacities follow from the times,
+  temperature and rate that are saved with it, and its weakest jar is below its end voltage. This is
+  also checked as each test is read from disk.
+- A test is never changed or removed, and only its site's owner and technicians add one. Only its
+  owner changes a site, and no site is removed. These are also checked on every change.
+- Two uploads have the same key for spotting a repeated form exactly when their site, string,
+  settings and recording's hash all match. Finding the first test by that key is only tested.
 
-Only tested: reading the form and the CSV into samples, stopping at a refused one, taking the weakest
-jars from the last, and what the JSON, the sheet and the pages show. So is keeping each grade with its
-recording through crashes, disk faults, retries and simultaneous uploads.
+**Proved of privacy:**
+- A saved test is only opened for its site's owner or technicians. The store's indexes hold its
+  string, start, settings and hash outside that protection.
+- The check that admits someone to a site refuses an outsider just as if the site didn't exist.
+- Looking up one test gives the same answer whatever tests there are at sites that the caller isn't at.
+
+That each route makes that check first, and that lists, sheets and uploads tell an outsider nothing,
+is only tested, by running the server with and without a secret. Nothing covers how long a reply takes.
+
+The proofs take the sign-in, the store and Stet's other libraries on trust. Most say nothing of a
+request that panics.
+
+**Checked at run time:** the quotas of sites, technicians and tests, on every change, and a site's
+quota of recordings, as each is saved. That quota is proved to be set to 16 GiB, and is tested at a
+few hundred bytes.
+
+**Only tested:** reading the form, its limits, that a valid request is accepted, and what the JSON,
+the sheet and the pages show. So is that a test's recording is the one that was graded, and that both
+are kept through crashes, disk faults, retries and simultaneous uploads. The two hours that a form
+may take aren't tested.
