@@ -101,6 +101,9 @@ pub fn grade(setup: Setup, source: fn() -> List<u8>? fails error.Error) -> Repor
       and every sample in samples_read() { not has_low_jar(sample, setup) }
   }
 
+  // Every row that's read is the header or a sample.
+  claim if succeeds { Rows.next.calls.size == 1 + samples_read().size }
+
   // The last sample that's read has a low jar. It ends the time that's credited, and the weakest
   // jars are its lowest.
   claim if succeeds {
@@ -118,6 +121,7 @@ pub fn grade(setup: Setup, source: fn() -> List<u8>? fails error.Error) -> Repor
   var discharge = Discharge(setup, rows.next_sample(names.size, source))
   loop {
     invariant discharge.setup == setup and discharge.counted == samples_read()
+    invariant Rows.next.calls.size == 1 + samples_read().size
 
     if discharge.outcome() is some(outcome) {
       return Report(setup, outcome, rows.lines.number, names, discharge.latest)
