@@ -215,3 +215,9 @@ test "a damaged recording is graded or refused, and never panics" (at: u8, byte:
   bytes[Int(at) % bytes.size] = byte
   _ = refusal_of(bytes)
 }
+
+test "a recording that's cut off inside its last reading doesn't condemn a sound jar" {
+  // The logger was writing 1.95.
+  cut = "{header}2027-01-05T09:00:00Z,25,2.10,2.10\n2027-01-05T09:01:00Z,25,2.00,{each("1", "1.")}"
+  expect refusal_of(cut) is some(Refusal { line: 3, .. })
+}
