@@ -221,3 +221,24 @@ test "a recording that's cut off inside its last reading doesn't condemn a sound
   cut = "{header}2027-01-05T09:00:00Z,25,2.10,2.10\n2027-01-05T09:01:00Z,25,2.00,{each("1", "1.")}"
   expect refusal_of(cut) is some(Refusal { line: 3, .. })
 }
+
+type FewRows = List<Row> where it.size <= 5
+
+fn report_of(bytes: [u8]) -> Report? {
+  grade_bytes(bytes) catch Refusal(_) { return none }
+}
+
+test "wherever a recording is cut, it's refused or it gets the whole one's report" (
+  rows: FewRows,
+  jar_count: JarCount,
+) {
+  bytes = as_csv(rows, jar_count).replace("\n", each("\n", "\r\n")).into_bytes()
+  uncut = report_of(bytes)
+  for size in 0..bytes.size {
+    report = report_of(bytes[..size])
+    expect report is none or report == uncut
+  }
+
+  // A last line that's whole needs no ending, unless it's the only sample.
+  if rows.size > 1 { expect report_of(bytes.trim_end()) == uncut }
+}
