@@ -27,9 +27,10 @@ SPEC.md leaves these open. Each has the answer that the program uses today.
 9. **What if a logger's times are finer than a microsecond?** Its recording is refused, as one with
    over-precise volts is. Dropping the extra digits could hide a gap or lift a grade, if only by
    nanoseconds. Extra zeros are fine.
-10. **What if a recording is cut off in its last cell?** A last line needs no line ending, so 1.95 that's
-    cut to 1 is read as 1 V. It ends the test and names a sound jar, where a refusal might be better.
-    Requiring a line ending would catch that, but would refuse some whole files.
+10. **Should a last line need its line ending?** Only if its last reading looks cut off, because it has
+    fewer decimal places than an earlier one of that jar, or there's no earlier one. That misses a
+    cut if all of the earlier ones were as short, as when 1.76 is cut to 1.7 after 2.1 and 1.9. Always
+    requiring a line ending would catch that too, but would refuse many more whole files.
 
 ## Rules that must always hold
 1. A test ends at the first sample in which any one jar is below the end voltage, and nothing that

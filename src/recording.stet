@@ -29,6 +29,7 @@ pub table Reason  | message: Literal {
   bad_time        | "the time must be like 2027-01-05T09:00:00Z, with a zone and to at most 1 µs"
   bad_temperature | "the temperature must be -40 to 60 °C, with at most six decimal places"
   bad_voltage     | "each voltage must be a number with at most six decimal places"
+  cut_off         | "its last voltage looks cut off. If it's whole, add a line ending after it"
   out_of_order    | "its time isn't later than the previous sample's"
   gap             | "the time since the previous sample is longer than the declared interval"
   no_end          | "the recording stops before any jar is below the end voltage"
@@ -151,7 +152,8 @@ fn Report.new(setup: Setup, outcome: Outcome, end_line: Int, names: [Text], end:
   }
 }
 
-type Rows { lines: streams.LineReader, parser: csv.LineReader }
+// `most_places` is the most decimal places that the last jar has had in a sample so far.
+type Rows { lines: streams.LineReader, parser: csv.LineReader, most_places: Int? = none }
 
 fn Rows.new() -> Rows {
   Rows {
@@ -228,8 +230,22 @@ fn Rows.next_sample(
   volts = cells[leading_columns.size..].map(
     cell => Volts.read(cell.trim()) else fail @refusal(:bad_voltage)
   )
+
+  @check_not_cut(decimal_places(cells[cells.size - 1].trim()))
   Sample { at, temperature, volts }
 }
+
+// A file that's cut off in its last cell can leave a number, such as 1 for 1.95, which would end
+// the test on a sound jar. But a whole file may lack its last line ending too. So without one, the
+// last reading has to be written as fully as that jar's earlier ones.
+fn Rows.check_not_cut(edit self, places: Int) {
+  is_whole =
+    @lines.line_with_ending().ends_with("\n") or (@most_places is some(most) and places >= most)
+  if not is_whole { fail @refusal(:cut_off) }
+  @most_places = max(places, @most_places else 0)
+}
+
+fn decimal_places(number: Str) -> Int { number.cut('.').1?.size else 0 }
 
 const digits = ascii_set("0123456789")
 

@@ -219,7 +219,18 @@ test "a damaged recording is graded or refused, and never panics" (at: u8, byte:
 test "a recording that's cut off inside its last reading doesn't condemn a sound jar" {
   // The logger was writing 1.95.
   cut = "{header}2027-01-05T09:00:00Z,25,2.10,2.10\n2027-01-05T09:01:00Z,25,2.00,{each("1", "1.")}"
-  expect refusal_of(cut) is some(Refusal { line: 3, .. })
+  expect refusal_of(cut) == Refusal { line: 3, reason: :cut_off }
+}
+
+test "if a logger drops trailing zeros, a short last reading needs its line ending" {
+  short = """
+    {header}2027-01-05T09:00:00Z,25,2.1,2.08
+    2027-01-05T09:01:00Z,25,2,1.9
+    2027-01-05T09:02:00Z,25,1.9,1.7
+    """
+
+  expect refusal_of(short) == Refusal { line: 4, reason: :cut_off }
+  expect refusal_of(short + each("\n", "4")) is none
 }
 
 type FewRows = List<Row> where it.size <= 5
