@@ -41,6 +41,23 @@ test "a member who has 10,000 sites creates no more" {
   expect not is_allowed("ann", state => for i in 1..10_001 { state.put_site("{i}", depot) })
 }
 
+// Whether Bo may create a site, if he owns some and Ann has made him a technician at others.
+fn may_create_site(owned: Int, added_to: Int) -> Bool {
+  own = Site { name: "Yard", owner: "bo" }
+  var before = State {}
+  for i in 0..owned { before.add_site("yard {i}", own) }
+  for i in 0..added_to { before.add_site("depot {i}", depot) }
+
+  var after = copy before, tx = saved_state.fake_tx("bo", Moment.epoch())
+  after.add_site("new", own)
+  saved_state.run_rules(before, after, edit tx)
+  tx.broken_rule is none
+}
+
+test "a stranger can't stop a member from creating sites, by adding them to 10,000" {
+  expect may_create_site(owned: 0, added_to: 10_000)
+}
+
 test "a site has at most 200 technicians" {
   count = each(200, 201)
   crowded = Site { ..depot, technicians: List.filled_by(count, i => "member {i}") }
