@@ -58,6 +58,12 @@ test "a stranger can't stop a member from creating sites, by adding them to 10,0
   expect may_create_site(owned: 0, added_to: 10_000)
 }
 
+test "whether a member may create a site depends only on how many they own" {
+  set_time_limit(2m)
+  (owned, added_to) = (each(0, 9_999, 10_000), each(0, 1, 10_001))
+  expect may_create_site(owned, added_to) == (owned < 10_000)
+}
+
 test "a site has at most 200 technicians" {
   count = each(200, 201)
   crowded = Site { ..depot, technicians: List.filled_by(count, i => "member {i}") }
