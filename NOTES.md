@@ -64,5 +64,6 @@ SPEC.md leaves these open. Each has the answer that the program uses today.
   a line with its ending, and a name 100 bytes. The rate is 1 to 100,000 whole minutes, the end
   voltage is at most 100 V, and the interval is 1 ms to a day. A field that's sent twice is refused.
 - A site may have 200 technicians, 20,000 tests and 16 GiB of recordings. A member may have eight
-  uploads under way, and can't create a site once they're at 10,000. A recording that doesn't fit its
-  site's room gets 403, but a repeated form takes no room and still gets its first test.
+  uploads under way, and own 10,000 sites. Sites where they're a technician don't count. A recording
+  that doesn't fit its site's room gets 403, but a repeated form takes no room and still gets its
+  first test.

@@ -14,10 +14,11 @@ pub data Site { name: Name, owner: Text, technicians: List<Text> = [] }
 
 pub fn Site.admits(self, member: Str) -> Bool { @owner == member or @technicians.has(member) }
 
-data SiteIndexes { person: store.Index<Text> }
+data SiteIndexes { owner: store.Index<Text>, person: store.Index<Text> }
 
 SiteIndexes is store.Indexes<Text, Site> {
   fn add_keys(edit self, _id: Text, site: Site) {
+    @owner.add(site.owner)
     @person.add(site.owner)
     for technician in site.technicians { @person.add(technician) }
   }
@@ -153,10 +154,9 @@ pub State is saved_state.Stored {
     proved require kept_by_site_people
 
     // A request may go over a quota, so these have messages, which are sent with a 409.
-    site_count = sites.count_by(it => it.person, tx.user_id)
     tx.guard_rule(
-      "a member who has 10,000 sites creates no more",
-      site_count <= max(10_000, before.sites.count_by(it => it.person, tx.user_id)),
+      "a member owns at most 10,000 sites",
+      sites.count_by(it => it.owner, tx.user_id) <= 10_000,
       message: "You have too many sites.",
     )
 
