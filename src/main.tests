@@ -312,6 +312,17 @@ test "a history is in order of string and test date, whatever the order of uploa
   })
 }
 
+test "a name that's pasted with a space doesn't hide a test from its string's history"
+    with scenarios {
+  with_server(() => {
+    ann = sign_up("ann")
+    site = new_site(ann, "Depot")
+    _ = upload(ann, site, "A ", run_in(2025))
+    _ = upload(ann, site, "A\u{a0}", run_in(2026))
+    expect listed(ann.get("{site}/tests?string={each("A", "A%20")}")) == ["A 2025", "A 2026"]
+  })
+}
+
 test "nobody outside a site can tell that it has a test" with scenarios {
   set_time_limit(5m)
   two_worlds.run(with_server, worlds => {
