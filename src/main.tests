@@ -323,6 +323,29 @@ test "a name that's pasted with a space doesn't hide a test from its string's hi
   })
 }
 
+// Each kind of space, including those that have no width.
+fn blanks() -> List<Text> {
+  chars = List.filled_by(0x10000, code => u32(code)).filter_map(code => Char.of(code))
+  chars.map(char => "{char}").filter(text => text.is_blank())
+}
+
+test "whatever blanks are around a string's name, it's the same string everywhere" with scenarios {
+  with_server(() => {
+    ann = sign_up("ann")
+    site = new_site(ann, "Depot")
+    first = upload(ann, site, "A 1")
+    sheet = ann.get("{site}/history.csv").body
+    for blank in blanks() {
+      name = "{blank}A 1 {blank}"
+      expect upload(ann, site, name).body == first.body
+      expect listed(ann.get("{site}/tests?string={name.percent_encode()}")) == ["A 1 2027"]
+      expect ann.get("{site}/history.csv?string={name.percent_encode()}").body == sheet
+    }
+
+    expect listed(ann.get("{site}/tests?string=A1")) == []
+  })
+}
+
 test "nobody outside a site can tell that it has a test" with scenarios {
   set_time_limit(5m)
   two_worlds.run(with_server, worlds => {

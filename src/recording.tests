@@ -41,6 +41,13 @@ test "the usual variations of CSV are read alike" {
   expect grade_bytes(variation) == grade_bytes(whole)
 }
 
+test "blanks around a jar's name aren't part of it" {
+  blank = each(" ", "\u{a0}", "\u{3000}", "\u{200b}")
+  expect grade_bytes(whole.replace(",B", ",{blank}B{blank}")) == grade_bytes(whole)
+  expect refusal_of(whole.replace(",B", each(",A{blank}", ",{blank}")))
+    == Refusal { line: 1, reason: :bad_jar_name }
+}
+
 test "a blank line is skipped, even if it has spaces, but a row of empty cells is refused" {
   blank = each("", "\r", "  ", " \t\r")
   report = grade_bytes(whole.replace("\n", "\n{blank}\n"))

@@ -88,6 +88,13 @@ test "only a site's owner and technicians add its tests" {
   expect not is_allowed("ann", state => state.tests.insert(("depot", "2"), test_at("yard")))
 }
 
+test "a test that was saved with blanks around its string's name is in that string's history" {
+  var state = State {}
+  state.tests.insert(("depot", "1"), test_at("depot", "A\u{a0}"))
+  state.tests.insert(("depot", "2"), test_at("depot", "A"))
+  expect state.history("depot", each("A", "A\u{a0}")).count() == 2
+}
+
 test "a site has at most 20,000 tests" {
   set_time_limit(2m)
   count = each(20_000, 20_001)
