@@ -47,7 +47,8 @@ SPEC.md leaves these open. Each has the answer that the program uses today.
 - A site's owner may upload too, and its technicians see all of its history. Anyone else gets 404.
 - A removed technician's tests stay. An upload of theirs that's under way is refused.
 - Accounts and sites can't be deleted or renamed, and a site keeps its owner.
-- A string exists once it has a test. Its name is trimmed, and upper and lower case differ.
+- A string exists once it has a test. Spaces of any kind around a string's or a jar's name are ignored,
+  in `?string=` too. Upper and lower case differ.
 - A history is in order of string, then of when each test began, and then of upload.
 - The same recording, sent again for the same string with the same settings, gets 200 and the first
   test. A new test gets 201. A refused recording isn't kept.

@@ -12,6 +12,7 @@ import ./discharge {
   follows, has_low_jar, is_outcome_of, Break, Discharge, Outcome, Sample, Setup, Volts,
 }
 import ./jars { Jar }
+import ./names { trim }
 
 const max_jars = 1_000
 const max_jar_name_bytes = 100
@@ -195,7 +196,7 @@ fn Rows.next(edit self, source: fn() -> List<u8>? fails error.Error) -> Bool {
 // Returns the jars' names.
 fn Rows.read_header(edit self, source: fn() -> List<u8>? fails error.Error) -> List<Text> {
   if not @next(source) { fail Refusal { line: 1, reason: :bad_header } }
-  cells = @parser.row.map(cell => Text(cell.trim()))
+  cells = @parser.row.map(cell => Text(trim(cell)))
   leading = cells.first_items(leading_columns.size).map(cell => cell.lower_ascii())
   if leading != leading_columns or cells.size == leading.size { fail @refusal(:bad_header) }
 

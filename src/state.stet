@@ -4,6 +4,7 @@ import server/private_rows { Private }
 import server/saved_state { Tx }
 import server/store
 import ./discharge { Setup }
+import ./names
 import ./recording { agrees_with, Report }
 
 // A name that a person chooses, for a site or a string.
@@ -70,13 +71,14 @@ pub proof fn only_a_repeat_shares_a_key(a: Test, a_site: Str, b: Test, b_site: S
       and a.setup == b.setup)
 }
 
-// `history` has a site's tests by string, and then by when they were run.
+// `history` has a site's tests by string, and then by when they were run. It trims the string's
+// name, since older tests may have been saved with blanks around it.
 pub data TestIndexes { history: store.Index<(Text, Text, Moment)>, upload: store.Index<UploadKey> }
 
 pub TestIndexes is store.Indexes<(Text, Text), Private<Test>> {
   fn add_keys(edit self, _key: (Text, Text), stored: Private<Test>) {
     test = stored.read_for_index(@history)
-    @history.add((stored.owner, test.string, test.report.outcome.started_at))
+    @history.add((stored.owner, names.trim(test.string), test.report.outcome.started_at))
     @upload.add_unique(test.upload_key(stored.owner))
   }
 }
@@ -121,7 +123,7 @@ pub type History =
 // A site's tests, or just one string's, by string and then oldest first.
 pub fn State.history(self, site: Str, string: Str?) -> History {
   all = @tests.all_by(it => it.history)
-  if string is some(only) { all.under((site, only)) } else { all.under(site) }
+  if string is some(only) { all.under((site, names.trim(only))) } else { all.under(site) }
 }
 
 pub State is saved_state.Stored {

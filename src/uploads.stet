@@ -12,6 +12,7 @@ import server/verbs { Verbs }
 import ./access
 import ./capacity { RateMinutes }
 import ./discharge { EndVolts, IntervalSeconds, Seconds, Setup, Volts }
+import ./names
 import ./pages
 import ./recording { agrees_with, Refusal, Report }
 import ./state { database, Name, Test }
@@ -62,7 +63,7 @@ fn read_form(request: Request, edit out: http.Stream, edit spool: Spool) -> Decl
 
   fields = form.finish()
   Declared {
-    string: field(fields, "string", "must be 1 to 100 bytes", text => Name.of(text)),
+    string: field(fields, "string", "must be 1 to 100 bytes", text => Name.of(names.trim(text))),
     setup: Setup {
       rate_minutes: field(
         fields,
