@@ -55,6 +55,11 @@ test "a blank line is skipped, even if it has spaces, but a row of empty cells i
   expect refusal_of("{start},,,\n") == Refusal { line: 3, reason: :bad_time }
 }
 
+test "a blank first line is skipped, with or without a byte-order mark" {
+  report = grade_bytes("{each("", "\u{feff}")}{each("", "\r", "  ", " \t\r")}\n{whole}")
+  expect report.outcome == grade_bytes(whole).outcome and report.end_line == 5
+}
+
 test "no bytes after the end change the result" (tail: List<u8>) {
   expect grade_bytes(concat([whole, tail])) == grade_bytes(whole)
 }
