@@ -183,7 +183,7 @@ fn Rows.next(edit self, source: fn() -> List<u8>? fails error.Error) -> Bool {
     }
 
     if not has_line { return false }
-    if @lines.line().trim().is_empty() { continue }
+    if is_blank(@lines.line()) { continue }
     match @parser.add_line(@lines.line_with_ending()) {
       :row => return true
       :need_input => if @parser.is_mid_row() { fail @refusal(:bad_csv) }
@@ -192,6 +192,9 @@ fn Rows.next(edit self, source: fn() -> List<u8>? fails error.Error) -> Bool {
     }
   }
 }
+
+// A file's first line may begin with a byte-order mark.
+fn is_blank(line: [u8]) -> Bool { (line.strip_prefix("\u{feff}") else line).trim().is_empty() }
 
 // Returns the jars' names.
 fn Rows.read_header(edit self, source: fn() -> List<u8>? fails error.Error) -> List<Text> {
