@@ -61,9 +61,10 @@ SPEC.md leaves these open. Each has the answer that the program uses today.
 - The weakest jars are ranked by their volts at the end, and a tie goes to the earlier column.
   `jars_below_end` counts all that were below the end voltage, which may be more than the three.
 - In the sheet, a name that a spreadsheet would run or convert has a ' before it.
-- A form may have 256 MiB, and take two hours to send. A recording may have 1,000 jars and 256 KiB in
-  a line with its ending, and a name 100 bytes. The rate is 1 to 100,000 whole minutes, the end
-  voltage is at most 100 V, and the interval is 1 ms to a day. A field that's sent twice is refused.
+- A form may have 256 MiB, and take two hours to send, with no pause of over a minute. A recording
+  may have 1,000 jars and 256 KiB in a line with its ending, and a name 100 bytes. The rate is 1 to
+  100,000 whole minutes, the end voltage is at most 100 V, and the interval is 1 ms to a day. A field
+  that's sent twice is refused.
 - A site may have 200 technicians, 20,000 tests and 16 GiB of recordings. A member may have eight
   uploads under way, and own 10,000 sites. Sites where they're a technician don't count. A recording
   that doesn't fit its site's room gets 403, but a repeated form takes no room and still gets its

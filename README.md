@@ -100,5 +100,4 @@ few hundred bytes.
 
 **Only tested:** reading the form, its limits, that a valid request is accepted, and what the JSON,
 the sheet and the pages show. So is that a test's recording is the one that was graded, and that both
-are kept through crashes, disk faults, retries and simultaneous uploads. The two hours that a form
-may take aren't tested.
+are kept through crashes, disk faults, retries and simultaneous uploads.

@@ -8,7 +8,7 @@ import tasks
 import server/access_test { Customer }
 import server/request_search
 import server/scenarios {
-  Reply, TestClient, anonymous, as_user, power_loss, set_disk_fault, start, wait,
+  Reply, TestClient, anonymous, as_user, power_loss, set_disk_fault, start, wait, write_bytes,
 }
 import server/two_worlds
 
@@ -205,6 +205,34 @@ test "a technician who's removed during an upload adds nothing" with scenarios {
 
     expect statuses == [404, 204]
     expect ann.get("{site}/tests").int_at("tests.size") == 0
+  })
+}
+
+// Sends a form's last bytes half a minute apart, and returns the reply. `with_slow_body` would
+// pause for so long that the server took the client to be gone.
+fn trickle_upload(client: TestClient, site: Str, minutes: Size) -> Text {
+  form = multipart.encode(fields("A") + file(passing)) catch _ { panic("it's a good form") }
+  var head =
+    "POST {site}/tests HTTP/1.1\r\nhost: 127.0.0.1\r\ncontent-type: {form.content_type}\r\n"
+  for (name, value) in client.headers { head.add("{name}: {value}\r\n") }
+  head.add("content-length: {form.body.size}\r\n\r\n")
+
+  slow_from = form.body.size - 2 * minutes
+  var reply = write_bytes("slow", concat([head, form.body[..slow_from]]), 30s).bytes()
+  for byte in form.body[slow_from..] {
+    if reply.is_empty() { reply = write_bytes("slow", [byte], 30s).bytes() }
+  }
+
+  reply.utf8_lossy()
+}
+
+test "a form may take two hours to send, and no longer" with scenarios {
+  with_server(() => {
+    ann = sign_up("ann")
+    site = new_site(ann, "Depot")
+    (minutes, status, saved) = each((119, 201, 1), (121, 504, 0))
+    expect trickle_upload(ann, site, minutes).starts_with("HTTP/1.1 {status} ")
+    expect ann.get("{site}/tests").int_at("tests.size") == saved
   })
 }
 
