@@ -68,10 +68,12 @@ watched, and below 80.0% it's replaced. NOTES.md has the questions behind these 
   `jars_below_end` is the count of that sample's jars that are below the end voltage.
 - Each of a sample's readings comes from its own column, and no row that the CSV parser gives is
   skipped.
+- What an upload passes on to be saved is the report that grading gave, with the settings that it was
+  graded by.
 
-Those proofs stop at the reader. Which text it accepts, the values and jar names that it reads from
-that text, line numbers, a refusal's reason and the order of jars that tie are only tested, mostly
-against a plain model.
+Those proofs stop at the reader. Which text it accepts, skips as blank or takes to be cut off, the
+values and jar names that it reads from that text, line numbers, a refusal's reason and the order of
+jars that tie are only tested, mostly against a plain model.
 
 **Proved of saved data,** for every route:
 - A test's grade follows from its corrected capacity. Both capacities follow from the times,
@@ -98,6 +100,7 @@ request that panics.
 quota of recordings, as each is saved. That quota is proved to be set to 16 GiB, and is tested at a
 few hundred bytes.
 
-**Only tested:** reading the form, its limits, that a valid request is accepted, and what the JSON,
-the sheet and the pages show. So is that a test's recording is the one that was graded, and that both
-are kept through crashes, disk faults, retries and simultaneous uploads.
+**Only tested:** reading the form, its limits, that a valid request is accepted, which tests are in a
+string's history, and what the JSON, the sheet and the pages show. So is that a test's recording is
+the one that was graded, and that both are kept through crashes, disk faults, retries and
+simultaneous uploads.

@@ -30,6 +30,11 @@ pub fn add_routes(edit router: http.Router<Text>) {
 }
 
 fn upload(caller: SignedIn<Text>, edit out: http.Stream, site: Str, request: Request) {
+  // Nothing is saved but the report that grading gave, and the settings that it was given.
+  claim before save(_, _, declared, report, _) {
+    any recording.grade(setup, _) returned graded { setup == declared.setup and graded == report }
+  }
+
   _ = access.viewer_for(database.state(), caller, site)  // Turn a stranger away before the body.
   wants_page = pages.is_from_browser(request)
   saved = slots.try_run(uploads_at_once, caller.id, () => {
