@@ -15,15 +15,19 @@ SPEC.md leaves these open. Each has the answer that the program uses today.
    the room during the test.
 4. **Where is the sample interval declared?** In the form. Nothing limits it by the rate, and the end
    is a sample, so a long interval can credit a string with up to one interval that it didn't last.
-   The history shows each test's interval.
+   Two samples three hours apart pass the 3-hour rate, even if the second reads 0.1 V. The history
+   shows each test's interval. The alternative is to limit it to a small share of the rate.
 5. **What if no jar ever falls below the end voltage?** The test has no end, so it's refused, even
    if it was stopped after the rated time.
 6. **Can a mistaken upload be withdrawn?** No. Uploading the recording again with the right settings
    adds a second test, and both stay in the history.
 7. **Should an implausible capacity be refused?** It isn't. A rate that's typed in hours, such as 3 for
-   180, gives thousands of percent and a pass.
+   180, turns a string that delivered 16.6% into a pass at 1000.0%, and that can't be withdrawn. The
+   alternative is to refuse anything over a ceiling, such as 200%.
 8. **Who may sign up?** Anyone who can reach the server, and any member may create sites. An owner can
-   add any member as a technician, without asking them.
+   add any member as a technician, without asking them, and a technician can't leave. So a stranger
+   can fill a member's list with sites, even under a real site's name, and can fill the disk, since
+   each site has its own quota. The alternative is invitations, and a quota for each owner.
 9. **What if a logger's times are finer than a microsecond?** Its recording is refused, as one with
    over-precise volts is. Dropping the extra digits could hide a gap or lift a grade, if only by
    nanoseconds. Extra zeros are fine.
@@ -31,6 +35,10 @@ SPEC.md leaves these open. Each has the answer that the program uses today.
     fewer decimal places than an earlier one of that jar, or there's no earlier one. That misses a
     cut if all of the earlier ones were as short, as when 1.76 is cut to 1.7 after 2.1 and 1.9. Always
     requiring a line ending would catch that too, but would refuse many more whole files.
+11. **What if a logger adds a column that isn't a jar?** It's read as one. A last column `load_on` that
+    holds 1 ends the test at once, with 0.0% and replace. The form could ask for the number of jars.
+12. **Should a re-upload mend a recording that the disk has damaged?** It doesn't. The download fails
+    with 503, and the same form gets 200 and the first test. Only a backup brings the file back.
 
 ## Rules that must always hold
 1. A test ends at the first sample in which any one jar is below the end voltage, and nothing that
