@@ -141,6 +141,60 @@ test "a recording with a gap is refused, and says where" with scenarios {
   })
 }
 
+// A recording with samples at these seconds, in which J2 falls below 1.75 V at the last.
+fn sampled_at(seconds: [Int], degrees: Int = 25) -> Text {
+  var text = "time,temperature_c,J1,J2\n"
+  for i, second in seconds {
+    j2 = if i == seconds.size - 1 { "1.70" } else { "2.00" }
+    text.add("{Moment.epoch() + Duration.from_seconds(second)},{degrees},2.00,{j2}\n")
+  }
+
+  text
+}
+
+fn each_minute_to(last: Size) -> Text {
+  sampled_at(List.filled_by(last + 1, minute => 60 * minute))
+}
+
+// An upload's reply in short, such as "201 pass 90.0" or "422 gap, line 4".
+fn verdict(reply: Reply) -> Text {
+  if reply.status() >= 400 {
+    return "{reply.status()} {reply.text_at("error")}, {reply.text_at("message").cut(':').0}"
+  }
+
+  "{reply.status()} {reply.text_at("grade")} {reply.json_at("corrected_percent")}"
+}
+
+test "a rate that's typed in hours doesn't pass a failed string" with scenarios {
+  with_server(() => {
+    ann = sign_up("ann")
+    site = new_site(ann, "Depot")
+    in_hours = post_form(ann, site, fields("A", rate_minutes: "3") + file(each_minute_to(30)))
+    expect verdict(in_hours) == "422 implausible_capacity, line 32"
+    expect in_hours.contains("1000.0%") and in_hours.contains("rate is in minutes")
+    expect listed(ann.get("{site}/tests")) == []
+
+    in_minutes = post_form(ann, site, fields("A", rate_minutes: "180") + file(each_minute_to(30)))
+    expect verdict(in_minutes) == "201 replace 16.6"
+  })
+}
+
+test "a capacity is graded up to 200.0%, once it's corrected and rounded" with scenarios {
+  with_server(() => {
+    ann = sign_up("ann")
+    site = new_site(ann, "Depot")
+    form = fields("A", rate_minutes: "60", interval_seconds: "3600")
+    for (recording, expected) in [
+      (sampled_at([0, 3600, 7200, 7203]), "201 pass 200.0"),
+      (sampled_at([0, 3600, 7200, 7204]), "422 implausible_capacity, line 5"),
+      (sampled_at([0, 3600, 7020], degrees: 20), "422 implausible_capacity, line 4"),
+      (sampled_at([0, 3600, 7200, 7380], degrees: 30), "201 pass 199.0"),
+    ] {
+      expect verdict(post_form(ann, site, form + file(recording))) == expected
+    }
+  })
+}
+
 test "a form with a missing or bad field is refused" with scenarios {
   with_server(() => {
     ann = sign_up("ann")
