@@ -116,7 +116,9 @@ pub fn grade(setup: Setup, source: fn() -> List<u8>? fails error.Error) -> Repor
   }
 
   // This is the part of that which a saved test can be held to, without its samples.
-  claim if succeeds { agrees_with(result, setup) }
+  claim if succeeds {
+    agrees_with(result, setup) and result.outcome.corrected <= 200
+  }
 
   var rows = Rows()
   names = rows.read_header(source)

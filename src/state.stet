@@ -50,6 +50,9 @@ pub fn Test.new(
 ) -> Test {
   proved require agrees_with(report, setup)
 
+  // This isn't a claim on the type, since older tests may be over it and still have to open.
+  proved require report.outcome.corrected <= 200
+
   Test { string, setup, report, recording, uploaded_by: tx.user_id, uploaded_at: tx.now }
 }
 

@@ -98,7 +98,9 @@ fn field<T: Owned>(fields: multipart.Fields, name: Str, rule: Literal, parse: fn
 }
 
 fn grade(setup: Setup, edit spool: Spool) -> Report {
-  claim if succeeds { agrees_with(result, setup) }
+  claim if succeeds {
+    agrees_with(result, setup) and result.outcome.corrected <= 200
+  }
 
   var at: Size = 0
   recording.grade(setup, () => next_chunk(edit spool, edit at)) catch Refusal(refusal) {
@@ -122,7 +124,7 @@ fn save(
   report: Report,
   edit spool: Spool,
 ) -> Saved {
-  proved require agrees_with(report, declared.setup)
+  proved require agrees_with(report, declared.setup) and report.outcome.corrected <= 200
 
   var at: Size = 0
   attachments.create(
