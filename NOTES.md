@@ -21,9 +21,8 @@ SPEC.md leaves these open. Each has the answer that the program uses today.
    if it was stopped after the rated time.
 6. **Can a mistaken upload be withdrawn?** No. Uploading the recording again with the right settings
    adds a second test, and both stay in the history.
-7. **Should an implausible capacity be refused?** It isn't. A rate that's typed in hours, such as 3 for
-   180, turns a string that delivered 16.6% into a pass at 1000.0%, and that can't be withdrawn. The
-   alternative is to refuse anything over a ceiling, such as 200%.
+7. **What if a rate in hours gives 200.0% or less?** It's graded. A string that lasts 4 minutes of its
+   180 deserves replace at 2.2%, and passes at 133.3% if its rate is typed as 3.
 8. **Who may sign up?** Anyone who can reach the server, and any member may create sites. An owner can
    add any member as a technician, without asking them, and a technician can't leave. So a stranger
    can fill a member's list with sites, even under a real site's name, and can fill the disk, since
@@ -50,6 +49,7 @@ SPEC.md leaves these open. Each has the answer that the program uses today.
 5. Every grade is backed by the recording that it came from, byte for byte, and neither is ever
    changed or lost.
 6. Only a site's owner and technicians see or add its tests, and only its owner chooses them.
+7. No new test is over 200.0%. Older ones may be, and stay as they are.
 
 ## Other rules
 - A site's owner may upload too, and its technicians see all of its history. Anyone else gets 404.
@@ -61,7 +61,7 @@ SPEC.md leaves these open. Each has the answer that the program uses today.
 - The same recording, sent again for the same string with the same settings, gets 200 and the first
   test. A new test gets 201. A refused recording isn't kept.
 - A jar that's exactly at the end voltage doesn't end the test. If one is below it in the first
-  sample, the capacity is 0.0%. Capacity can be over 100%.
+  sample, the capacity is 0.0%. Capacity can be over 100%, up to the limit.
 - Up to the end, a recording is refused if a time isn't later than the one before, a cell is empty or
   isn't a number, a number or a time's seconds need over six decimal places, or a temperature is
   outside −40 to 60 °C. Blank lines are skipped. Whatever follows the end is kept, but isn't read.

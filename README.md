@@ -56,6 +56,9 @@ T is the first sample's temperature in °C. **The exact value is rounded down to
 percent,** and nothing is rounded before that. From 90.0% the string passes, from 80.0% to 89.9% it's
 watched, and below 80.0% it's replaced. NOTES.md has the questions behind these choices.
 
+A grade is permanent, so one that the upload can't support is refused, with 422 and the end's line:
+- `implausible_capacity`, if the corrected capacity is over 200.0%, as when a rate is typed in hours.
+
 ## What's proved, checked and tested
 **Proved of grading,** for any recording, from the samples that are read out of it:
 - The test ends at the first sample with a jar below the end voltage, and no later line is read.

@@ -16,6 +16,9 @@ pub type Celsius = Degrees where -40 <= it <= 60
 pub type Percent = Decimal(1)
 pub type Grade = replace | watch | pass
 
+// No string delivers more than this, so a test that does was given the wrong rate.
+pub const max_plausible: Percent = 200
+
 const reference_temperature: Celsius = 25
 
 const micros_per_minute = 60_000_000
@@ -38,6 +41,12 @@ pub spec fn is_rounded_down(
 ) -> Bool {
   expected = rate * 60_000_000 * (850_000_000 + 6 * degrees.units)
   capacity.units * expected <= lasted_micros * 1_000_000_000_000 < (capacity.units + 1) * expected
+}
+
+// Whether the formula's exact value is at least this many tenths of a percent.
+pub spec fn reaches(tenths: Int, lasted_micros: Int, rate: Int, degrees: Celsius) -> Bool {
+  tenths * (rate * 60_000_000 * (850_000_000 + 6 * degrees.units))
+    <= lasted_micros * 1_000_000_000_000
 }
 
 pub fn corrected(lasted: Duration, rate: RateMinutes, temperature: Celsius) -> Percent {
@@ -79,4 +88,11 @@ pub proof fn a_sound_string_is_never_condemned(lasted: Duration, rate: RateMinut
   require lasted.micros() >= rate * 60_000_000, room <= 25
 
   claim grade(corrected(lasted, rate, room)) is :pass
+}
+
+// In any room, a rate that's typed in hours is caught if the string lasted a twentieth of its time.
+pub proof fn a_rate_in_hours_is_caught(lasted: Duration, hours: RateMinutes, room: Celsius) {
+  require lasted.micros() * 20 >= hours * 3_600_000_000
+
+  claim corrected(lasted, hours, room) > max_plausible
 }

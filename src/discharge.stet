@@ -25,6 +25,23 @@ pub spec fn follows(earlier: Sample, later: Sample, setup: Setup) -> Bool {
   0 < later.at.micros() - earlier.at.micros() <= setup.interval_seconds.units * 1_000
 }
 
+// Whether a test that ended at `samples[end]` would have a corrected capacity of this many tenths
+// of a percent, or more.
+spec fn reaches_by(samples: [Sample], end: Int, tenths: Int, setup: Setup) -> Bool {
+  0 <= end < samples.size
+    and capacity.reaches(
+      tenths,
+      samples[end].at.micros() - samples[0].at.micros(),
+      setup.rate_minutes,
+      samples[0].temperature,
+    )
+}
+
+// Whether a test of these samples is over 200.0%, once it's rounded down.
+pub spec fn is_implausible(samples: [Sample], setup: Setup) -> Bool {
+  reaches_by(samples, samples.size - 1, 2_001, setup)
+}
+
 // `counted` is every sample that counts toward the result.
 pub type Discharge {
   pub readonly setup: Setup,
@@ -104,6 +121,9 @@ pub spec fn is_outcome_of(outcome: Outcome, setup: Setup, first: Sample, end: Sa
 pub fn Discharge.outcome(self) -> Outcome? {
   claim (result is not none) == has_low_jar(@latest, @setup)
   claim if result is some(outcome) { is_outcome_of(outcome, @setup, @first, @latest) }
+  claim if result is some(outcome) {
+    (outcome.corrected > 200) == is_implausible(@counted, @setup)
+  }
 
   if not @has_ended() { return none }
   lasted = @latest.at - @first.at

@@ -232,12 +232,15 @@ test "a form's fields are taken up to their limits, and refused past them" with 
     // The store works a capacity out again as it reads it, so these also have to outlast a restart.
     for (form, degrees, end, percent) in [
       (fields("A", "1", "0.000001", "0.001"), 25, "05T09:00:00.001", "0.0"),
-      (fields("B", "1", "1.75", "86400"), -40, "06T09:00:00", "236065.5"),
+      (fields("B", "100000", "1.75", "86400"), -40, "06T09:00:00", "2.3"),
       (fields("é".repeat(50), "100000", "100", "86400"), 60, "06T09:00:00", "1.1"),
     ] {
       recording = "time,temperature_c,J1\n2027-01-05T09:00:00Z,{degrees},100\n2027-01-{end}Z,25,0\n"
       expect post_form(ann, site, form + file(recording)).json_at("corrected_percent") == percent
     }
+
+    longest = file(sampled_at([0, 86_400], degrees: -40))
+    expect post_form(ann, site, fields("C", "1", "1.75", "86400") + longest).contains("236065.5%")
 
     saved = ann.get("{site}/tests")
     power_loss()

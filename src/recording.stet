@@ -9,7 +9,8 @@ import time
 import server/store
 import ./capacity { Celsius, Degrees }
 import ./discharge {
-  follows, has_low_jar, is_outcome_of, Break, Discharge, Outcome, Sample, Setup, Volts,
+  follows, has_low_jar, is_implausible, is_outcome_of, Break, Discharge, Outcome, Sample, Setup,
+  Volts,
 }
 import ./jars { Jar }
 import ./names { trim }
@@ -21,26 +22,28 @@ const max_line_bytes = 256 << 10
 // The jars' columns come after these.
 const leading_columns: List<Text> = ["time", "temperature_c"]
 
-pub table Reason  | message: Literal {
-  bad_csv         | "it isn't a row of CSV in UTF-8"
-  too_long        | "it's over 256 KiB, or has more than 1,000 jars"
-  bad_header      | "the header must be time, temperature_c, and then a column for each jar"
-  bad_jar_name    | "each jar needs a name of its own, of 1 to 100 bytes"
-  wrong_width     | "it doesn't have one cell for each column"
-  bad_time        | "the time must be like 2027-01-05T09:00:00Z, with a zone and to at most 1 µs"
-  bad_temperature | "the temperature must be -40 to 60 °C, with at most six decimal places"
-  bad_voltage     | "each voltage must be a number with at most six decimal places"
-  cut_off         | "its last voltage looks cut off. If it's whole, add a line ending after it"
-  out_of_order    | "its time isn't later than the previous sample's"
-  gap             | "the time since the previous sample is longer than the declared interval"
-  no_end          | "the recording stops before any jar is below the end voltage"
+pub table Reason       | message: Literal {
+  bad_csv              | "it isn't a row of CSV in UTF-8"
+  too_long             | "it's over 256 KiB, or has more than 1,000 jars"
+  bad_header           | "the header must be time, temperature_c, and then a column for each jar"
+  bad_jar_name         | "each jar needs a name of its own, of 1 to 100 bytes"
+  wrong_width          | "it doesn't have one cell for each column"
+  bad_time             | "the time must be like 2027-01-05T09:00:00Z, with a zone and to at most 1 µs"
+  bad_temperature      | "the temperature must be -40 to 60 °C, with at most six decimal places"
+  bad_voltage          | "each voltage must be a number with at most six decimal places"
+  cut_off              | "its last voltage looks cut off. If it's whole, add a line ending after it"
+  out_of_order         | "its time isn't later than the previous sample's"
+  gap                  | "the time since the previous sample is longer than the declared interval"
+  no_end               | "the recording stops before any jar is below the end voltage"
+  implausible_capacity | "the rate is in minutes, and this one gives an implausible capacity"
 }
 
-// Why a recording can't be graded. Lines are counted from 1.
-pub data Refusal { line: Int, reason: Reason }
+// Why a recording can't be graded. Lines are counted from 1. `figures` ends the reason's message
+// with any numbers that it rests on.
+pub data Refusal { line: Int, reason: Reason, figures: error.Sentence = "" }
 
 pub fn Refusal.error(self) -> error.Error {
-  error.new(422, "line {@line}: {@reason.message}", code: "{@reason}")
+  error.new(422, "line {@line}: {@reason.message}{@figures}", code: "{@reason}")
 }
 
 // `end_line` is where the last sample that counts is in the file, and `weakest` is as of then.
@@ -93,8 +96,11 @@ spec fn was_unreadable() -> Bool { Rows.read_header failed _ or Rows.next_sample
 // while it was being unhooked can't get a recording refused.
 pub fn grade(setup: Setup, source: fn() -> List<u8>? fails error.Error) -> Report {
   // A recording is refused exactly when a line up to its end is unreadable or missing, or a sample
-  // there follows a gap or is out of order.
-  claim fails == (was_unreadable() or not is_unbroken(samples_read(), setup))
+  // there follows a gap or is out of order, or its capacity is implausible.
+  claim fails
+    == (was_unreadable()
+      or not is_unbroken(samples_read(), setup)
+      or is_implausible(samples_read(), setup))
 
   // Nothing more is read after a refusal, or after a sample that has a low jar.
   claim before Rows.next {
@@ -128,6 +134,11 @@ pub fn grade(setup: Setup, source: fn() -> List<u8>? fails error.Error) -> Repor
     invariant Rows.next.calls.size == 1 + samples_read().size
 
     if discharge.outcome() is some(outcome) {
+      if outcome.corrected > capacity.max_plausible {
+        tenths = outcome.corrected.units
+        fail rows.refusal(:implausible_capacity, " of {tenths / 10}.{tenths % 10}%")
+      }
+
       return Report(setup, outcome, rows.lines.number, names, discharge.latest)
     }
 
@@ -165,7 +176,9 @@ fn Rows.new() -> Rows {
   }
 }
 
-fn Rows.refusal(self, reason: Reason) -> Refusal { Refusal { line: @lines.number, reason } }
+fn Rows.refusal(self, reason: Reason, figures: error.Sentence = "") -> Refusal {
+  Refusal { line: @lines.number, reason, figures }
+}
 
 // Moves to the next line that isn't blank, or returns false if there's none.
 fn Rows.next(edit self, source: fn() -> List<u8>? fails error.Error) -> Bool {

@@ -1,13 +1,12 @@
-import ./capacity { Grade }
+import ./capacity { Grade, Percent, RateMinutes }
 
-const two_minute_rate = Setup { rate_minutes: 2, end_volts: 1.75, interval_seconds: 60 }
 const header = "time,temperature_c,A,B\n"
 const start = header + "2027-01-05T09:00:00Z,25,2.1,2.1\n"
 const whole = start + "2027-01-05T09:01:00Z,25,2.0,1.9\n2027-01-05T09:01:45Z,26,1.9,1.7\n"
 
-fn grade_bytes(bytes: [u8], chunk_size: Size = 4_096) -> Report {
+fn grade_bytes(bytes: [u8], chunk_size: Size = 4_096, rate_minutes: RateMinutes = 2) -> Report {
   var at: Size = 0
-  grade(two_minute_rate, () => {
+  grade(Setup { rate_minutes, end_volts: 1.75, interval_seconds: 60 }, () => {
     if at == bytes.size { return none }
     chunk = bytes[at..].first_items(chunk_size)
     at += chunk.size
@@ -15,8 +14,8 @@ fn grade_bytes(bytes: [u8], chunk_size: Size = 4_096) -> Report {
   })
 }
 
-fn refusal_of(bytes: [u8]) -> Refusal? {
-  _ = grade_bytes(bytes) catch Refusal(refusal) { return refusal }
+fn refusal_of(bytes: [u8], rate_minutes: RateMinutes = 2) -> Refusal? {
+  _ = grade_bytes(bytes, rate_minutes: rate_minutes) catch Refusal(refusal) { return refusal }
   none
 }
 
@@ -190,27 +189,35 @@ fn modeled_weakest(readings: [Int]) -> List<Jar> {
 
 test "grading matches a plain model" (rows: List<Row>, jar_count: JarCount) {
   text = as_csv(rows, jar_count)
+  rate = each(1, 2, 10)
+  refusal = refusal_of(text, rate)
   end = rows.find_where(row => row.readings(jar_count).any(millivolts => millivolts < 1_750))
   counted = if end is some(at) { rows[..at + 1] } else { rows[..] }
   for at in 1..counted.size {
     if counted[at].pause > 60 {
-      expect refusal_of(text) == Refusal { line: last_line(rows[..at + 1]), reason: :gap }
+      expect refusal == Refusal { line: last_line(rows[..at + 1]), reason: :gap }
       return
     }
   }
 
   if end is none {
-    expect refusal_of(text) == Refusal { line: last_line(rows), reason: :no_end }
+    expect refusal == Refusal { line: last_line(rows), reason: :no_end }
     return
   }
 
-  report = grade_bytes(text)
   seconds = counted[1..].sum(row => Int(row.pause))
-  tenths = modeled_tenths(seconds, 2, rows[0].degrees)
+  tenths = modeled_tenths(seconds, rate, rows[0].degrees)
+  if tenths > 2_000 {
+    expect (refusal?.line, refusal?.reason) == (last_line(counted), :implausible_capacity)
+    expect "{refusal?.figures else ""}" == " of {Percent.units(tenths)}%"
+    return
+  }
+
+  report = grade_bytes(text, rate_minutes: rate)
   expect report.outcome.corrected.units == tenths
   expect report.outcome.grade
     == if tenths < 800 { Grade.replace } else if tenths < 900 { :watch } else { :pass }
-  expect report.outcome.delivered.units == modeled_tenths(seconds, 2, 25)
+  expect report.outcome.delivered.units == modeled_tenths(seconds, rate, 25)
   expect report.outcome.temperature.units == rows[0].degrees * 1_000_000
   expect report.outcome.started_at.seconds() == rows[0].pause
   expect report.outcome.ended_at.seconds() == rows[0].pause + seconds
@@ -247,8 +254,9 @@ test "if a logger drops trailing zeros, a short last reading needs its line endi
 
 type FewRows = List<Row> where it.size <= 5
 
+// At this rate, so few rows aren't refused for the grade that they'd get.
 fn report_of(bytes: [u8]) -> Report? {
-  grade_bytes(bytes) catch Refusal(_) { return none }
+  grade_bytes(bytes, rate_minutes: 10) catch Refusal(_) { return none }
 }
 
 test "wherever a recording is cut, it's refused or it gets the whole one's report" (
