@@ -195,6 +195,44 @@ test "a capacity is graded up to 200.0%, once it's corrected and rounded" with s
   })
 }
 
+test "two samples three hours apart don't pass the 3-hour rate" with scenarios {
+  with_server(() => {
+    ann = sign_up("ann")
+    site = new_site(ann, "Depot")
+    sparse = file(sampled_at([0, 10_800]).replace("1.70", each("1.70", "0.10")))
+    refused = post_form(ann, site, fields("A", "180", interval_seconds: "10800") + sparse)
+    expect verdict(refused) == "422 too_coarse, line 3"
+    expect refused.contains("samples near the end must be closer together")
+
+    // The other refusals come first.
+    expect verdict(post_form(ann, site, fields("A", "3", interval_seconds: "10800") + sparse))
+      == "422 implausible_capacity, line 3"
+    expect verdict(post_form(ann, site, fields("A", "180") + sparse)) == "422 gap, line 3"
+    expect verdict(post_form(ann, site, fields("A", "3") + sparse)) == "422 gap, line 3"
+    expect listed(ann.get("{site}/tests")) == []
+  })
+}
+
+test "a last step of over 2% is refused only if the grade depends on it" with scenarios {
+  with_server(() => {
+    ann = sign_up("ann")
+    site = new_site(ann, "Depot")
+    form = fields("A", rate_minutes: "180", interval_seconds: "3600")
+    for (recording, expected) in [
+      (sampled_at([0, 3600, 7200, 9504, 9720]), "201 pass 90.0"),
+      (sampled_at([0, 3600, 7200, 9503, 9720]), "422 too_coarse, line 6"),
+      (sampled_at([0, 3600, 7200, 8640]), "422 too_coarse, line 5"),
+      (sampled_at([0, 3600, 7200]), "201 replace 66.6"),
+      (sampled_at([0, 3600, 7200, 8640, 9719]), "201 watch 89.9"),
+      (sampled_at([0, 3600, 7200, 9900, 10_800]), "201 pass 100.0"),
+      (sampled_at([0, 3600, 7200, 9900, 10_800], degrees: 30), "422 too_coarse, line 6"),
+      (sampled_at([0]), "201 replace 0.0"),
+    ] {
+      expect verdict(post_form(ann, site, form + file(recording))) == expected
+    }
+  })
+}
+
 test "a form with a missing or bad field is refused" with scenarios {
   with_server(() => {
     ann = sign_up("ann")
