@@ -42,6 +42,16 @@ pub spec fn is_implausible(samples: [Sample], setup: Setup) -> Bool {
   reaches_by(samples, samples.size - 1, 2_001, setup)
 }
 
+// Whether the last step is over 2% of the rated time, and takes the capacity up to 80% or 90%.
+pub spec fn owes_grade_to_long_step(samples: [Sample], setup: Setup) -> Bool {
+  end = samples.size - 1
+  end > 0
+    and (samples[end].at.micros() - samples[end - 1].at.micros()) * 100
+      > 2 * setup.rate_minutes * 60_000_000
+    and ((reaches_by(samples, end, 800, setup) and not reaches_by(samples, end - 1, 800, setup))
+      or (reaches_by(samples, end, 900, setup) and not reaches_by(samples, end - 1, 900, setup)))
+}
+
 // `counted` is every sample that counts toward the result.
 pub type Discharge {
   pub readonly setup: Setup,

@@ -9,8 +9,8 @@ import time
 import server/store
 import ./capacity { Celsius, Degrees }
 import ./discharge {
-  follows, has_low_jar, is_implausible, is_outcome_of, Break, Discharge, Outcome, Sample, Setup,
-  Volts,
+  follows, has_low_jar, is_implausible, is_outcome_of, owes_grade_to_long_step, Break, Discharge,
+  Outcome, Sample, Setup, Volts,
 }
 import ./jars { Jar }
 import ./names { trim }
@@ -119,6 +119,18 @@ pub fn grade(setup: Setup, source: fn() -> List<u8>? fails error.Error) -> Repor
       and has_low_jar(end, setup)
       and is_outcome_of(result.outcome, setup, samples_read()[0], end)
       and any Rows.read_header returned names { has_jars_of(result, setup, names, end) }
+  }
+
+  // No grade is owed to a long last step.
+  claim if succeeds { not owes_grade_to_long_step(samples_read(), setup) }
+
+  // In a room at 25 °C or more, a string only passes if every jar was seen to hold up at 88% of its
+  // time or later.
+  claim if succeeds and result.outcome.grade is :pass and result.outcome.temperature >= 25 {
+    any seen in samples_read() {
+      not has_low_jar(seen, setup)
+        and seen.at.micros() - samples_read()[0].at.micros() >= setup.rate_minutes * 52_800_000
+    }
   }
 
   // This is the part of that which a saved test can be held to, without its samples.
