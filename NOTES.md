@@ -13,10 +13,6 @@ SPEC.md leaves these open. Each has the answer that the program uses today.
    are held to them too, so a change has to say what becomes of the grades that were already given.
 3. **Which temperature?** The first sample's, since jars follow the room slowly and a load bank warms
    the room during the test.
-4. **Where is the sample interval declared?** In the form. Nothing limits it by the rate, and the end
-   is a sample, so a long interval can credit a string with up to one interval that it didn't last.
-   Two samples three hours apart pass the 3-hour rate, even if the second reads 0.1 V. The history
-   shows each test's interval. The alternative is to limit it to a small share of the rate.
 5. **What if no jar ever falls below the end voltage?** The test has no end, so it's refused, even
    if it was stopped after the rated time.
 6. **Can a mistaken upload be withdrawn?** No. Uploading the recording again with the right settings
@@ -49,7 +45,8 @@ SPEC.md leaves these open. Each has the answer that the program uses today.
 5. Every grade is backed by the recording that it came from, byte for byte, and neither is ever
    changed or lost.
 6. Only a site's owner and technicians see or add its tests, and only its owner chooses them.
-7. No new test is over 200.0%. Older ones may be, and stay as they are.
+7. No new test is over 200.0%, or owes its grade to a last step of over 2% of the rated time. Older
+   ones may, and stay as they are.
 
 ## Other rules
 - A site's owner may upload too, and its technicians see all of its history. Anyone else gets 404.
@@ -59,7 +56,9 @@ SPEC.md leaves these open. Each has the answer that the program uses today.
   in `?string=` too. Upper and lower case differ.
 - A history is in order of string, then of when each test began, and then of upload.
 - The same recording, sent again for the same string with the same settings, gets 200 and the first
-  test. A new test gets 201. A refused recording isn't kept.
+  test. A new test gets 201. A refused recording isn't kept. A form is graded before it's looked
+  up or counted against a quota, so an older test's form is refused if a new one would be.
+- A recording's other refusals come before `implausible_capacity` and `too_coarse`.
 - A jar that's exactly at the end voltage doesn't end the test. If one is below it in the first
   sample, the capacity is 0.0%. Capacity can be over 100%, up to the limit.
 - Up to the end, a recording is refused if a time isn't later than the one before, a cell is empty or

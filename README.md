@@ -21,6 +21,7 @@ set up through the API:
     2027-01-05T09:00:00Z,20,2.08,2.07,2.08,2.08
     2027-01-05T09:20:00Z,20,1.97,1.93,1.97,1.95
     2027-01-05T09:40:00Z,21,1.92,1.83,1.91,1.88
+    2027-01-05T09:50:00Z,21,1.89,1.76,1.88,1.82
     2027-01-05T09:51:00Z,21,1.88,1.74,1.87,1.81
     END
 
@@ -58,6 +59,9 @@ watched, and below 80.0% it's replaced. NOTES.md has the questions behind these 
 
 A grade is permanent, so one that the upload can't support is refused, with 422 and the end's line:
 - `implausible_capacity`, if the corrected capacity is over 200.0%, as when a rate is typed in hours.
+- Failing that, `too_coarse`, if the step from the sample before the end is over 2% of the rated time,
+  and ending at that sample would have given a lower grade. Readings that are far apart are still
+  graded where the grade isn't in doubt.
 
 ## What's proved, checked and tested
 **Proved of grading,** for any recording, from the samples that are read out of it:

@@ -67,6 +67,9 @@ pub fn delivered(lasted: Duration, rate: RateMinutes) -> Percent {
   corrected(lasted, rate, reference_temperature)
 }
 
+// The longest step between samples that may decide a grade, which is 2% of the rated time.
+pub fn longest_fine_step(rate: RateMinutes) -> Duration { 1m * rate / 50 }
+
 pub fn grade(capacity: Percent) -> Grade {
   claim (result is :pass) == (capacity.units >= 900)
   claim (result is :replace) == (capacity.units < 800)

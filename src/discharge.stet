@@ -52,15 +52,27 @@ pub spec fn owes_grade_to_long_step(samples: [Sample], setup: Setup) -> Bool {
       or (reaches_by(samples, end, 900, setup) and not reaches_by(samples, end - 1, 900, setup)))
 }
 
-// `counted` is every sample that counts toward the result.
+// Whether every jar was seen to hold up at 88% of the rated time, or later.
+pub spec fn held_up_late(samples: [Sample], setup: Setup) -> Bool {
+  any i in 0..samples.size {
+    not has_low_jar(samples[i], setup)
+      and (samples[i].at.micros() - samples[0].at.micros()) * 100
+        >= 88 * setup.rate_minutes * 60_000_000
+  }
+}
+
+// `counted` is every sample that counts toward the result. `previous_at` is the time of the one
+// before `latest`, or of the first if that's the only one.
 pub type Discharge {
   pub readonly setup: Setup,
   first: Sample,
+  previous_at: Moment,
   pub readonly latest: Sample,
   pub readonly counted: ProofOnly<List<Sample>>,
 }
   claim @counted.size > 0 and @counted[0] == @first and @counted[@counted.size - 1] == @latest
-  claim @first.at <= @latest.at
+  claim @previous_at == @counted[max(@counted.size - 2, 0)].at
+  claim @first.at <= @previous_at <= @latest.at
 
   // No sample counts after one that has a jar below the end voltage.
   claim every i in 0..@counted.size - 1 { not has_low_jar(@counted[i], @setup) }
@@ -72,7 +84,7 @@ pub type Discharge {
 pub fn Discharge.new(setup: Setup, first: Sample) -> Discharge {
   claim result.setup == setup and result.counted == [first]
 
-  Discharge { setup, first, latest: first, counted: proof_only([first]) }
+  Discharge { setup, first, previous_at: first.at, latest: first, counted: proof_only([first]) }
 }
 
 pub fn Discharge.has_ended(self) -> Bool {
@@ -97,7 +109,38 @@ pub fn Discharge.add(edit self, take sample: Sample) {
   if step <= 0s { fail Break.not_later }
   if step > Duration.from_ms(@setup.interval_seconds.units) { fail Break.gap }
   @counted = proof_only(@counted + [sample])
+  @previous_at = @latest.at
   @latest = sample
+}
+
+// A jar may have failed at any time since the previous sample. Returns whether that step is long,
+// and the grade depends on it.
+pub fn Discharge.is_too_coarse(self) -> Bool {
+  claim result == owes_grade_to_long_step(@counted, @setup)
+  claim if not result and @first.temperature >= 25 and @grade_at(@latest.at) is :pass {
+    held_up_late(@counted, @setup)
+  }
+
+  @latest.at - @previous_at > capacity.longest_fine_step(@setup.rate_minutes)
+    and @grade_at(@previous_at) != @grade_at(@latest.at)
+}
+
+fn Discharge.grade_at(self, end: Moment) -> Grade {
+  require end >= @first.at
+  claim (result is :pass) == capacity.reaches(
+    900,
+    end.micros() - @first.at.micros(),
+    @setup.rate_minutes,
+    @first.temperature,
+  )
+  claim (result is not :replace) == capacity.reaches(
+    800,
+    end.micros() - @first.at.micros(),
+    @setup.rate_minutes,
+    @first.temperature,
+  )
+
+  capacity.grade(capacity.corrected(end - @first.at, @setup.rate_minutes, @first.temperature))
 }
 
 // `temperature` is the one that the capacity was corrected from.

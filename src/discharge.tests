@@ -43,3 +43,14 @@ test "the correction uses the first sample's temperature" {
   expect after([cold, sample(282s, [1.7])]).outcome()
     is some(Outcome { delivered: 47, corrected: 50, .. })
 }
+
+test "a last step that decides the grade may be 2% of the rate, and not a microsecond more" {
+  (end, over) = (each(8m, 9m), each(0s, 1us))
+  samples = [
+    sample(0s, [2.1]),
+    sample(5m, [2.0]),
+    sample(end - 12s - over, [1.8]),
+    sample(end, [1.7]),
+  ]
+  expect after(samples).is_too_coarse() == (over > 0s)
+}

@@ -83,6 +83,7 @@ const passing = """
   2027-01-05T09:00:00Z,25,2.10,2.10,2.10,2.10
   2027-01-05T09:01:00Z,25,2.00,1.95,2.00,1.98
   2027-01-05T09:02:00Z,25,1.95,1.85,1.96,1.90
+  2027-01-05T09:02:40Z,25,1.91,1.76,1.92,1.81
   2027-01-05T09:02:42Z,25,1.90,1.74,1.91,1.80
 
   """
@@ -674,6 +675,7 @@ const cold_and_worn = """
   2027-01-05T09:00:00Z,14.5,2.10,2.01,2.02,2.10,2.10,2.03
   2027-01-05T09:01:00Z,16,2.00,1.95,2.00,1.98,1.97,1.96
   2027-01-05T09:02:00Z,17,1.80,1.85,1.81,1.90,1.88,1.89
+  2027-01-05T09:02:18Z,18,1.76,1.77,1.89,1.78,1.79,1.80
   2027-01-05T09:02:20Z,18,1.75,1.74,1.90,1.62,1.73,1.70
   2027-01-05T09:02:30Z,19,1.10,1.20,1.30,1.40,1.50,1.60
 
@@ -698,7 +700,7 @@ test "a test's JSON has each of its figures, in the upload's reply, alone and in
       \{"name":"J6","volts":1.700000},\{"name":"J5","volts":1.730000}],
       "uploaded_by":"{bo_id}","uploaded_at":"{uploaded_at}",
       "recording":\{"url":"{site}/tests/{id}/recording","bytes":{cold_and_worn.size},
-      "sha256":"{codec.hex(sha256.sha256(cold_and_worn))}","end_line":5}}
+      "sha256":"{codec.hex(sha256.sha256(cold_and_worn))}","end_line":6}}
       """.replace("\n", "")
 
     expect reply.body == expected

@@ -9,8 +9,8 @@ import time
 import server/store
 import ./capacity { Celsius, Degrees }
 import ./discharge {
-  follows, has_low_jar, is_implausible, is_outcome_of, owes_grade_to_long_step, Break, Discharge,
-  Outcome, Sample, Setup, Volts,
+  follows, has_low_jar, held_up_late, is_implausible, is_outcome_of, owes_grade_to_long_step, Break,
+  Discharge, Outcome, Sample, Setup, Volts,
 }
 import ./jars { Jar }
 import ./names { trim }
@@ -36,6 +36,7 @@ pub table Reason       | message: Literal {
   gap                  | "the time since the previous sample is longer than the declared interval"
   no_end               | "the recording stops before any jar is below the end voltage"
   implausible_capacity | "the rate is in minutes, and this one gives an implausible capacity"
+  too_coarse           | "the grade is in doubt, so samples near the end must be closer together"
 }
 
 // Why a recording can't be graded. Lines are counted from 1. `figures` ends the reason's message
@@ -96,11 +97,13 @@ spec fn was_unreadable() -> Bool { Rows.read_header failed _ or Rows.next_sample
 // while it was being unhooked can't get a recording refused.
 pub fn grade(setup: Setup, source: fn() -> List<u8>? fails error.Error) -> Report {
   // A recording is refused exactly when a line up to its end is unreadable or missing, or a sample
-  // there follows a gap or is out of order, or its capacity is implausible.
+  // there follows a gap or is out of order, or its capacity is implausible, or its grade is owed to
+  // a long last step.
   claim fails
     == (was_unreadable()
       or not is_unbroken(samples_read(), setup)
-      or is_implausible(samples_read(), setup))
+      or is_implausible(samples_read(), setup)
+      or owes_grade_to_long_step(samples_read(), setup))
 
   // Nothing more is read after a refusal, or after a sample that has a low jar.
   claim before Rows.next {
@@ -121,16 +124,10 @@ pub fn grade(setup: Setup, source: fn() -> List<u8>? fails error.Error) -> Repor
       and any Rows.read_header returned names { has_jars_of(result, setup, names, end) }
   }
 
-  // No grade is owed to a long last step.
-  claim if succeeds { not owes_grade_to_long_step(samples_read(), setup) }
-
   // In a room at 25 °C or more, a string only passes if every jar was seen to hold up at 88% of its
   // time or later.
   claim if succeeds and result.outcome.grade is :pass and result.outcome.temperature >= 25 {
-    any seen in samples_read() {
-      not has_low_jar(seen, setup)
-        and seen.at.micros() - samples_read()[0].at.micros() >= setup.rate_minutes * 52_800_000
-    }
+    held_up_late(samples_read(), setup)
   }
 
   // This is the part of that which a saved test can be held to, without its samples.
@@ -151,6 +148,7 @@ pub fn grade(setup: Setup, source: fn() -> List<u8>? fails error.Error) -> Repor
         fail rows.refusal(:implausible_capacity, " of {tenths / 10}.{tenths % 10}%")
       }
 
+      if discharge.is_too_coarse() { fail rows.refusal(:too_coarse) }
       return Report(setup, outcome, rows.lines.number, names, discharge.latest)
     }
 

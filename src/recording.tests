@@ -2,7 +2,11 @@ import ./capacity { Grade, Percent, RateMinutes }
 
 const header = "time,temperature_c,A,B\n"
 const start = header + "2027-01-05T09:00:00Z,25,2.1,2.1\n"
-const whole = start + "2027-01-05T09:01:00Z,25,2.0,1.9\n2027-01-05T09:01:45Z,26,1.9,1.7\n"
+
+const whole = start
+  + "2027-01-05T09:01:00Z,25,2.0,1.9\n"
+  + "2027-01-05T09:01:44Z,26,1.9,1.8\n"
+  + "2027-01-05T09:01:45Z,26,1.9,1.7\n"
 
 fn grade_bytes(bytes: [u8], chunk_size: Size = 4_096, rate_minutes: RateMinutes = 2) -> Report {
   var at: Size = 0
@@ -23,7 +27,7 @@ test "a recording is graded, however it's split into chunks" {
   report = grade_bytes(whole, each(1, 7, 4_096))
   expect report.outcome is Outcome { corrected: 87.5, grade: :watch, .. }
   expect report.outcome.ended_at == time.parse("2027-01-05T09:01:45Z")
-  expect (report.end_line, report.jar_count, report.jars_below_end) == (4, 2, 1)
+  expect (report.end_line, report.jar_count, report.jars_below_end) == (5, 2, 1)
   expect report.weakest == [Jar { name: "B", volts: 1.7 }, Jar { name: "A", volts: 1.9 }]
 }
 
@@ -50,13 +54,13 @@ test "blanks around a jar's name aren't part of it" {
 test "a blank line is skipped, even if it has spaces, but a row of empty cells is refused" {
   blank = each("", "\r", "  ", " \t\r")
   report = grade_bytes(whole.replace("\n", "\n{blank}\n"))
-  expect report.outcome == grade_bytes(whole).outcome and report.end_line == 7
+  expect report.outcome == grade_bytes(whole).outcome and report.end_line == 9
   expect refusal_of("{start},,,\n") == Refusal { line: 3, reason: :bad_time }
 }
 
 test "a blank first line is skipped, with or without a byte-order mark" {
   report = grade_bytes("{each("", "\u{feff}")}{each("", "\r", "  ", " \t\r")}\n{whole}")
-  expect report.outcome == grade_bytes(whole).outcome and report.end_line == 5
+  expect report.outcome == grade_bytes(whole).outcome and report.end_line == 6
 }
 
 test "no bytes after the end change the result" (tail: List<u8>) {
@@ -174,6 +178,10 @@ fn modeled_tenths(seconds: Int, rate_minutes: Int, degrees: Int) -> Int {
   tenths
 }
 
+fn modeled_grade(tenths: Int) -> Grade {
+  if tenths < 800 { :replace } else if tenths < 900 { :watch } else { :pass }
+}
+
 fn modeled_weakest(readings: [Int]) -> List<Jar> {
   var ranked = List<Jar>()
   for millivolts in 1_740..1_760 {
@@ -213,10 +221,16 @@ test "grading matches a plain model" (rows: List<Row>, jar_count: JarCount) {
     return
   }
 
+  last_step = if counted.size > 1 { Int(counted[counted.size - 1].pause) } else { 0 }
+  earlier = modeled_grade(modeled_tenths(seconds - last_step, rate, rows[0].degrees))
+  if last_step * 100 > 2 * rate * 60 and Int(earlier) < Int(modeled_grade(tenths)) {
+    expect refusal == Refusal { line: last_line(counted), reason: :too_coarse }
+    return
+  }
+
   report = grade_bytes(text, rate_minutes: rate)
   expect report.outcome.corrected.units == tenths
-  expect report.outcome.grade
-    == if tenths < 800 { Grade.replace } else if tenths < 900 { :watch } else { :pass }
+  expect report.outcome.grade == modeled_grade(tenths)
   expect report.outcome.delivered.units == modeled_tenths(seconds, rate, 25)
   expect report.outcome.temperature.units == rows[0].degrees * 1_000_000
   expect report.outcome.started_at.seconds() == rows[0].pause
@@ -245,7 +259,7 @@ test "if a logger drops trailing zeros, a short last reading needs its line endi
   short = """
     {header}2027-01-05T09:00:00Z,25,2.1,2.08
     2027-01-05T09:01:00Z,25,2,1.9
-    2027-01-05T09:02:00Z,25,1.9,1.7
+    2027-01-05T09:01:30Z,25,1.9,1.7
     """
 
   expect refusal_of(short) == Refusal { line: 4, reason: :cut_off }
