@@ -234,6 +234,31 @@ test "a last step of over 2% is refused only if the grade depends on it" with sc
   })
 }
 
+fn jars(count: Str) -> List<multipart.Part> { [:field("jars", count)] }
+
+test "a column that isn't a jar doesn't condemn a sound string" with scenarios {
+  with_server(() => {
+    ann = sign_up("ann")
+    site = new_site(ann, "Depot")
+    (form, sound) = (fields("A", rate_minutes: "180"), each_minute_to(170))
+    with_load_on = sound.replace("J2\n", "J2,load_on\n").replace("0\n", "0,1\n")
+    expect verdict(post_form(ann, site, form + jars("2") + file(with_load_on)))
+      == "422 wrong_jar_count, line 1"
+    expect verdict(post_form(ann, site, form + jars("3") + file(sound)))
+      == "422 wrong_jar_count, line 1"
+
+    first = post_form(ann, site, form + jars("2") + file(sound))
+    expect verdict(first) == "201 pass 94.4"
+
+    // The field doesn't tell one form from another, but it's checked in a repeat too.
+    repeat = post_form(ann, site, form + each(List<multipart.Part>(), jars("")) + file(sound))
+    expect repeat.status() == 200 and repeat.body == first.body
+    expect verdict(post_form(ann, site, form + jars("3") + file(sound)))
+      == "422 wrong_jar_count, line 1"
+    expect ann.get("{site}/tests").int_at("tests.size") == 1
+  })
+}
+
 test "a form with a missing or bad field is refused" with scenarios {
   with_server(() => {
     ann = sign_up("ann")
