@@ -259,6 +259,29 @@ test "a column that isn't a jar doesn't condemn a sound string" with scenarios {
   })
 }
 
+test "a string is graded on just as many jars as its form declares, or not at all" with scenarios {
+  with_server(() => {
+    ann = sign_up("ann")
+    site = new_site(ann, "Depot")
+    counts = [1, 2, 3, 24, 999, 1_000]
+    for columns in counts {
+      names = List.filled_by(columns, i => ",C{i}").join("")
+      recording = "\ntime,temperature_c{names}\n2027-01-05T09:00:00Z,25{",1".repeat(columns)}\n"
+      for declared in counts {
+        reply = post_form(ann, site, fields("A") + file(recording) + jars("{declared}"))
+        if declared == columns {
+          expect reply.status() == 201 and reply.int_at("jar_count") == declared
+        } else {
+          expect verdict(reply) == "422 wrong_jar_count, line 2"
+          expect reply.text_at("message").ends_with("has {columns}, and the form says {declared}")
+        }
+      }
+    }
+
+    expect ann.get("{site}/tests").int_at("tests.size") == counts.size
+  })
+}
+
 test "a form with a missing or bad field is refused" with scenarios {
   with_server(() => {
     ann = sign_up("ann")
