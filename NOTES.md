@@ -30,8 +30,6 @@ SPEC.md leaves these open. Each has the answer that the program uses today.
     fewer decimal places than an earlier one of that jar, or there's no earlier one. That misses a
     cut if all of the earlier ones were as short, as when 1.76 is cut to 1.7 after 2.1 and 1.9. Always
     requiring a line ending would catch that too, but would refuse many more whole files.
-11. **What if a logger adds a column that isn't a jar?** It's read as one. A last column `load_on` that
-    holds 1 ends the test at once, with 0.0% and replace. The form could ask for the number of jars.
 12. **Should a re-upload mend a recording that the disk has damaged?** It doesn't. The download fails
     with 503, and the same form gets 200 and the first test. Only a backup brings the file back.
 
@@ -64,7 +62,9 @@ SPEC.md leaves these open. Each has the answer that the program uses today.
 - Up to the end, a recording is refused if a time isn't later than the one before, a cell is empty or
   isn't a number, a number or a time's seconds need over six decimal places, or a temperature is
   outside −40 to 60 °C. Blank lines are skipped. Whatever follows the end is kept, but isn't read.
-- Every column after `temperature_c` is a jar, and needs a name of its own.
+- Every column after `temperature_c` is a jar, and needs a name of its own. `wrong_jar_count` comes
+  after the header's other refusals, and before any sample's. A `jars` of only spaces is a bad field.
+- `jars` isn't saved, and isn't one of the settings that make a form a repeat. It's checked even so.
 - The weakest jars are ranked by their volts at the end, and a tie goes to the earlier column.
   `jars_below_end` counts all that were below the end voltage, which may be more than the three.
 - In the sheet, a name that a spreadsheet would run or convert has a ' before it.

@@ -26,7 +26,7 @@ set up through the API:
     END
 
     curl -b cookies 127.0.0.1:8080/sites/$SITE/tests -F recording=@recording.csv \
-      -F string=A -F rate_minutes=60 -F end_volts=1.75 -F interval_seconds=1200
+      -F string=A -F jars=4 -F rate_minutes=60 -F end_volts=1.75 -F interval_seconds=1200
     curl -b cookies "127.0.0.1:8080/sites/$SITE/history.csv?string=A"
 
 That string delivered 85.0% at 20 °C, which is 87.6% corrected, so its grade is watch.
@@ -47,6 +47,10 @@ A JSON list comes in pages. Pass its `next` as `?from=`, and a `limit` of up to 
 ## How a recording is graded
 A recording is CSV in UTF-8. Its columns are `time` (RFC 3339), `temperature_c`, and then each jar's
 volts under the jar's name. Its first sample must be the moment that the load was applied.
+
+`jars` is the string's number of jars, from 1 to 1,000. A header with more or fewer jar columns gets
+422 and `wrong_jar_count`. The browser's form requires it. **If it's left out or empty, nothing is
+checked,** so an extra column, such as `load_on`, is read as a jar and can condemn a sound string.
 
 The test ends at the first sample in which any jar is below `end_volts`. The recording is refused if
 two samples up to and including that one are more than `interval_seconds` apart.

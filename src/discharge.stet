@@ -117,9 +117,6 @@ pub fn Discharge.add(edit self, take sample: Sample) {
 // and the grade depends on it.
 pub fn Discharge.is_too_coarse(self) -> Bool {
   claim result == owes_grade_to_long_step(@counted, @setup)
-  claim if not result and @first.temperature >= 25 and @grade_at(@latest.at) is :pass {
-    held_up_late(@counted, @setup)
-  }
 
   @latest.at - @previous_at > capacity.longest_fine_step(@setup.rate_minutes)
     and @grade_at(@previous_at) != @grade_at(@latest.at)
@@ -176,6 +173,10 @@ pub fn Discharge.outcome(self) -> Outcome? {
   claim if result is some(outcome) { is_outcome_of(outcome, @setup, @first, @latest) }
   claim if result is some(outcome) {
     (outcome.corrected > 200) == is_implausible(@counted, @setup)
+  }
+
+  claim if result is some(outcome) and outcome.grade is :pass and outcome.temperature >= 25 {
+    held_up_late(@counted, @setup) or owes_grade_to_long_step(@counted, @setup)
   }
 
   if not @has_ended() { return none }

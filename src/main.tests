@@ -311,6 +311,13 @@ test "a form's fields are taken up to their limits, and refused past them" with 
       ("end_volts", fields("A") + [:field("end_volts", "1.5")]),
       ("interval_seconds", fields("A", interval_seconds: "86400.001")),
       ("interval_seconds", fields("A", interval_seconds: "59.9999")),
+      ("jars", fields("A") + jars("0")),
+      ("jars", fields("A") + jars("-4")),
+      ("jars", fields("A") + jars("1001")),
+      ("jars", fields("A") + jars("4.5")),
+      ("jars", fields("A") + jars("four")),
+      ("jars", fields("A") + jars(" ")),
+      ("jars", fields("A") + jars("") + jars("4")),
     ] {
       refused = post_form(ann, site, form + file(passing))
       expect refused.status() == 400 and refused.text_at("field") == name
@@ -706,6 +713,7 @@ test "a technician logs in, uploads and reads the grade in a browser" with scena
       expect form.contains("name=\"{name}\"")
     }
 
+    expect form.contains(`<input name="jars" type="number" min="1" max="1000" required>`)
     report = bo.get(upload(bo, site, "<A>").header("location")).body
     expect report.contains("String &lt;A&gt;: pass") and report.contains("90.0%")
     expect report.contains("J2, at 1.74 V")

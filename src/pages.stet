@@ -82,6 +82,8 @@ fn upload_form(caller: SignedIn<Text>, site: Str) -> Response {
     """
       <form method="post" action="/sites/{site}/tests" enctype="multipart/form-data">
         <p><label>String <input name="string" required></label></p>
+        <p><label>Number of jars in the string
+          <input name="jars" type="number" min="1" max="1000" required></label></p>
         <p><label>Test rate in minutes, such as 180 for the 3-hour rate
           <input name="rate_minutes" type="number" min="1" required></label></p>
         <p><label>End voltage per jar

@@ -19,6 +19,8 @@ const max_jars = 1_000
 const max_jar_name_bytes = 100
 const max_line_bytes = 256 << 10
 
+pub type JarCount = Int where 1 <= it <= max_jars
+
 // The jars' columns come after these.
 const leading_columns: List<Text> = ["time", "temperature_c"]
 
@@ -27,6 +29,7 @@ pub table Reason       | message: Literal {
   too_long             | "it's over 256 KiB, or has more than 1,000 jars"
   bad_header           | "the header must be time, temperature_c, and then a column for each jar"
   bad_jar_name         | "each jar needs a name of its own, of 1 to 100 bytes"
+  wrong_jar_count      | "the header must have just one column for each jar"
   wrong_width          | "it doesn't have one cell for each column"
   bad_time             | "the time must be like 2027-01-05T09:00:00Z, with a zone and to at most 1 µs"
   bad_temperature      | "the temperature must be -40 to 60 °C, with at most six decimal places"
@@ -93,14 +96,23 @@ spec fn has_jars_of(report: Report, setup: Setup, names: [Text], end: Sample) ->
 
 spec fn was_unreadable() -> Bool { Rows.read_header failed _ or Rows.next_sample failed _ }
 
+spec fn was_miscounted(declared_jars: JarCount?) -> Bool {
+  declared_jars is some(count) and any Rows.read_header returned names { names.size != count }
+}
+
 // Holds one line at a time, and reads no line after the test's end. So whatever a logger wrote
 // while it was being unhooked can't get a recording refused.
-pub fn grade(setup: Setup, source: fn() -> List<u8>? fails error.Error) -> Report {
-  // A recording is refused exactly when a line up to its end is unreadable or missing, or a sample
-  // there follows a gap or is out of order, or its capacity is implausible, or its grade is owed to
-  // a long last step.
+pub fn grade(
+  setup: Setup,
+  declared_jars: JarCount?,
+  source: fn() -> List<u8>? fails error.Error,
+) -> Report {
+  // A recording is refused exactly when a line up to its end is unreadable or missing, or the
+  // header has the wrong number of jars, or a sample up to the end follows a gap or is out of
+  // order, or its capacity is implausible, or its grade is owed to a long last step.
   claim fails
     == (was_unreadable()
+      or was_miscounted(declared_jars)
       or not is_unbroken(samples_read(), setup)
       or is_implausible(samples_read(), setup)
       or owes_grade_to_long_step(samples_read(), setup))
@@ -108,6 +120,7 @@ pub fn grade(setup: Setup, source: fn() -> List<u8>? fails error.Error) -> Repor
   // Nothing more is read after a refusal, or after a sample that has a low jar.
   claim before Rows.next {
     not was_unreadable()
+      and not was_miscounted(declared_jars)
       and is_unbroken(samples_read(), setup)
       and every sample in samples_read() { not has_low_jar(sample, setup) }
   }
@@ -137,6 +150,10 @@ pub fn grade(setup: Setup, source: fn() -> List<u8>? fails error.Error) -> Repor
 
   var rows = Rows()
   names = rows.read_header(source)
+  if declared_jars is some(count) and count != names.size {
+    fail rows.refusal(:wrong_jar_count, ". It has {names.size}, and the form says {count}")
+  }
+
   var discharge = Discharge(setup, rows.next_sample(names.size, source))
   loop {
     invariant discharge.setup == setup and discharge.counted == samples_read()

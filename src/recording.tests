@@ -10,7 +10,7 @@ const whole = start
 
 fn grade_bytes(bytes: [u8], chunk_size: Size = 4_096, rate_minutes: RateMinutes = 2) -> Report {
   var at: Size = 0
-  grade(Setup { rate_minutes, end_volts: 1.75, interval_seconds: 60 }, () => {
+  grade(Setup { rate_minutes, end_volts: 1.75, interval_seconds: 60 }, none, () => {
     if at == bytes.size { return none }
     chunk = bytes[at..].first_items(chunk_size)
     at += chunk.size
@@ -140,7 +140,7 @@ test "a time that's finer than a microsecond is refused, since rounding it could
 type Pause = Int where 55 <= it <= 61
 type Millivolts = Int where 1_747 <= it <= 1_756
 type WholeDegrees = Int where -40 <= it <= 60
-type JarCount = Int where 1 <= it <= 5
+type FewJars = Int where 1 <= it <= 5
 
 data Row {
   pause: Pause,
@@ -150,11 +150,11 @@ data Row {
   follows_blank_line: Bool,
 }
 
-fn Row.readings(self, jar_count: JarCount) -> List<Int> {
+fn Row.readings(self, jar_count: FewJars) -> List<Int> {
   @millivolts[..jar_count].map(millivolts => millivolts + if @is_worn { 0 } else { 3 })
 }
 
-fn as_csv(rows: [Row], jar_count: JarCount) -> Text {
+fn as_csv(rows: [Row], jar_count: FewJars) -> Text {
   var text = "time,temperature_c", at = Moment.epoch()
   for jar in 0..jar_count { text.add(",J{jar}") }
   for row in rows {
@@ -195,7 +195,7 @@ fn modeled_weakest(readings: [Int]) -> List<Jar> {
   ranked.first_items(3)
 }
 
-test "grading matches a plain model" (rows: List<Row>, jar_count: JarCount) {
+test "grading matches a plain model" (rows: List<Row>, jar_count: FewJars) {
   text = as_csv(rows, jar_count)
   rate = each(1, 2, 10)
   refusal = refusal_of(text, rate)
@@ -275,7 +275,7 @@ fn report_of(bytes: [u8]) -> Report? {
 
 test "wherever a recording is cut, it's refused or it gets the whole one's report" (
   rows: FewRows,
-  jar_count: JarCount,
+  jar_count: FewJars,
 ) {
   bytes = as_csv(rows, jar_count).replace("\n", each("\n", "\r\n")).into_bytes()
   uncut = report_of(bytes)

@@ -14,7 +14,7 @@ import ./capacity { RateMinutes }
 import ./discharge { EndVolts, IntervalSeconds, Seconds, Setup, Volts }
 import ./names
 import ./pages
-import ./recording { agrees_with, Refusal, Report }
+import ./recording { agrees_with, JarCount, Refusal, Report }
 import ./state { database, Name, Test }
 import ./views { TestView }
 
@@ -32,7 +32,9 @@ pub fn add_routes(edit router: http.Router<Text>) {
 fn upload(caller: SignedIn<Text>, edit out: http.Stream, site: Str, request: Request) {
   // Nothing is saved but the report that grading gave, and the settings that it was given.
   claim before save(_, _, declared, report, _) {
-    any recording.grade(setup, _) returned graded { setup == declared.setup and graded == report }
+    any recording.grade(setup, jars, _) returned graded {
+      setup == declared.setup and jars == declared.jars and graded == report
+    }
   }
 
   _ = access.viewer_for(database.state(), caller, site)  // Turn a stranger away before the body.
@@ -41,7 +43,7 @@ fn upload(caller: SignedIn<Text>, edit out: http.Stream, site: Str, request: Req
     // The recording waits on disk, since the fields that grade it may come after it in the form.
     file_changes.spool_with(database.upload_folder().path, held: 256 << 10, spool => {
       declared = read_form(request, edit out, edit spool)
-      report = grade(declared.setup, edit spool)
+      report = grade(declared.setup, declared.jars, edit spool)
       save(caller, site, declared, report, edit spool)
     })
   }) else fail error.new(429, "you have too many uploads under way", code: "too_many_uploads")
@@ -55,7 +57,8 @@ fn upload(caller: SignedIn<Text>, edit out: http.Stream, site: Str, request: Req
   )
 }
 
-data Declared { string: Name, setup: Setup }
+// `jars` only checks the recording, so it isn't saved, and doesn't tell one form from another.
+data Declared { string: Name, setup: Setup, jars: JarCount? }
 
 // Copies the form's recording into `spool`, and returns its other fields.
 fn read_form(request: Request, edit out: http.Stream, edit spool: Spool) -> Declared {
@@ -89,6 +92,16 @@ fn read_form(request: Request, edit out: http.Stream, edit spool: Spool) -> Decl
         text => IntervalSeconds.of(try Seconds.read(text)),
       ),
     },
+    jars: if (fields.get("jars") else "").is_empty() {
+      none
+    } else {
+      field(
+        fields,
+        "jars",
+        "must be a whole number from 1 to 1,000",
+        text => JarCount.of(try text.to_int()),
+      )
+    },
   }
 }
 
@@ -97,13 +110,13 @@ fn field<T: Owned>(fields: multipart.Fields, name: Str, rule: Literal, parse: fn
   error.check_field(name, parse(text.trim()), rule)
 }
 
-fn grade(setup: Setup, edit spool: Spool) -> Report {
+fn grade(setup: Setup, jars: JarCount?, edit spool: Spool) -> Report {
   claim if succeeds {
     agrees_with(result, setup) and result.outcome.corrected <= 200
   }
 
   var at: Size = 0
-  recording.grade(setup, () => next_chunk(edit spool, edit at)) catch Refusal(refusal) {
+  recording.grade(setup, jars, () => next_chunk(edit spool, edit at)) catch Refusal(refusal) {
     fail refusal.error()
   }
 }

@@ -15,7 +15,7 @@ expect() { grep -qF "$2" "$1" || { echo "expected $2 in:"; cat "$1" server.log; 
 
 upload() {
   call "$site/tests" -F recording=@recording.csv \
-    -F string=A -F rate_minutes=1000 -F end_volts=1.75 -F interval_seconds=1 "$@"
+    -F string=A -F jars=1000 -F rate_minutes=1000 -F end_volts=1.75 -F interval_seconds=1 "$@"
 }
 
 trap 'kill $server 2>/dev/null || true' EXIT
