@@ -282,6 +282,22 @@ test "a string is graded on just as many jars as its form declares, or not at al
   })
 }
 
+test "times that are finer than a microsecond are graded" with scenarios {
+  with_server(() => {
+    ann = sign_up("ann")
+    site = new_site(ann, "Depot")
+    form = fields("A", rate_minutes: "1")
+    first = "time,temperature_c,J1,J2\n2027-01-05T09:00:00.0000001Z,25,2.00,2.00\n"
+    minute = first
+      + "2027-01-05T09:00:59Z,25,2.00,2.00\n"
+      + "2027-01-05T09:01:00.000000999Z,25,2.00,1.70\n"
+    expect verdict(post_form(ann, site, form + file(minute))) == "201 pass 100.0"
+
+    instant = first + "2027-01-05T09:00:00.0000009Z,25,2.00,1.70\n"
+    expect verdict(post_form(ann, site, form + file(instant))) == "422 out_of_order, line 3"
+  })
+}
+
 test "a form with a missing or bad field is refused" with scenarios {
   with_server(() => {
     ann = sign_up("ann")
