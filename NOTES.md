@@ -23,9 +23,6 @@ SPEC.md leaves these open. Each has the answer that the program uses today.
    add any member as a technician, without asking them, and a technician can't leave. So a stranger
    can fill a member's list with sites, even under a real site's name, and can fill the disk, since
    each site has its own quota. The alternative is invitations, and a quota for each owner.
-9. **What if a logger's times are finer than a microsecond?** Its recording is refused, as one with
-   over-precise volts is. Dropping the extra digits could hide a gap or lift a grade, if only by
-   nanoseconds. Extra zeros are fine.
 10. **Should a last line need its line ending?** Only if its last reading looks cut off, because it has
     fewer decimal places than an earlier one of that jar, or there's no earlier one. That misses a
     cut if all of the earlier ones were as short, as when 1.76 is cut to 1.7 after 2.1 and 1.9. Always
@@ -34,6 +31,8 @@ SPEC.md leaves these open. Each has the answer that the program uses today.
     with 503, and the same form gets 200 and the first test. Only a backup brings the file back.
 
 ## Rules that must always hold
+They apply to a recording's times as they're read, which is to the microsecond.
+
 1. A test ends at the first sample in which any one jar is below the end voltage, and nothing that
    was recorded later changes its result.
 2. A recording with a gap longer than the declared interval before the end is never graded.
@@ -60,8 +59,9 @@ SPEC.md leaves these open. Each has the answer that the program uses today.
 - A jar that's exactly at the end voltage doesn't end the test. If one is below it in the first
   sample, the capacity is 0.0%. Capacity can be over 100%, up to the limit.
 - Up to the end, a recording is refused if a time isn't later than the one before, a cell is empty or
-  isn't a number, a number or a time's seconds need over six decimal places, or a temperature is
-  outside −40 to 60 °C. Blank lines are skipped. Whatever follows the end is kept, but isn't read.
+  isn't a number, or a temperature is outside −40 to 60 °C. Blank lines are skipped. Whatever follows
+  the end is kept, but isn't read.
+- A leap second is read as the second after it, so a recording that samples both is out of order.
 - Every column after `temperature_c` is a jar, and needs a name of its own. `wrong_jar_count` comes
   after the header's other refusals, and before any sample's. A `jars` of only spaces is a bad field.
 - `jars` isn't saved, and isn't one of the settings that make a form a repeat. It's checked even so.

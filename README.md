@@ -47,6 +47,8 @@ A JSON list comes in pages. Pass its `next` as `?from=`, and a `limit` of up to 
 ## How a recording is graded
 A recording is CSV in UTF-8. Its columns are `time` (RFC 3339), `temperature_c`, and then each jar's
 volts under the jar's name. Its first sample must be the moment that the load was applied.
+A time's digits after the sixth decimal place are dropped, and every rule applies to the time that's
+left. Volts and temperatures that need more than six places are refused.
 
 `jars` is the string's number of jars, from 1 to 1,000. A header with more or fewer jar columns gets
 422 and `wrong_jar_count`. The browser's form requires it. **If it's left out or empty, nothing is

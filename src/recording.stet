@@ -31,7 +31,7 @@ pub table Reason       | message: Literal {
   bad_jar_name         | "each jar needs a name of its own, of 1 to 100 bytes"
   wrong_jar_count      | "the header must have just one column for each jar"
   wrong_width          | "it doesn't have one cell for each column"
-  bad_time             | "the time must be like 2027-01-05T09:00:00Z, with a zone and to at most 1 µs"
+  bad_time             | "the time must be like 2027-01-05T09:00:00Z, with a zone"
   bad_temperature      | "the temperature must be -40 to 60 °C, with at most six decimal places"
   bad_voltage          | "each voltage must be a number with at most six decimal places"
   cut_off              | "its last voltage looks cut off. If it's whole, add a line ending after it"
@@ -270,7 +270,7 @@ fn Rows.next_sample(
   cells = @parser.row
   if cells.size != leading_columns.size + jar_count { fail @refusal(:wrong_width) }
 
-  at = read_time(cells[0].trim()) else fail @refusal(:bad_time)
+  at = time.parse(cells[0].trim()) else fail @refusal(:bad_time)
   degrees = Degrees.read(cells[1].trim()) else fail @refusal(:bad_temperature)
   temperature = Celsius.of(degrees) else fail @refusal(:bad_temperature)
   volts = cells[leading_columns.size..].map(
@@ -292,14 +292,3 @@ fn Rows.check_not_cut(edit self, places: Int) {
 }
 
 fn decimal_places(number: Str) -> Int { number.cut('.').1?.size else 0 }
-
-const digits = ascii_set("0123456789")
-
-// `time.parse` would drop whatever is finer than a microsecond, which could hide a gap or lift a
-// grade.
-fn read_time(text: Str) -> Moment? {
-  fraction = text.bytes.cut('.').1 else []
-  places = fraction[..fraction.skip(0, digits)]
-  if places.size > 6 and places[6..].any(digit => digit != '0') { return none }
-  time.parse(text)
-}

@@ -119,20 +119,34 @@ test "a jar's name may have 100 bytes, and a line 256 KiB with its ending" {
   expect refusal_of("{start}{last.pad_end(262_144)}\n") == Refusal { line: 3, reason: :too_long }
 }
 
-test "a time that's finer than a microsecond is refused, since rounding it could flatter a string" {
-  // This is a gap, by 900 ns.
-  expect refusal_of(start + "2027-01-05T09:01:00.0000009Z,25,2,1.7\n")
-    == Refusal { line: 3, reason: :bad_time }
+test "every rule applies to what's left of a time after its sixth decimal place" {
+  // This would be a gap, by 900 ns.
+  expect refusal_of(start + "2027-01-05T09:01:00.0000009Z,25,2,1.7\n") is none
 
-  // This falls just short of 80%.
+  // This would fall just short of 80%.
   short = whole
+    .replace("09:01:44Z", "09:01:35Z")
     .replace("09:01:45Z", "09:01:36Z")
     .replace("09:00:00Z", each("09:00:00.0000009Z", "10:00:00.0000000001+01:00"))
-  expect refusal_of(short) == Refusal { line: 2, reason: :bad_time }
+  expect grade_bytes(short).outcome is Outcome { corrected: 80, grade: :watch, .. }
 
   expect grade_bytes(
-    whole.replace("45Z", each("45.000001Z", "45.000001000+00:00"))
+    whole.replace("45Z", each("45.000001Z", "45.000001000+00:00", "45.0000019Z"))
   ).outcome.ended_at == time.parse("2027-01-05T09:01:45.000001Z")
+}
+
+test "no digits after a time's sixth decimal place change the result" (first: u64, rest: u64) {
+  recording = whole.replace("2027", each("2027", "1969"))
+  finer =
+    recording.replace("09:00:00Z", "09:00:00.000000{first}+00:00").replace("Z", ".000000{rest}Z")
+  expect grade_bytes(finer) == grade_bytes(recording)
+}
+
+test "a recording that's sampled each second through a leap second is refused" {
+  fraction = each("", ".1234567")
+  times = ["2016-12-31T23:59:59", "2016-12-31T23:59:60", "2017-01-01T00:00:00"]
+  samples = times.map(at => "{at}{fraction}Z,25,2,2\n").join("")
+  expect refusal_of(header + samples) == Refusal { line: 4, reason: :out_of_order }
 }
 
 // One row of a generated recording. A pause of 61 s is a gap, and under 1,750 mV ends the test. A
