@@ -740,6 +740,23 @@ test "a technician logs in, uploads and reads the grade in a browser" with scena
   })
 }
 
+// The line of a member's home page that links to a site.
+fn home_line(member: TestClient, site: Str) -> Text {
+  lines = member.get("/").body.split_text("<p>").map(line => Text(line))
+  lines.first_where(line => line.contains("{site}/upload")) else panic("the site isn't listed")
+}
+
+test "a stranger's site can't pose as a real one of the same name" with scenarios {
+  with_server(() => {
+    (ann, mal, bob) = (sign_up("ann"), sign_up("mal"), sign_up("bob"))
+    (real, fake) = (new_site(ann, "Depot"), new_site(mal, "Depot"))
+    _ = add_technician(ann, real, "bob")
+    _ = add_technician(mal, fake, "bob")
+    expect home_line(bob, real).contains("ann") and home_line(bob, fake).contains("mal")
+    expect [0, 1].map(i => bob.get("/sites").text_at("sites.{i}.owner_name")) == ["ann", "mal"]
+  })
+}
+
 // No two of this test's figures are equal, so none can be shown in another's place. It ends with
 // four jars below the end voltage, and J1 exactly at it.
 const cold_and_worn = """
