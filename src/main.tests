@@ -757,6 +757,35 @@ test "a stranger's site can't pose as a real one of the same name" with scenario
   })
 }
 
+test "wherever a member picks a site, it has its true owner, whatever it's called" with scenarios {
+  with_server(() => {
+    names = ["ann", "mal", "<i>"]
+    people = names.map(name => sign_up(name))
+    var sites = List<(Text, Text)>()
+    for i, owner in people {
+      for title in ["Depot", "Depot, owned by <b>ann</b>"] {
+        site = new_site(owner, title)
+        for name in names { _ = add_technician(owner, site, name) }
+        sites.push((site, names[i]))
+      }
+    }
+
+    for member in people {
+      list = member.get("/sites")
+      for i, (site, owner) in sites {
+        expect site.ends_with(list.text_at("sites.{i}.id"))
+        expect list.text_at("sites.{i}.owner_name") == owner
+
+        // Only the owner's name is in bold, so a site's name can't imitate it.
+        bold = "<b>{owner.replace("<", "&lt;").replace(">", "&gt;")}</b>"
+        for page in [home_line(member, site), member.get("{site}/upload").body] {
+          expect page.contains(bold) and page.count("<b>") == 1
+        }
+      }
+    }
+  })
+}
+
 // No two of this test's figures are equal, so none can be shown in another's place. It ends with
 // four jars below the end voltage, and J1 exactly at it.
 const cold_and_worn = """
