@@ -35,12 +35,14 @@ That string delivered 85.0% at 20 °C, which is 87.6% corrected, so its grade is
 |-|-|
 | `POST /join`, `/login`, `/logout` | Accounts, with a `name` and a `password`. The session is a cookie |
 | `POST /sites` | Creates a site with a `name`, which the caller owns |
-| `GET /sites`, `/sites/:site` | The caller's sites, or one site's people |
+| `GET /sites`, `/sites/:site` | The caller's sites, each with its `owner_name`, or one site's people |
 | `POST /sites/:site/technicians` | The owner adds a member by `name` |
 | `DELETE /sites/:site/technicians/:id` | The owner removes one |
 | `POST /sites/:site/tests` | Grades the multipart form above, or gives 422 with the line and the reason |
 | `GET /sites/:site/tests`, `/sites/:site/history.csv` | The history, as JSON or a sheet. `?string=` picks one string |
 | `GET /sites/:site/tests/:id`, and `…/recording` | One test, and the file that it was graded from |
+
+Two sites may have the same name, so the home page and the upload form show each one's owner too.
 
 A JSON list comes in pages. Pass its `next` as `?from=`, and a `limit` of up to 200.
 

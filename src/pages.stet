@@ -6,7 +6,7 @@ import server/page
 import server/verbs { Verbs }
 import ./access
 import ./paging { Paging }
-import ./state { database }
+import ./state { database, member_name, Site }
 import ./views
 
 pub fn add_routes(edit router: http.Router<Text>) {
@@ -54,6 +54,12 @@ const login_form: Html = """
   </form>
   """
 
+// Anyone may give their site another's name, so it's shown with its owner's. The markup keeps a
+// name from imitating that, or reversing the text after it.
+fn with_owner(site: Site) -> Html {
+  "<bdi>{site.name}</bdi>, owned by <b>{member_name(site.owner)}</b>"
+}
+
 fn home(visitor: IfSignedIn<Text>, paging: Paging) -> Response {
   caller = visitor.caller else return layout(200, "Log in", login_form)
   found = database.state().sites_of(caller.id, paging.from, paging.limit)
@@ -64,7 +70,7 @@ fn home(visitor: IfSignedIn<Text>, paging: Paging) -> Response {
 
   for (id, site) in found.items {
     lines.push("""
-      <p>{site.name}: <a href="/sites/{id}/upload">upload a test</a>,
+      <p>{with_owner(site)}: <a href="/sites/{id}/upload">upload a test</a>,
         or <a href="/sites/{id}/history.csv">download the history</a></p>
       """)
   }
@@ -75,11 +81,12 @@ fn home(visitor: IfSignedIn<Text>, paging: Paging) -> Response {
 }
 
 fn upload_form(caller: SignedIn<Text>, site: Str) -> Response {
-  name = access.viewer_for(database.state(), caller, site).site.name
+  found = access.viewer_for(database.state(), caller, site).site
   layout(
     200,
-    "Upload a test at {name}",
+    "Upload a test at {found.name}",
     """
+      <p>This test will go to {with_owner(found)}.</p>
       <form method="post" action="/sites/{site}/tests" enctype="multipart/form-data">
         <p><label>String <input name="string" required></label></p>
         <p><label>Number of jars in the string

@@ -2,11 +2,10 @@
 import error
 import json { Json }
 import server/http { Created, Reply, Request, Response, SignedIn }
-import server/members
 import server/verbs { Verbs }
 import ./access { Role }
 import ./paging { Paging }
-import ./state { database, Name, Site }
+import ./state { database, member_name, Name, Site }
 
 pub fn add_routes(edit router: http.Router<Text>) {
   router.write("POST /sites", create)
@@ -27,36 +26,32 @@ fn create(caller: SignedIn<Text>, request: Request, new: Named) -> Response {
   })
 }
 
-data SiteList { sites: List<SiteSummary>, next: Text? }
+data ListedSite { id: Text, name: Text, role: Role, owner_name: Text }
+data SiteList { sites: List<ListedSite>, next: Text? }
 SiteList is Json { writes_null = true }
 
 fn list(caller: SignedIn<Text>, request: Request, paging: Paging) -> SiteList {
-  database.read(request, state => {
-    page = state.sites_of(caller.id, paging.from, paging.limit)
-    sites = page.items.map(((id, site)) => {
-      SiteSummary { id, name: site.name, role: access.role_at(site, caller.id) }
-    })
-
-    SiteList { sites, next: page.next }
+  page = database.read(request, state => state.sites_of(caller.id, paging.from, paging.limit))
+  sites = page.items.map(((id, site)) => {
+    role = access.role_at(site, caller.id)
+    ListedSite { id, name: site.name, role, owner_name: member_name(site.owner) }
   })
+
+  SiteList { sites, next: page.next }
 }
 
 data Person is Json { id: Text, name: Text }
 data SiteDetails is Json { id: Text, name: Text, owner: Person, technicians: List<Person> }
 
-fn person(everyone: members.Members, id: Str) -> Person {
-  member = everyone.get(id) else panic("members are never removed")
-  Person { id, name: member.name }
-}
+fn person(id: Str) -> Person { Person { id, name: member_name(id) } }
 
 fn show(caller: SignedIn<Text>, site: Str) -> SiteDetails {
   found = access.viewer_for(database.state(), caller, site).site
-  everyone = database.members()
   SiteDetails {
     id: site,
     name: found.name,
-    owner: person(everyone, found.owner),
-    technicians: found.technicians.map(id => person(everyone, id)),
+    owner: person(found.owner),
+    technicians: found.technicians.map(id => person(id)),
   }
 }
 

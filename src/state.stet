@@ -96,6 +96,10 @@ pub State is store.Tables
 
 pub const database = saved_state.Database<State>.new()
 
+pub fn member_name(id: Str) -> Text {
+  database.members().get(id)?.name else panic("members are never removed")
+}
+
 // Returns the site only to its owner or one of its technicians.
 pub fn State.site_of(self, member: Str, id: Str) -> Site? {
   claim (result is not none)
