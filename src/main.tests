@@ -757,6 +757,31 @@ test "a stranger's site can't pose as a real one of the same name" with scenario
   })
 }
 
+test "a technician can leave a stranger's site, and their tests stay" with scenarios {
+  with_server(() => {
+    (ann, mal, bob, _) = (sign_up("ann"), sign_up("mal"), sign_up("bob"), sign_up("cy"))
+    (real, fake) = (new_site(ann, "Depot"), new_site(mal, "Depot"))
+    bob_id = add_technician(ann, real, "bob").text_at("id")
+    cy_id = add_technician(ann, real, "cy").text_at("id")
+    _ = add_technician(mal, fake, "bob")
+    uploaded = upload(bob, fake, "A")
+
+    expect bob.delete("{fake}/technicians/{bob_id}").status() == 204
+    if each(false, true) {
+      power_loss()
+      start([])
+    }
+
+    expect bob.get(fake).status() == 404 and upload(bob, fake, "B").status() == 404
+    expect bob.delete("{fake}/technicians/{bob_id}").status() == 404
+    expect bob.get("/sites").int_at("sites.size") == 1 and not bob.get("/").contains(fake)
+    expect mal.get("{fake}/tests").json_at("tests.0") == uploaded.body
+
+    expect bob.delete("{real}/technicians/{cy_id}").status() == 403
+    expect bob.get(real).int_at("technicians.size") == 2
+  })
+}
+
 test "wherever a member picks a site, it has its true owner, whatever it's called" with scenarios {
   with_server(() => {
     names = ["ann", "mal", "<i>"]
