@@ -34,6 +34,35 @@ test "only its owner creates or changes a site" {
   expect not is_allowed("bo", state => state.put_site("yard", depot))
 }
 
+test "anyone but a site's owner may take themself off it, and change nothing else" {
+  user = each("bo", "cy", "di", "")
+  site = Site { ..depot, technicians: ["bo", "cy"] }
+  teams: List<List<Text>> = [
+    [],
+    ["bo"],
+    ["cy"],
+    ["di"],
+    ["bo", "di"],
+    ["cy", "di"],
+    ["bo", "cy", "di"],
+  ]
+  edited = Site {
+    name: each("Depot", "Yard"),
+    owner: each("ann", "bo"),
+    technicians: teams[each(0..teams.size)],
+  }
+
+  var before = State {}
+  before.put_site("depot", site)
+  var after = copy before, tx = saved_state.fake_tx(user, Moment.epoch())
+  after.put_site("depot", edited)
+  saved_state.run_rules(before, after, edit tx)
+
+  has_left = (user, edited) == ("bo", Site { ..site, technicians: ["cy"] })
+    or (user, edited) == ("cy", Site { ..site, technicians: ["bo"] })
+  expect (tx.broken_rule is none) == has_left
+}
+
 test "a site keeps its owner, and is never removed" {
   expect not is_allowed("ann", state => state.put_site("depot", Site { ..depot, owner: "bo" }))
   expect not is_allowed("ann", state => state.sites.remove("depot"))
