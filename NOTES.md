@@ -41,13 +41,15 @@ They apply to a recording's times as they're read, which is to the microsecond.
 4. The jars that are named as weakest are the lowest at the end.
 5. Every grade is backed by the recording that it came from, byte for byte, and neither is ever
    changed or lost.
-6. Only a site's owner and technicians see or add its tests, and only its owner chooses them.
+6. Only a site's owner and technicians see or add its tests. Only its owner adds a technician, or
+   removes one other than themself.
 7. No new test is over 200.0%, or owes its grade to a last step of over 2% of the rated time. Older
    ones may, and stay as they are.
 
 ## Other rules
 - A site's owner may upload too, and its technicians see all of its history. Anyone else gets 404.
-- A removed technician's tests stay. An upload of theirs that's under way is refused.
+- The tests of a technician who's removed or leaves stay. An upload of theirs that's under way is
+  refused. The owner may add them again.
 - Accounts and sites can't be deleted or renamed, and a site keeps its owner.
 - A string exists once it has a test. Spaces of any kind around a string's or a jar's name are ignored,
   in `?string=` too. Upper and lower case differ.

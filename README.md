@@ -37,7 +37,7 @@ That string delivered 85.0% at 20 °C, which is 87.6% corrected, so its grade is
 | `POST /sites` | Creates a site with a `name`, which the caller owns |
 | `GET /sites`, `/sites/:site` | The caller's sites, each with its `owner_name`, or one site's people |
 | `POST /sites/:site/technicians` | The owner adds a member by `name` |
-| `DELETE /sites/:site/technicians/:id` | The owner removes one |
+| `DELETE /sites/:site/technicians/:id` | The owner removes one, or a technician leaves by their own id, which `GET /sites/:site` gives |
 | `POST /sites/:site/tests` | Grades the multipart form above, or gives 422 with the line and the reason |
 | `GET /sites/:site/tests`, `/sites/:site/history.csv` | The history, as JSON or a sheet. `?string=` picks one string |
 | `GET /sites/:site/tests/:id`, and `…/recording` | One test, and the file that it was graded from |

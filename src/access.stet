@@ -1,5 +1,5 @@
 // Who may do what. A site's owner and technicians may see it and its tests, and add tests. Only the
-// owner chooses the technicians.
+// owner chooses the technicians, though one may leave.
 import error
 import server/http { SignedIn }
 import server/private_rows { Private, Reader }
@@ -14,12 +14,12 @@ pub fn role_at(site: Site, member: Str) -> Role {
 }
 
 // Someone who has been let into a site.
-pub check Viewer { pub readonly site: Site, role: Role, reader: Reader }
+pub check Viewer { pub readonly site: Site, member: Text, role: Role, reader: Reader }
 
 // Anyone else gets 404, as if the site didn't exist.
 fn admit(state: State, member: Str, site_id: Str) -> Viewer {
   site = error.found(state.site_of(member, site_id))
-  Viewer { role: role_at(site, member), site, reader: private_rows.read_as(site_id) }
+  Viewer { role: role_at(site, member), site, member, reader: private_rows.read_as(site_id) }
 }
 
 pub fn viewer_for(state: State, caller: SignedIn<Text>, site_id: Str) -> Viewer {
@@ -43,6 +43,10 @@ pub fn Viewer.site_to_manage(self) -> Site {
   }
 
   @site
+}
+
+pub fn Viewer.site_to_remove_from(self, technician: Str) -> Site {
+  if technician == @member { @site } else { @site_to_manage() }
 }
 
 // Returns none for another site's test.

@@ -68,9 +68,11 @@ test "only the owner chooses technicians, from members who aren't there yet" wit
   with_server(() => {
     (ann, bo, _) = (sign_up("ann"), sign_up("bo"), sign_up("cy"))
     site = new_site(ann, "Depot")
-    bo_id = add_technician(ann, site, "bo").text_at("id")
-    expect add_technician(bo, site, "cy").status() == 403
-    expect bo.delete("{site}/technicians/{bo_id}").status() == 403
+    _ = add_technician(ann, site, "bo")
+    ann_id = ann.get(site).text_at("owner.id")
+    expect add_technician(bo, site, each("cy", "bo")).status() == 403
+    expect bo.delete("{site}/technicians/{each(ann_id, "nobody")}").status() == 403
+    expect ann.delete("{site}/technicians/{ann_id}").status() == 404
     expect add_technician(ann, site, "nobody").status() == 422
     expect add_technician(ann, site, each("ann", "bo")).status() == 409
     expect ann.get(site).int_at("technicians.size") == 1
@@ -359,15 +361,16 @@ test "a form's fields are taken up to their limits, and refused past them" with 
   })
 }
 
-test "a technician who's removed during an upload adds nothing" with scenarios {
+test "a technician who's removed or leaves during an upload adds nothing" with scenarios {
   with_server(() => {
     (ann, bo) = (sign_up("ann"), sign_up("bo"))
     site = new_site(ann, "Depot")
     bo_id = add_technician(ann, site, "bo").text_at("id")
+    remover = each(ann, bo)
     statuses = tasks.map_index(2, i => {
       if i == 0 { return upload(bo.with_slow_body(10s), site, "A").status() }
       wait(5s)
-      ann.delete("{site}/technicians/{bo_id}").status()
+      remover.delete("{site}/technicians/{bo_id}").status()
     })
 
     expect statuses == [404, 204]
@@ -779,6 +782,25 @@ test "a technician can leave a stranger's site, and their tests stay" with scena
 
     expect bob.delete("{real}/technicians/{cy_id}").status() == 403
     expect bob.get(real).int_at("technicians.size") == 2
+  })
+}
+
+test "technicians who leave while the owner adds and removes people undo nothing" with scenarios {
+  with_server(() => {
+    (ann, bo, cy, _) = (sign_up("ann"), sign_up("bo"), sign_up("cy"), sign_up("di"))
+    site = new_site(ann, "Depot")
+    paths =
+      ["bo", "cy"].map(name => "{site}/technicians/{add_technician(ann, site, name).text_at("id")}")
+    statuses = simulate(only: [], () => tasks.map_index(4, i => match i {
+      0 => bo.delete(paths[0]).status()
+      1 => ann.delete(paths[0]).status()
+      2 => cy.delete(paths[1]).status()
+      else => add_technician(ann, site, "di").status()
+    }))
+
+    expect statuses.sorted() == [201, 204, 204, 404]
+    left = ann.get(site)
+    expect left.int_at("technicians.size") == 1 and left.text_at("technicians.0.name") == "di"
   })
 }
 

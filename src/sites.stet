@@ -72,8 +72,9 @@ fn add_technician(caller: SignedIn<Text>, request: Request, site: Str, wanted: N
 
 fn remove_technician(caller: SignedIn<Text>, request: Request, site: Str, id: Str) -> Response {
   database.write(request, caller, (state, tx) => {
-    var managed = access.writer_for(state, tx, site).site_to_manage()
-    _ = managed.technicians.remove(error.found(managed.technicians.find(id)))
+    var managed = access.writer_for(state, tx, site).site_to_remove_from(id)
+    _ = error.found(managed.technicians.find(id))
+    managed.technicians.retain(technician => technician != id)
     state.put_site(site, managed)
     tx.allow_when_full()
     http.empty(204)

@@ -140,9 +140,15 @@ pub State is saved_state.Stored {
   fn rules(before: State, after: State, edit tx: Tx) {
     State { sites, tests } = after  // A new table won't compile until it's listed here.
 
-    by_owner = sites.all_old_rows(before.sites, site => site.owner == tx.user_id)
-      and sites.all_new_values(before.sites, site => site.owner, id => id == tx.user_id)
-    kept_by_owner = tx.keeps_rule("only its owner creates or changes a site", by_owner)
+    by_owner = sites.all_new_values(before.sites, site => site.owner, id => id == tx.user_id)
+      and sites.all_changes(before.sites, (_, previous, new) => {
+        site = previous else return true
+        others = site.technicians.filter(id => id != tx.user_id)
+        site.owner == tx.user_id or new == Site { ..site, technicians: others }
+      })
+
+    kept_by_owner =
+      tx.keeps_rule("only its owner creates or changes a site, except to leave it", by_owner)
     proved require kept_by_owner
 
     // Its tests would be lost with it.

@@ -27,7 +27,7 @@ fn is_allowed(user_id: Str, make_edit: fn(edit State)) -> Bool {
   tx.broken_rule is none
 }
 
-test "only its owner creates or changes a site" {
+test "only its owner creates or renames a site" {
   expect is_allowed("ann", state => state.put_site("depot", Site { ..depot, name: "Yard" }))
   expect not is_allowed("bo", state => state.put_site("depot", Site { ..depot, name: "Yard" }))
   expect not is_allowed("bo", state => state.put_site("depot", Site { ..depot, owner: "bo" }))
