@@ -171,6 +171,8 @@ pub spec fn is_outcome_of(outcome: Outcome, setup: Setup, first: Sample, end: Sa
 pub fn Discharge.outcome(self) -> Outcome? {
   claim (result is not none) == has_low_jar(@latest, @setup)
   claim if result is some(outcome) { is_outcome_of(outcome, @setup, @first, @latest) }
+
+  // These relate the outcome to the samples, for a caller that decides whether they support it.
   claim if result is some(outcome) {
     (outcome.corrected > 200) == is_implausible(@counted, @setup)
   }

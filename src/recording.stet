@@ -137,15 +137,14 @@ pub fn grade(
       and any Rows.read_header returned names { has_jars_of(result, setup, names, end) }
   }
 
-  // In a room at 25 °C or more, a string only passes if every jar was seen to hold up at 88% of its
-  // time or later.
+  // This is the part of that which a saved test can be held to, without its samples.
+  claim if succeeds { agrees_with(result, setup) }
+
+  // No capacity is over 200.0%. In a room at 25 °C or more, a string only passes if every jar was
+  // seen to hold up at 88% of its time or later.
+  claim if succeeds { result.outcome.corrected <= 200 }
   claim if succeeds and result.outcome.grade is :pass and result.outcome.temperature >= 25 {
     held_up_late(samples_read(), setup)
-  }
-
-  // This is the part of that which a saved test can be held to, without its samples.
-  claim if succeeds {
-    agrees_with(result, setup) and result.outcome.corrected <= 200
   }
 
   var rows = Rows()
