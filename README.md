@@ -10,8 +10,10 @@ recording with its grade, and a site's owner downloads the history as a sheet.
     stet build && tmp/main
 
 It listens on http://127.0.0.1:8080 and saves to data/. HOST, PORT and DATA change those, and HOSTS
-lists its public names. A technician can log in and upload from a browser at that address. Sites are
-set up through the API:
+lists its public names. **Anyone who can reach it can sign up,** create sites and fill its disk, so it
+belongs on a private network.
+
+A technician can log in and upload from a browser. Sites are set up through the API:
 
     curl -c cookies 127.0.0.1:8080/join -d 'name=ann&password=a+long+password'
     SITE=$(curl -b cookies 127.0.0.1:8080/sites --json '{"name": "Depot"}' | cut -d '"' -f 4)
@@ -46,6 +48,18 @@ Two sites may have the same name, so the home page and the upload form show each
 
 A JSON list comes in pages. Pass its `next` as `?from=`, and a `limit` of up to 200.
 
+## Backing it up
+Stop the server, copy the whole data folder to another machine, and start it again. The folder has
+the accounts, the grades and the recordings. Don't copy it while the server runs.
+
+    cp -a data /mnt/backup/grader-$(date +%F)
+
+To restore it, stop the server and put the copy in the folder's place, which loses what was saved since.
+
+**Sending a form again doesn't mend or check the stored recording.** If the disk has damaged one, its
+download fails, and the same form still gets 200 and the first test. Only a backup brings the file
+back. To do that and keep later tests, stop the server and copy the backup's blobs/ over data/blobs/.
+
 ## How a recording is graded
 A recording is CSV in UTF-8. Its columns are `time` (RFC 3339), `temperature_c`, and then each jar's
 volts under the jar's name. Its first sample must be the moment that the load was applied.
@@ -61,9 +75,11 @@ two samples up to and including that one are more than `interval_seconds` apart.
 
     corrected capacity = (end time − start time) / rate_minutes / (1 + 0.006 × (T − 25))
 
-T is the first sample's temperature in °C. **The exact value is rounded down to a tenth of a
+`rate_minutes` is how long the string is rated to carry the test's load, such as 180 for the 3-hour
+rate. T is the first sample's temperature in °C. **The exact value is rounded down to a tenth of a
 percent,** and nothing is rounded before that. From 90.0% the string passes, from 80.0% to 89.9% it's
-watched, and below 80.0% it's replaced. NOTES.md has the questions behind these choices.
+watched, and below 80.0% it's replaced. These are common values for lead-acid, and no maker's table is
+used.
 
 A grade is permanent, so one that the upload can't support is refused, with 422 and the end's line:
 - `implausible_capacity`, if the corrected capacity is over 200.0%, as when a rate is typed in hours.
@@ -71,11 +87,20 @@ A grade is permanent, so one that the upload can't support is refused, with 422 
   and ending at that sample would have given a lower grade. Readings that are far apart are still
   graded where the grade isn't in doubt.
 
+Tests that were saved before these two rules stay as they are, and sending their forms again gets the
+refusal.
+
 ## What's proved, checked and tested
 **Proved of grading,** for any recording, from the samples that are read out of it:
 - The test ends at the first sample with a jar below the end voltage, and no later line is read.
-- A recording is refused exactly when, up to its end, the reader refuses or runs out of lines, or a
-  sample follows a gap or isn't later than the one before. A refusal ends the grading.
+- A recording is refused exactly when one of these holds, and a refusal ends the grading:
+  - Up to its end, the reader refuses or runs out of lines, or a sample follows a gap or isn't later
+    than the one before.
+  - Grading is given a number of jars, and the header has another.
+  - Its corrected capacity is over 200.0%, or it owes its grade to a last step of over 2% of the rate.
+- At 25 °C or more, a string only passes if all of its jars were seen at or above the end voltage at
+  88% of its rated time, or later.
+- A rate that's typed in hours gives over 200.0% if the string lasted a twentieth of its true time.
 - Capacity is the formula's exact value rounded down, and the grade follows from it by the thresholds.
   At 25 °C or more, a string that lasts under 90% of its time never passes. At 25 °C or less, one
   that lasts for all of it always does.
@@ -84,18 +109,20 @@ A grade is permanent, so one that the upload can't support is refused, with 422 
 - Each of a sample's readings comes from its own column, and no row that the CSV parser gives is
   skipped.
 - What an upload passes on to be saved is the report that grading gave, with the settings that it was
-  graded by.
+  graded by. Grading is given the number of jars that was read from the form.
 
 Those proofs stop at the reader. Which text it accepts, skips as blank or takes to be cut off, the
-values and jar names that it reads from that text, line numbers, a refusal's reason and the order of
-jars that tie are only tested, mostly against a plain model.
+values, times and jar names that it reads from that text, line numbers, a refusal's reason and message,
+and the order of jars that tie are only tested, mostly against a plain model.
 
 **Proved of saved data,** for every route:
 - A test's grade follows from its corrected capacity. Both capacities follow from the times,
   temperature and rate that are saved with it, and its weakest jar is below its end voltage. This is
   also checked as each test is read from disk.
+- No new test is over 200.0%.
 - A test is never changed or removed, and only its site's owner and technicians add one. Only its
-  owner changes a site, and no site is removed. These are also checked on every change.
+  owner changes a site, except that a technician may take themself off it, and no site is removed.
+  These are also checked on every change.
 - Two uploads have the same key for spotting a repeated form exactly when their site, string,
   settings and recording's hash all match. Finding the first test by that key is only tested.
 
@@ -115,7 +142,8 @@ request that panics.
 quota of recordings, as each is saved. That quota is proved to be set to 16 GiB, and is tested at a
 few hundred bytes.
 
-**Only tested:** reading the form, its limits, that a valid request is accepted, which tests are in a
-string's history, and what the JSON, the sheet and the pages show. So is that a test's recording is
-the one that was graded, and that both are kept through crashes, disk faults, retries and
-simultaneous uploads.
+**Only tested:** reading the form, its limits, that a valid request is accepted, such as one to leave a
+site, which tests are in a string's history, and what the JSON, the sheet and the pages show, such as
+a site's owner. So is that older tests still open, that a test's recording is the one that was graded,
+and that both are kept through crashes, disk faults, retries and simultaneous uploads. Backing up and
+restoring were only tried by hand.
