@@ -3,21 +3,18 @@
 ## Open questions about the spec
 Each has the answer that the program uses today.
 
-1. **What if a rate in hours gives 200.0% or less?** It's graded. A string that lasts 4 minutes of its
-   180 deserves replace at 2.2%, and passes at 133.3% if its rate is typed as 3. The alternative is
-   a shortest rate, or a list of rates to choose from.
-2. **What if a stranger's name looks like an owner's?** It's allowed. "аnn" with a Cyrillic а can sign
-   up beside "ann", and their two Depots then look alike. The alternative is to limit new names to
-   one alphabet, or to have a technician accept each site.
-3. **Is every leap second to be refused?** It's read as the second after it. So a recording that
-   samples both is refused as out of order, but one that only samples the leap second is graded.
+1. **May an ignored cell break its line's CSV?** No. It may hold any text, but its line still has to
+   be one row of CSV in UTF-8. So a note with a stray quote, a line break or a Latin-1 ° gets
+   `bad_csv`. The alternative is to guess where such a cell ends, which could misplace a jar's reading.
 
 ## Rules that must always hold
 They apply to a recording's times as they're read, which is to the microsecond.
 
-1. A test ends at the first sample in which any one jar is below the end voltage, and nothing that
-   was recorded later changes its result.
-2. A recording with a gap longer than the declared interval before the end is never graded.
+1. A test ends at the first sample in which any one jar is below the end voltage, unless it has a load
+   and was stopped before that. Nothing that was recorded after the sample that ends or stops it
+   changes its result.
+2. A recording with a gap longer than the declared interval is never graded, if the gap comes before
+   the sample that ends or stops the test. That includes a gap before the start.
 3. Corrected capacity is rounded once, down to a tenth of a percent, and the grade follows from that
    number alone. So rounding never gives a string a better grade than it earned.
 4. The jars that are named as weakest are the lowest at the end.
@@ -25,8 +22,14 @@ They apply to a recording's times as they're read, which is to the microsecond.
    changed or lost.
 6. Only a site's owner and technicians see or add its tests. Only its owner adds a technician, or
    removes one other than themself.
-7. No new test is over 200.0%, or owes its grade to a last step of over 2% of the rated time. Older
-   ones may, and stay as they are.
+7. No new test is over 200.0%. None that ends on a low jar owes its grade to a last step of over 2% of
+   the rated time. Older ones may do either, and stay as they are.
+8. Given a load, capacity counts only from the first sample at load, and every sample that counts is
+   at load, except a last one with a low jar.
+9. A stopped test is always a pass, and says that it was stopped wherever it's shown. Any test's load
+   and ignored columns are shown with it.
+10. A form with no load and no ignored columns is graded on every column, from its first sample to
+    its first low jar. Saved tests keep their results.
 
 ## Other rules
 - A site's owner may upload too, and its technicians see all of its history. Anyone else gets 404.
@@ -34,8 +37,8 @@ They apply to a recording's times as they're read, which is to the microsecond.
   refused. The owner may add them again.
 - Any member may create sites, and an owner may add any member as a technician without asking them.
 - Accounts and sites can't be deleted or renamed, and a site keeps its owner.
-- A string exists once it has a test. Spaces of any kind around a string's or a jar's name are ignored,
-  in `?string=` too. Upper and lower case differ.
+- A string exists once it has a test. Spaces of any kind around a string's or a column's name are
+  ignored, in the form and in `?string=` too. Upper and lower case differ.
 - A history is in order of string, then of when each test began, and then of upload.
 - The same recording, sent again for the same string with the same settings, gets 200 and the first
   test. A new test gets 201. A refused recording isn't kept. A form is graded before it's looked
@@ -45,25 +48,31 @@ They apply to a recording's times as they're read, which is to the microsecond.
 - Saved tests are held to the formula and the thresholds, so a change to those has to say what becomes
   of the grades that were already given.
 - A recording's other refusals come before `implausible_capacity` and `too_coarse`.
-- A jar that's exactly at the end voltage doesn't end the test. If one is below it in the first
-  sample, the capacity is 0.0%. Capacity can be over 100%.
-- Up to the end, a recording is refused if a time isn't later than the one before, a cell is empty or
-  isn't a number, or a temperature is outside −40 to 60 °C. Blank lines are skipped. Whatever follows
-  the end is kept, but isn't read.
-- A recording in which no jar falls below the end voltage is refused, even if it outlasted its rate.
-- A last line with no line ending is refused if its last reading has fewer decimal places than an
-  earlier one of that jar, or there's no earlier one. That misses a cut if all of the earlier ones
-  were as short, as when 1.76 is cut to 1.7 after 2.1 and 1.9.
-- Every column after `temperature_c` is a jar, and needs a name of its own. `wrong_jar_count` comes
-  after the header's other refusals, and before any sample's. A `jars` of only spaces is a bad field.
+- A jar that's exactly at the end voltage doesn't end the test. If one is below it in the sample
+  that starts the test, the capacity is 0.0%. Capacity can be over 100%.
+- Up to the sample that ends or stops the test, a recording is refused if a time isn't later than the
+  one before, a reading is empty or isn't a number, or a temperature is outside −40 to 60 °C. Blank
+  lines are skipped. Whatever follows is kept, but isn't read.
+- Without a load, a recording in which no jar falls below the end voltage is refused, even if it
+  outlasted its rate.
+- `no_load` gives the low jar's line, or else the file's last, even if it has only a header. A line's
+  own faults, and a gap before it, come before `no_load` and `load_not_held`.
+- A last line with no line ending is refused if its last cell has fewer decimal places than an earlier
+  one of that column, or there's no earlier one, unless the column is ignored. That misses a cut if
+  all of the earlier ones were as short, as when 1.76 is cut to 1.7 after 2.1 and 1.9, or 100 A to 10.
+- Every column after `temperature_c` needs a name of its own, even if it isn't a jar. Then come
+  `no_such_column`, `bad_header` if no jar is left, and `wrong_jar_count`, all before any sample's
+  refusal. `no_such_column` gives the first name that's missing, starting with the load's.
+- An optional field of only spaces is a bad field. A column whose name has a comma can't be ignored.
+- The load and the ignored columns are among a form's settings, but the order of ignored names isn't.
 - `jars` isn't saved, and isn't one of the settings that make a form a repeat. It's checked even so.
 - The weakest jars are ranked by their volts at the end, and a tie goes to the earlier column.
   `jars_below_end` counts all that were below the end voltage, which may be more than the three.
 - In the sheet, a name that a spreadsheet would run or convert has a ' before it.
 - A form may have 256 MiB, and take two hours to send, with no pause of over a minute. A recording
-  may have 1,000 jars and 256 KiB in a line with its ending, and a name 100 bytes. The rate is 1 to
-  100,000 whole minutes, the end voltage is at most 100 V, and the interval is 1 ms to a day. A field
-  that's sent twice is refused.
+  may have 1,000 columns after `temperature_c` and 256 KiB in a line with its ending, and a name 100
+  bytes. The rate is 1 to 100,000 whole minutes, the end voltage is at most 100 V, and the interval is
+  1 ms to a day. A field that's sent twice is refused.
 - A site may have 200 technicians, 20,000 tests and 16 GiB of recordings. A member may have eight
   uploads under way, and own 10,000 sites. Sites where they're a technician don't count. A recording
   that doesn't fit its site's room gets 403, but a repeated form takes no room and still gets its

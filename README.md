@@ -90,6 +90,14 @@ A grade is permanent, so one that the upload can't support is refused, with 422 
 Tests that were saved before these two rules stay as they are, and sending their forms again gets the
 refusal.
 
+## Limits
+- **A rate in hours is graded if it gives 200.0% or less.** A string that lasts 4 minutes of its 180
+  deserves replace at 2.2%, and passes at 133.3% if its rate is typed as 3.
+- **A stranger's name may look like an owner's.** "аnn" with a Cyrillic а can sign up beside "ann",
+  and their two Depots then look alike.
+- **A leap second is read as the second after it.** So a recording that samples both is refused as out
+  of order, but one that only samples the leap second is graded.
+
 ## What's proved, checked and tested
 **Proved of grading,** for any recording, from the samples that are read out of it:
 - The test ends at the first sample with a jar below the end voltage, and no later line is read.
