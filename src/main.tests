@@ -697,6 +697,7 @@ test "a string's history downloads as a sheet that names each recording" with sc
       "weakest_jars=J2 (1.74 V); J4 (1.8 V); J1 (1.9 V)",
       "recording_url={cold.text_at("recording.url")}",
       "recording_sha256={cold.text_at("recording.sha256")}",
+      "ignore_columns=",
     ]
   })
 }
@@ -732,6 +733,7 @@ test "a technician logs in, uploads and reads the grade in a browser" with scena
       expect form.contains("name=\"{name}\"")
     }
 
+    expect form.contains(`<input name="ignore_columns">`)
     expect form.contains(`<input name="jars" type="number" min="1" max="1000" required>`)
     report = bo.get(upload(bo, site, "<A>").header("location")).body
     expect report.contains("String &lt;A&gt;: pass") and report.contains("90.0%")
@@ -865,7 +867,8 @@ test "a test's JSON has each of its figures, in the upload's reply, alone and in
       \{"name":"J6","volts":1.700000},\{"name":"J5","volts":1.730000}],
       "uploaded_by":"{bo_id}","uploaded_at":"{uploaded_at}",
       "recording":\{"url":"{site}/tests/{id}/recording","bytes":{cold_and_worn.size},
-      "sha256":"{codec.hex(sha256.sha256(cold_and_worn))}","end_line":6}}
+      "sha256":"{codec.hex(sha256.sha256(cold_and_worn))}","end_line":6},
+      "ignore_columns":[]}
       """.replace("\n", "")
 
     expect reply.body == expected
@@ -901,6 +904,110 @@ test "a test's report page has each of its figures, and links to what backs them
     ] {
       expect page.contains(passage)
     }
+  })
+}
+
+fn ignoring(columns: Str) -> List<multipart.Part> { [:field("ignore_columns", columns)] }
+
+// A form for two jars at the 3-hour rate.
+fn two_jars() -> List<multipart.Part> { fields("A", rate_minutes: "180") + jars("2") }
+
+// `each_minute_to(170)`, with a note before the jars and an empty total after them.
+fn with_note_and_total() -> Text {
+  each_minute_to(170)
+    .replace("J1,J2\n", "note,J1,J2,total\n")
+    .replace(",25,", ",25,ok,")
+    .replace("0\n", "0,\n")
+}
+
+// The last cells of each test's row in the sheet.
+fn sheet_endings(client: TestClient, site: Str, count: Size) -> List<Text> {
+  csv.rows(client.get("{site}/history.csv").body, ',')[1..]
+    .map(row => row.last_items(count).join("|"))
+}
+
+// A test's report page, on one line.
+fn report_page(client: TestClient, site: Str, test: Reply) -> Text {
+  client.get("{site}/tests/{test.text_at("id")}/report").body.words().list().join(" ")
+}
+
+test "ignored columns aren't jars, and an owner sees them in the header's order" with scenarios {
+  with_server(() => {
+    ann = sign_up("ann")
+    site = new_site(ann, "Depot")
+    form = two_jars() + file(with_note_and_total())
+    first = post_form(ann, site, form + ignoring("total, note"))
+    expect verdict(first) == "201 pass 94.4" and first.int_at("jar_count") == 2
+    expect first.json_at("ignore_columns") == `["note","total"]`
+
+    power_loss()
+    start([])
+    expect sheet_endings(ann, site, 1) == ["note; total"]
+    expect report_page(ann, site, first)
+      .contains("ignored:</p><ul><li>note</li><li>total</li></ul>")
+
+    repeat = post_form(ann, site, form + ignoring(each("note,total", "\u{a0}total,note\u{200b}")))
+    expect repeat.status() == 200 and repeat.body == first.body
+  })
+}
+
+test "a form that ignores a bad jar is another test, and says what it ignored" with scenarios {
+  with_server(() => {
+    ann = sign_up("ann")
+    site = new_site(ann, "Depot")
+    form = fields("A") + file(cold_and_worn.replace("J5,J6", "3-4,=<b>"))
+    for columns in ["", "3-4", "=<b>", "3-4,=<b>"] {
+      expect post_form(ann, site, form + ignoring(columns)).status() == 201
+    }
+
+    expect sheet_endings(ann, site, 1) == ["", "'3-4", "'=<b>", "3-4; =<b>"]
+    expect report_page(ann, site, post_form(ann, site, form)).contains("No column was ignored.")
+    expect report_page(ann, site, post_form(ann, site, form + ignoring("=<b>")))
+      .contains("<li>=&lt;b&gt;</li>")
+  })
+}
+
+test "ignored columns have to be in the header, and leave a jar" with scenarios {
+  with_server(() => {
+    ann = sign_up("ann")
+    site = new_site(ann, "Depot")
+    form = two_jars() + file(with_note_and_total())
+    for (columns, expected) in [
+      ("note,total,J1,J2", "422 bad_header, line 1"),
+      ("note,total,J1,J2,J3", "422 no_such_column, line 1"),
+      ("note,total,J1", "422 wrong_jar_count, line 1"),
+      ("note", "422 wrong_jar_count, line 1"),
+    ] {
+      expect verdict(post_form(ann, site, form + ignoring(columns))) == expected
+    }
+
+    for name in ["Total", "time", "temperature_c", `"\{column}`, "x".repeat(101)] {
+      refused = post_form(ann, site, form + ignoring("note,{name},other"))
+      expect verdict(refused) == "422 no_such_column, line 1"
+      expect refused.text_at("message").ends_with("with this name: {name}")
+    }
+
+    page = post_form(in_browser(ann), site, form + ignoring("<b>"))
+    expect page.status() == 422 and page.body.contains("with this name: &lt;b&gt;</p>")
+
+    for columns in ["note,,total", "note,note", "note, note\u{a0}", "note,", " "] {
+      refused = post_form(ann, site, form + ignoring(columns))
+      expect refused.status() == 400 and refused.text_at("field") == "ignore_columns"
+    }
+
+    expect listed(ann.get("{site}/tests")) == []
+  })
+}
+
+test "a header may have 1,000 columns, of which all but one are ignored" with scenarios {
+  with_server(() => {
+    ann = sign_up("ann")
+    site = new_site(ann, "Depot")
+    (count, expected) = each((999, "201 replace 0.0"), (1_000, "422 too_long, line 1"))
+    names = List.filled_by(count, i => i.zero_pad(100)).join(",")
+    recording = "time,temperature_c,{names},J1\n2027-01-05T09:00:00Z,25,{",".repeat(count)}1.7\n"
+    expect verdict(post_form(ann, site, fields("A") + ignoring(names) + file(recording)))
+      == expected
   })
 }
 

@@ -1,13 +1,15 @@
 // What a technician sees in a browser: their sites, the upload form, and a test's grade.
 import error
+import json
 import markup
 import server/http { IfSignedIn, Request, Response, SignedIn }
 import server/page
 import server/verbs { Verbs }
 import ./access
 import ./paging { Paging }
+import ./recording
 import ./state { database, member_name, Site }
-import ./views
+import ./views { TestView }
 
 pub fn add_routes(edit router: http.Router<Text>) {
   router.read("GET /", home)
@@ -23,8 +25,13 @@ pub fn is_from_browser(request: Request) -> Bool {
 pub fn errors(request: Request, failure: error.Error) -> Response {
   // The failure may be that the accept header can't be read.
   wants_page = is_from_browser(request) catch _ { false }
+  column = recording.missing_column(failure)
+  message = failure.public_message() + if column is some(name) { ": {name}" } else { "" }
   response = if wants_page {
-    layout(failure.status, "That didn't work", "<p>{failure.public_message()}</p>")
+    layout(failure.status, "That didn't work", "<p>{message}</p>")
+  } else if column is not none {
+    body = json.object().put("error", failure.client_code()).put("message", message)
+    http.json(failure.status, body.finish())
   } else {
     http.coded_errors(request, failure)
   }
@@ -97,6 +104,8 @@ fn upload_form(caller: SignedIn<Text>, site: Str) -> Response {
           <input name="end_volts" type="number" min="0" step="any" required></label></p>
         <p><label>Sample interval in seconds
           <input name="interval_seconds" type="number" min="0" step="any" required></label></p>
+        <p><label>Columns to ignore, if any, with commas between
+          <input name="ignore_columns"></label></p>
         <p><label>Recording, as CSV with the columns time, temperature_c, and one for each jar
           <input name="recording" type="file" required></label></p>
         <p><button>Grade it</button></p>
@@ -124,8 +133,17 @@ fn report(caller: SignedIn<Text>, site: Str, id: Str) -> Response {
         {test.jars_below_end} of {test.jar_count} jars below {views.short(test.end_volts)} V.
         The weakest were:</p>
       <ol>{weakest}</ol>
+      {ignored_columns(test)}
       <p><a href="/sites/{site}/tests/{id}/recording">Download the recording</a>, or
         <a href="/sites/{site}/history.csv?string={test.string}">this string's history</a>.</p>
       """,
   )
+}
+
+// An ignored column could hide a bad jar, so each is named.
+fn ignored_columns(test: TestView) -> Html {
+  if test.ignore_columns.is_empty() { return "<p>No column was ignored.</p>" }
+  var items = List<Html>()
+  for name in test.ignore_columns { items.push("<li>{name}</li>") }
+  "<p>These columns were ignored:</p><ul>{items}</ul>"
 }

@@ -8,6 +8,7 @@ import streams
 import time
 import server/store
 import ./capacity { Celsius, Degrees }
+import ./columns { BadColumns, Columns }
 import ./discharge {
   follows, has_low_jar, held_up_late, is_implausible, is_outcome_of, owes_grade_to_long_step, Break,
   Discharge, Outcome, Sample, Setup, Volts,
@@ -21,7 +22,7 @@ const max_line_bytes = 256 << 10
 
 pub type JarCount = Int where 1 <= it <= max_jars
 
-// The jars' columns come after these.
+// The jars' columns, and any others, come after these.
 const leading_columns: List<Text> = ["time", "temperature_c"]
 
 pub table Reason       | message: Literal {
@@ -29,6 +30,7 @@ pub table Reason       | message: Literal {
   too_long             | "it's over 256 KiB, or has more than 1,000 jars"
   bad_header           | "the header must be time, temperature_c, and then a column for each jar"
   bad_jar_name         | "each jar needs a name of its own, of 1 to 100 bytes"
+  no_such_column       | "the header has no column after temperature_c with this name"
   wrong_jar_count      | "the header must have just one column for each jar"
   wrong_width          | "it doesn't have one cell for each column"
   bad_time             | "the time must be like 2027-01-05T09:00:00Z, with a zone"
@@ -43,20 +45,32 @@ pub table Reason       | message: Literal {
 }
 
 // Why a recording can't be graded. Lines are counted from 1. `figures` ends the reason's message
-// with any numbers that it rests on.
-pub data Refusal { line: Int, reason: Reason, figures: error.Sentence = "" }
+// with any numbers that it rests on, and `column` is the name that the header lacks.
+pub data Refusal { line: Int, reason: Reason, figures: error.Sentence = "", column: Text? = none }
 
 pub fn Refusal.error(self) -> error.Error {
-  error.new(422, "line {@line}: {@reason.message}{@figures}", code: "{@reason}")
+  failure = error.new(422, "line {@line}: {@reason.message}{@figures}", code: "{@reason}")
+
+  // A message is logged, so it can't hold what the client wrote.
+  column = @column else return failure
+  error.with_sentence(failure, `{column}`, [("column", column)])
+}
+
+// Returns the name that a `no_such_column` error is about.
+pub fn missing_column(failure: error.Error) -> Text? {
+  (_, values) = try failure.sentence()
+  values.first_where(((key, _)) => key == "column")?.1
 }
 
 // `end_line` is where the last sample that counts is in the file, and `weakest` is as of then.
+// `ignored_columns` is in the header's order.
 pub type Report {
   pub readonly outcome: Outcome,
   pub readonly end_line: Int,
   pub readonly jar_count: Int,
   pub readonly jars_below_end: Int,
   pub readonly weakest: List<Jar>,
+  pub readonly ignored_columns: List<Text> = [],
 }
 
 pub Report is store.Row, Equal
@@ -88,16 +102,18 @@ spec fn jars_in(sample: Sample, names: [Text]) -> [Jar] {
 }
 
 // Whether the report counts and ranks the jars as they were in `end`.
-spec fn has_jars_of(report: Report, setup: Setup, names: [Text], end: Sample) -> Bool {
-  report.jar_count == names.size == end.volts.size
+spec fn has_jars_of(report: Report, setup: Setup, columns: Columns, end: Sample) -> Bool {
+  report.jar_count == columns.jars.size == end.volts.size
+    and report.ignored_columns == columns.ignored
     and report.jars_below_end == end.volts.count(volts => volts < setup.end_volts)
-    and jars.are_weakest(report.weakest, jars_in(end, names))
+    and jars.are_weakest(report.weakest, jars_in(end, columns.jar_names()))
 }
 
 spec fn was_unreadable() -> Bool { Rows.read_header failed _ or Rows.next_sample failed _ }
 
 spec fn was_miscounted(declared_jars: JarCount?) -> Bool {
-  declared_jars is some(count) and any Rows.read_header returned names { names.size != count }
+  declared_jars is some(count)
+    and any Rows.read_header returned columns { columns.jars.size != count }
 }
 
 // Holds one line at a time, and reads no line after the test's end. So whatever a logger wrote
@@ -105,6 +121,7 @@ spec fn was_miscounted(declared_jars: JarCount?) -> Bool {
 pub fn grade(
   setup: Setup,
   declared_jars: JarCount?,
+  ignored: [Text],
   source: fn() -> List<u8>? fails error.Error,
 ) -> Report {
   // A recording is refused exactly when a line up to its end is unreadable or missing, or the
@@ -134,7 +151,7 @@ pub fn grade(
     samples_read().last() is some(end)
       and has_low_jar(end, setup)
       and is_outcome_of(result.outcome, setup, samples_read()[0], end)
-      and any Rows.read_header returned names { has_jars_of(result, setup, names, end) }
+      and any Rows.read_header returned columns { has_jars_of(result, setup, columns, end) }
   }
 
   // This is the part of that which a saved test can be held to, without its samples.
@@ -148,12 +165,12 @@ pub fn grade(
   }
 
   var rows = Rows()
-  names = rows.read_header(source)
-  if declared_jars is some(count) and count != names.size {
-    fail rows.refusal(:wrong_jar_count, ". It has {names.size}, and the form says {count}")
+  columns = rows.read_header(ignored, source)
+  if declared_jars is some(count) and count != columns.jars.size {
+    fail rows.refusal(:wrong_jar_count, ". It has {columns.jars.size}, and the form says {count}")
   }
 
-  var discharge = Discharge(setup, rows.next_sample(names.size, source))
+  var discharge = Discharge(setup, rows.next_sample(columns, source))
   loop {
     invariant discharge.setup == setup and discharge.counted == samples_read()
     invariant Rows.next.calls.size == 1 + samples_read().size
@@ -165,10 +182,10 @@ pub fn grade(
       }
 
       if discharge.is_too_coarse() { fail rows.refusal(:too_coarse) }
-      return Report(setup, outcome, rows.lines.number, names, discharge.latest)
+      return Report(setup, outcome, rows.lines.number, columns, discharge.latest)
     }
 
-    sample = rows.next_sample(names.size, source)
+    sample = rows.next_sample(columns, source)
     discharge.add(sample) catch broken {
       fail rows.refusal(match broken {
         :gap => :gap
@@ -178,10 +195,17 @@ pub fn grade(
   }
 }
 
-fn Report.new(setup: Setup, outcome: Outcome, end_line: Int, names: [Text], end: Sample) -> Report {
-  require names.size == end.volts.size
-  claim result.outcome == outcome and has_jars_of(result, setup, names, end)
+fn Report.new(
+  setup: Setup,
+  outcome: Outcome,
+  end_line: Int,
+  columns: Columns,
+  end: Sample,
+) -> Report {
+  require columns.jars.size == end.volts.size
+  claim result.outcome == outcome and has_jars_of(result, setup, columns, end)
 
+  names = columns.jar_names()
   at_end = List.filled_by(names.size, i => Jar { name: names[i], volts: end.volts[i] })
   Report {
     outcome,
@@ -189,6 +213,7 @@ fn Report.new(setup: Setup, outcome: Outcome, end_line: Int, names: [Text], end:
     jar_count: names.size,
     jars_below_end: end.volts.count(volts => volts < setup.end_volts),
     weakest: jars.weakest(at_end),
+    ignored_columns: columns.ignored,
   }
 }
 
@@ -237,8 +262,11 @@ fn Rows.next(edit self, source: fn() -> List<u8>? fails error.Error) -> Bool {
 // A file's first line may begin with a byte-order mark.
 fn is_blank(line: [u8]) -> Bool { (line.strip_prefix("\u{feff}") else line).trim().is_empty() }
 
-// Returns the jars' names.
-fn Rows.read_header(edit self, source: fn() -> List<u8>? fails error.Error) -> List<Text> {
+fn Rows.read_header(
+  edit self,
+  ignored: [Text],
+  source: fn() -> List<u8>? fails error.Error,
+) -> Columns {
   if not @next(source) { fail Refusal { line: 1, reason: :bad_header } }
   cells = @parser.row.map(cell => Text(trim(cell)))
   leading = cells.first_items(leading_columns.size).map(cell => cell.lower_ascii())
@@ -247,36 +275,41 @@ fn Rows.read_header(edit self, source: fn() -> List<u8>? fails error.Error) -> L
   names = copy cells[leading.size..]
   all_fit = names.all(name => 1 <= name.size <= max_jar_name_bytes)
   if not all_fit or Set.of(names).size != names.size { fail @refusal(:bad_jar_name) }
-  names
+
+  Columns(names, ignored) catch bad {
+    fail match bad {
+      :missing(name) => Refusal { ..@refusal(:no_such_column), column: name }
+      :no_jar => @refusal(:bad_header, ". The form leaves it with no jar")
+    }
+  }
 }
 
 fn Rows.next_sample(
   edit self,
-  jar_count: Int,
+  columns: Columns,
   source: fn() -> List<u8>? fails error.Error,
 ) -> Sample {
   // Each reading comes from its own column of the row.
   claim if succeeds {
     row = @parser.row
-    row.size == 2 + jar_count
-      and result.volts.size == jar_count
+    row.size == 2 + columns.names.size
+      and result.volts.size == columns.jars.size
       and time.parse(row[0].trim()) == result.at
       and Degrees.read(row[1].trim()) == result.temperature
-      and every i in 0..jar_count { Volts.read(row[2 + i].trim()) == result.volts[i] }
+      and every i, at in columns.jars { Volts.read(row[2 + at].trim()) == result.volts[i] }
   }
 
   if not @next(source) { fail @refusal(:no_end) }
   cells = @parser.row
-  if cells.size != leading_columns.size + jar_count { fail @refusal(:wrong_width) }
+  if cells.size != leading_columns.size + columns.names.size { fail @refusal(:wrong_width) }
 
   at = time.parse(cells[0].trim()) else fail @refusal(:bad_time)
   degrees = Degrees.read(cells[1].trim()) else fail @refusal(:bad_temperature)
   temperature = Celsius.of(degrees) else fail @refusal(:bad_temperature)
-  volts = cells[leading_columns.size..].map(
-    cell => Volts.read(cell.trim()) else fail @refusal(:bad_voltage)
-  )
+  readings = cells[leading_columns.size..]
+  volts = columns.jars.map(jar => Volts.read(readings[jar].trim()) else fail @refusal(:bad_voltage))
 
-  @check_not_cut(decimal_places(cells[cells.size - 1].trim()))
+  if not columns.is_last_ignored() { @check_not_cut(decimal_places(cells[cells.size - 1].trim())) }
   Sample { at, temperature, volts }
 }
 

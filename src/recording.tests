@@ -8,9 +8,14 @@ const whole = start
   + "2027-01-05T09:01:44Z,26,1.9,1.8\n"
   + "2027-01-05T09:01:45Z,26,1.9,1.7\n"
 
-fn grade_bytes(bytes: [u8], chunk_size: Size = 4_096, rate_minutes: RateMinutes = 2) -> Report {
+fn grade_bytes(
+  bytes: [u8],
+  chunk_size: Size = 4_096,
+  rate_minutes: RateMinutes = 2,
+  ignored: [Text] = [],
+) -> Report {
   var at: Size = 0
-  grade(Setup { rate_minutes, end_volts: 1.75, interval_seconds: 60 }, none, () => {
+  grade(Setup { rate_minutes, end_volts: 1.75, interval_seconds: 60 }, none, ignored, () => {
     if at == bytes.size { return none }
     chunk = bytes[at..].first_items(chunk_size)
     at += chunk.size
@@ -300,4 +305,28 @@ test "wherever a recording is cut, it's refused or it gets the whole one's repor
 
   // A last line that's whole needs no ending, unless it's the only sample.
   if rows.size > 1 { expect report_of(bytes.trim_end()) == uncut }
+}
+
+fn quoted(cell: Str) -> Text { "\"{cell.replace("\"", "\"\"")}\"" }
+
+test "no text in an ignored cell changes the result, or looks cut off" (note: Text) {
+  cell = quoted(note.replace("\n", " "))
+  noted = whole.replace("\n", ",{cell}\n").replace("B,{cell}", "B,note")
+  report = grade_bytes(each(noted, Text(noted.trim_end())), ignored: ["note"])
+  expect report == Report { ..grade_bytes(whole), ignored_columns: ["note"] }
+}
+
+test "only a last column that isn't ignored can look cut off" {
+  cut = "{header}2027-01-05T09:00:00Z,25,2.10,2.10\n2027-01-05T09:01:00Z,25,1.70,1"
+  expect grade_bytes(cut, ignored: ["B"]).weakest == [Jar { name: "A", volts: 1.7 }]
+  expect grade_bytes(cut, ignored: ["A"]) fails Refusal { line: 3, reason: :cut_off, .. }
+}
+
+test "a line with an ignored cell still has to be one row of CSV" {
+  cell = each(`12" cable`, "\"two\nlines\"")
+  expect grade_bytes("{start}2027-01-05T09:01:00Z,25,1.7,{cell}\n", ignored: ["B"]) fails Refusal {
+    line: 3,
+    reason: :bad_csv,
+    ..,
+  }
 }

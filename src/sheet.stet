@@ -5,13 +5,21 @@ import ./views { short, TestView }
 const headings: List<Text> = [
   "string", "started_at", "ended_at", "grade", "corrected_percent", "delivered_percent",
   "temperature_c", "rate_minutes", "end_volts", "interval_seconds", "jar_count", "jars_below_end",
-  "weakest_jars", "recording_url", "recording_sha256",
+  "weakest_jars", "recording_url", "recording_sha256", "ignore_columns",
 ]
 
-// People name the strings and jars, so no cell may run as a spreadsheet's formula. A string's name
-// is also kept from being converted, as 3-4 would be to a date.
+const name_headings: List<Text> = ["string", "ignore_columns"]
+
+// People name the strings and jars, so no cell may run as a spreadsheet's formula. A string's or a
+// column's name is also kept from being converted, as 3-4 would be to a date.
 pub fn new() -> csv.Writer {
-  var sheet = csv.Writer.for_people(',', [:words])
+  formats = headings.map(heading => if name_headings.has(heading) {
+    csv.ColumnFormat.words
+  } else {
+    :general
+  })
+
+  var sheet = csv.Writer.for_people(',', formats)
   sheet.write_row(headings)
   sheet
 }
@@ -34,5 +42,6 @@ pub fn add_test(edit sheet: csv.Writer, test: TestView) {
     weakest.join("; "),
     test.recording.url,
     test.recording.sha256,
+    test.ignore_columns.join("; "),
   ])
 }

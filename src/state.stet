@@ -1,4 +1,5 @@
 // The stored data, and the rules that every change to it follows.
+import sha256
 import server/attachments
 import server/private_rows { Private }
 import server/saved_state { Tx }
@@ -57,21 +58,35 @@ pub fn Test.new(
 }
 
 // Two uploads with the same key are one form that was sent twice.
-pub type UploadKey = (Text, Text, Text, Int, Int, Int)
+pub type UploadKey = (Text, Text, Text, Int, Int, Int, [u8; 32])
 
 fn Test.upload_key(self, site: Str) -> UploadKey {
   Setup { rate_minutes, end_volts, interval_seconds } = @setup
-  (site, @string, @recording.sha256, rate_minutes, end_volts.units, interval_seconds.units)
+  (
+    site,
+    @string,
+    @recording.sha256,
+    rate_minutes,
+    end_volts.units,
+    interval_seconds.units,
+    @ignored_hash(),
+  )
 }
 
-// Two uploads are taken for one exactly when they have the same site, string, recording and setup.
-// This compares the whole Setup, so a field that's added to it has to go in the key.
+// The names can be too long for an index's key. None has a comma, and they're in the header's
+// order, so the form's order makes no difference.
+fn Test.ignored_hash(self) -> [u8; 32] { sha256.sha256(@report.ignored_columns.join(",")) }
+
+// Two uploads are taken for one exactly when they have the same site, string, recording, setup and
+// ignored columns. This compares the whole Setup, so a field that's added to it has to go in the
+// key.
 pub proof fn only_a_repeat_shares_a_key(a: Test, a_site: Str, b: Test, b_site: Str) {
   claim (a.upload_key(a_site) == b.upload_key(b_site))
     == (a_site == b_site
       and a.string == b.string
       and a.recording.sha256 == b.recording.sha256
-      and a.setup == b.setup)
+      and a.setup == b.setup
+      and a.ignored_hash() == b.ignored_hash())
 }
 
 // `history` has a site's tests by string, and then by when they were run. It trims the string's
@@ -118,7 +133,7 @@ pub fn State.sites_of(self, member: Str, cursor: Str, limit: Int) -> store.Page<
 pub fn State.add_site(edit self, id: Str, take site: Site) { @sites.insert(id, site) }
 pub fn State.put_site(edit self, id: Str, take site: Site) { @sites.put(id, site) }
 
-// Returns the id of the site's test that has the same string, setup and recording, if there is one.
+// Returns the id of the site's test that has the same string, settings and recording, if any.
 pub fn State.find_repeated(self, site: Str, test: Test) -> Text? {
   ((_, id), _) = try @tests.find(it => it.upload, test.upload_key(site))
   id

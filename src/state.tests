@@ -7,7 +7,7 @@ const hour_rate = Setup { rate_minutes: 60, end_volts: 1.75, interval_seconds: 6
 
 fn test_at(site: Str, string: Name = "A") -> Private<Test> {
   var unread: List<u8>? = copy "time,temperature_c,J1\n2027-01-05T09:00:00Z,25,1.7\n".bytes
-  report = recording.grade(hour_rate, none, () => unread.take()) catch _ {
+  report = recording.grade(hour_rate, none, [], () => unread.take()) catch _ {
     panic("it can be graded")
   }
 

@@ -32,8 +32,11 @@ pub fn add_routes(edit router: http.Router<Text>) {
 fn upload(caller: SignedIn<Text>, edit out: http.Stream, site: Str, request: Request) {
   // Nothing is saved but the report that grading gave, and the settings that it was given.
   claim before save(_, _, declared, report, _) {
-    any recording.grade(setup, jars, _) returned graded {
-      setup == declared.setup and jars == declared.jars and graded == report
+    any recording.grade(setup, jars, ignored, _) returned graded {
+      setup == declared.setup
+        and jars == declared.jars
+        and ignored == declared.ignored
+        and graded == report
     }
   }
 
@@ -43,7 +46,7 @@ fn upload(caller: SignedIn<Text>, edit out: http.Stream, site: Str, request: Req
     // The recording waits on disk, since the fields that grade it may come after it in the form.
     file_changes.spool_with(database.upload_folder().path, held: 256 << 10, spool => {
       declared = read_form(request, edit out, edit spool)
-      report = grade(declared.setup, declared.jars, edit spool)
+      report = grade(declared, edit spool)
       save(caller, site, declared, report, edit spool)
     })
   }) else fail error.new(429, "you have too many uploads under way", code: "too_many_uploads")
@@ -58,7 +61,7 @@ fn upload(caller: SignedIn<Text>, edit out: http.Stream, site: Str, request: Req
 }
 
 // `jars` only checks the recording, so it isn't saved, and doesn't tell one form from another.
-data Declared { string: Name, setup: Setup, jars: JarCount? }
+data Declared { string: Name, setup: Setup, jars: JarCount?, ignored: List<Text> }
 
 // Copies the form's recording into `spool`, and returns its other fields.
 fn read_form(request: Request, edit out: http.Stream, edit spool: Spool) -> Declared {
@@ -92,16 +95,18 @@ fn read_form(request: Request, edit out: http.Stream, edit spool: Spool) -> Decl
         text => IntervalSeconds.of(try Seconds.read(text)),
       ),
     },
-    jars: if (fields.get("jars") else "").is_empty() {
-      none
-    } else {
-      field(
-        fields,
-        "jars",
-        "must be a whole number from 1 to 1,000",
-        text => JarCount.of(try text.to_int()),
-      )
-    },
+    jars: optional_field(
+      fields,
+      "jars",
+      "must be a whole number from 1 to 1,000",
+      text => JarCount.of(try text.to_int()),
+    ),
+    ignored: optional_field(
+      fields,
+      "ignore_columns",
+      "must be names with commas between, and none may be empty or repeated",
+      text => ignored_names(text),
+    ) else [],
   }
 }
 
@@ -110,13 +115,46 @@ fn field<T: Owned>(fields: multipart.Fields, name: Str, rule: Literal, parse: fn
   error.check_field(name, parse(text.trim()), rule)
 }
 
-fn grade(setup: Setup, jars: JarCount?, edit spool: Spool) -> Report {
-  claim if succeeds {
-    agrees_with(result, setup) and result.outcome.corrected <= 200
+// A field that's empty is left out, since a browser sends every field.
+fn optional_field<T: Owned>(
+  fields: multipart.Fields,
+  name: Str,
+  rule: Literal,
+  parse: fn(Str) -> T?,
+) -> T? {
+  if (fields.get(name) else "").is_empty() { return none }
+  field(fields, name, rule, text => parse(text))
+}
+
+fn column_name(text: Str) -> Text? {
+  name = names.trim(text)
+  if name.is_empty() { none } else { name }
+}
+
+fn ignored_names(text: Str) -> List<Text>? {
+  var ignored = Set<Text>()
+  for part in text.split(',') {
+    name = try column_name(part)
+    if ignored.has(name) { return none }
+    ignored.add(name)
   }
 
+  ignored.keys()
+}
+
+fn grade(declared: Declared, edit spool: Spool) -> Report {
+  claim if succeeds {
+    agrees_with(result, declared.setup) and result.outcome.corrected <= 200
+  }
+
+  Declared { setup, jars, ignored, .. } = declared
   var at: Size = 0
-  recording.grade(setup, jars, () => next_chunk(edit spool, edit at)) catch Refusal(refusal) {
+  recording.grade(
+    setup,
+    jars,
+    ignored,
+    () => next_chunk(edit spool, edit at),
+  ) catch Refusal(refusal) {
     fail refusal.error()
   }
 }

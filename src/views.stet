@@ -27,6 +27,7 @@ pub data TestView {
   uploaded_by: Text,
   uploaded_at: Moment,
   recording: RecordingView,
+  ignore_columns: List<Text>,
 }
 
 pub TestView is Json
@@ -56,6 +57,7 @@ pub fn of_test(site: Str, id: Str, test: Test) -> TestView {
       sha256: test.recording.sha256,
       end_line: test.report.end_line,
     },
+    ignore_columns: test.report.ignored_columns,
   }
 }
 

@@ -25,7 +25,10 @@ expect reply.json '"error":"implausible_capacity"'
 resend 180
 expect reply.json '"error":"too_coarse"'
 
-call -f "$site/tests" | cmp - tests.json
+# Each has gained the fields that were added since, and nothing else has changed.
+added='"ignore_columns":[]'
+sed "s/\(\"end_line\":[0-9]*}\)/\1,$added/g" tests.json >expected.json
+call -f "$site/tests" | cmp - expected.json
 expect tests.json '"grade":"pass","corrected_percent":6000.0,'
 expect tests.json '"grade":"pass","corrected_percent":100.0,'
 for id in $(grep -o '"id":"[^"]*' tests.json | cut -d '"' -f 4); do
