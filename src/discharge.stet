@@ -1,6 +1,7 @@
 // Follows a discharge test one sample at a time, finds its end, and grades it.
 import server/store
 import ./capacity { Celsius, Grade, Percent, RateMinutes }
+import ./load { Amps, Load }
 
 // A reading may be negative, since an exhausted jar can reverse.
 pub type Volts = Decimal(6)
@@ -9,10 +10,15 @@ pub type Seconds = Decimal(3)
 pub type IntervalSeconds = Seconds where 0 < it <= 86_400
 
 // What the technician declares about a test.
-pub data Setup { rate_minutes: RateMinutes, end_volts: EndVolts, interval_seconds: IntervalSeconds }
+pub data Setup {
+  rate_minutes: RateMinutes,
+  end_volts: EndVolts,
+  interval_seconds: IntervalSeconds,
+  load: Load? = none,
+}
 
-// `volts` has a reading for each jar.
-pub data Sample { at: Moment, temperature: Celsius, volts: List<Volts> }
+// `volts` has a reading for each jar. `current` is only read if there's a load.
+pub data Sample { at: Moment, temperature: Celsius, volts: List<Volts>, current: Amps? = none }
 
 // Why a sample can't follow the one before it.
 pub type Break = not_later | gap
@@ -61,13 +67,43 @@ pub spec fn held_up_late(samples: [Sample], setup: Setup) -> Bool {
   }
 }
 
+// Without a load, the whole recording is taken to be at load.
+pub spec fn is_at_load(sample: Sample, setup: Setup) -> Bool {
+  load = setup.load else return true
+  sample.current is some(current)
+    and 100 * (current.units - load.amps.units).abs() <= 2 * load.amps.units.abs()
+}
+
+pub fn Setup.sees_load(self, sample: Sample) -> Bool {
+  claim result == is_at_load(sample, self)
+
+  load = @load else return true
+  sample.current is some(current) and load.is_met_by(current)
+}
+
+pub fn Setup.sees_low_jar(self, sample: Sample) -> Bool {
+  claim result == has_low_jar(sample, self)
+
+  sample.volts.any(volts => volts < @end_volts)
+}
+
+pub fn Setup.check_step(self, earlier: Sample, later: Sample) {
+  claim succeeds == follows(earlier, later, self)
+
+  step = later.at - earlier.at
+  if step <= 0s { fail Break.not_later }
+  if step > Duration.from_ms(@interval_seconds.units) { fail Break.gap }
+}
+
 // `counted` is every sample that counts toward the result. `previous_at` is the time of the one
-// before `latest`, or of the first if that's the only one.
+// before `latest`, or of the first if that's the only one. `off_load` is the sample that stopped
+// the test, which doesn't count.
 pub type Discharge {
   pub readonly setup: Setup,
   first: Sample,
   previous_at: Moment,
   pub readonly latest: Sample,
+  pub readonly off_load: Sample? = none,
   pub readonly counted: ProofOnly<List<Sample>>,
 }
   claim @counted.size > 0 and @counted[0] == @first and @counted[@counted.size - 1] == @latest
@@ -80,7 +116,7 @@ pub type Discharge {
   // There's no gap between the samples that count.
   claim every i in 1..@counted.size { follows(@counted[i - 1], @counted[i], @setup) }
 
-// The load is taken to begin at the first sample.
+// `first` is the sample that starts the test.
 pub fn Discharge.new(setup: Setup, first: Sample) -> Discharge {
   claim result.setup == setup and result.counted == [first]
 
@@ -88,12 +124,12 @@ pub fn Discharge.new(setup: Setup, first: Sample) -> Discharge {
 }
 
 pub fn Discharge.has_ended(self) -> Bool {
-  claim result == has_low_jar(@latest, @setup)
+  claim result == (has_low_jar(@latest, @setup) or @off_load is not none)
 
-  @latest.volts.any(volts => volts < @setup.end_volts)
+  @setup.sees_low_jar(@latest) or @off_load is not none
 }
 
-// Counts the next sample, unless the test has already ended.
+// Counts the next sample, unless the test has already ended or this one stops it.
 pub fn Discharge.add(edit self, take sample: Sample) {
   claim @setup == old @setup
   claim fails
@@ -105,9 +141,12 @@ pub fn Discharge.add(edit self, take sample: Sample) {
   }
 
   if @has_ended() { return }
-  step = sample.at - @latest.at
-  if step <= 0s { fail Break.not_later }
-  if step > Duration.from_ms(@setup.interval_seconds.units) { fail Break.gap }
+  @setup.check_step(@latest, sample)
+  if not @setup.sees_load(sample) and not @setup.sees_low_jar(sample) {
+    @off_load = sample
+    return
+  }
+
   @counted = proof_only(@counted + [sample])
   @previous_at = @latest.at
   @latest = sample
@@ -181,7 +220,7 @@ pub fn Discharge.outcome(self) -> Outcome? {
     held_up_late(@counted, @setup) or owes_grade_to_long_step(@counted, @setup)
   }
 
-  if not @has_ended() { return none }
+  if not @setup.sees_low_jar(@latest) { return none }
   lasted = @latest.at - @first.at
   corrected = capacity.corrected(lasted, @setup.rate_minutes, @first.temperature)
   Outcome {

@@ -1011,6 +1011,188 @@ test "a header may have 1,000 columns, of which all but one are ignored" with sc
   })
 }
 
+fn at_load(amps: Str = "100", column: Str = "amps") -> List<multipart.Part> {
+  [:field("load_amps", amps), :field("load_column", column)]
+}
+
+// A logger's file, with minute m on line m + 2. `cells` gives each minute's line after its time.
+fn logged(last: Size, cells: fn(Int) -> Text) -> Text {
+  var text = "time,temperature_c,amps,J1,J2\n"
+  for minute in 0..=last { text.add("{Moment.epoch() + 1m * minute},{cells(minute)}\n") }
+  text
+}
+
+// The same at 25 °C, where J2 falls below 1.75 V in the last minute.
+fn ending_at(last: Size, amps: fn(Int) -> Text) -> Text {
+  logged(last, minute => "25,{amps(minute)},2.00,{if minute == last { "1.70" } else { "2.00" }}")
+}
+
+fn after_float() -> Text {
+  ending_at(167, minute => if minute < 15 { "0" } else { "100" }).replace(",25,0,", ",30,0,")
+}
+
+fn upload_at_load(client: TestClient, site: Str, recording: Str, amps: Str = "100") -> Reply {
+  post_form(client, site, two_jars() + at_load(amps) + file(recording))
+}
+
+test "the float before the load earns nothing" with scenarios {
+  with_server(() => {
+    ann = sign_up("ann")
+    site = new_site(ann, "Depot")
+    reply = upload_at_load(ann, site, after_float())
+    expect verdict(reply) == "201 watch 84.4"
+    expect reply.text_at("started_at") == "1970-01-01T00:15:00.000Z"
+    expect reply.json_at("temperature_c") == "25.000000"
+    expect reply.int_at("recording.end_line") == 169 and reply.int_at("jar_count") == 2
+
+    unloaded = post_form(ann, site, two_jars() + ignoring("amps") + file(after_float()))
+    expect verdict(unloaded) == "201 pass 90.0"
+
+    part_load = after_float().replace(",30,0,", ",30,97,")
+    expect verdict(upload_at_load(ann, site, part_load)) == "201 watch 84.4"
+  })
+}
+
+test "lines before the start are checked like any other" with scenarios {
+  with_server(() => {
+    ann = sign_up("ann")
+    site = new_site(ann, "Depot")
+    minute_3 = "1970-01-01T00:03:00.000Z,30,0,2.00,2.00\n"
+    for (before, after, expected) in [
+      (minute_3, minute_3.replace(",0,2.00", ",0,0.00"), "422 no_load, line 5"),
+      (minute_3, Text(), "422 gap, line 5"),
+      (minute_3, minute_3.replace(",0,", ",,"), "422 bad_current, line 5"),
+      (minute_3, minute_3.replace(",0,2.00", ",,"), "422 bad_voltage, line 5"),
+      (minute_3, minute_3.replace("00:03", "00:02"), "422 out_of_order, line 5"),
+      (minute_3.replace("00:03", "00:14"), Text(), "422 gap, line 16"),
+    ] {
+      expect verdict(upload_at_load(ann, site, after_float().replace(before, after))) == expected
+    }
+
+    expect verdict(upload_at_load(ann, site, logged(9, _ => "25,0,2,2"))) == "422 no_load, line 11"
+    expect verdict(upload_at_load(ann, site, "time,temperature_c,amps,J1,J2\n"))
+      == "422 no_load, line 1"
+    expect verdict(upload_at_load(ann, site, ending_at(1, minute => "{100 * minute}")))
+      == "201 replace 0.0"
+  })
+}
+
+test "the load may wander by 2%, and needn't be held in the sample with the low jar"
+    with scenarios {
+  with_server(() => {
+    ann = sign_up("ann")
+    site = new_site(ann, "Depot")
+    (odd_minute, amps, expected) = each(
+      (100, "98", "201 pass 94.4"),
+      (170, "0", "201 pass 94.4"),
+      (100, "97.999999", "422 load_not_held, line 102"),
+      (100, "102.000001", "422 load_not_held, line 102"),
+    )
+
+    recording = ending_at(170, minute => {
+      if minute == odd_minute { amps } else if minute % 2 == 0 { "98" } else { "102" }
+    })
+
+    reply = upload_at_load(ann, site, recording)
+    expect verdict(reply) == expected
+    if reply.status() == 422 { expect reply.text_at("message").ends_with(" {amps} A") }
+  })
+}
+
+test "a load's sign tells a discharge from a charge" with scenarios {
+  with_server(() => {
+    ann = sign_up("ann")
+    site = new_site(ann, "Depot")
+    recording = ending_at(180, minute => if minute < 10 { "100" } else { "-100" })
+    expect verdict(upload_at_load(ann, site, recording, "-100")) == "201 pass 94.4"
+    expect verdict(upload_at_load(ann, site, recording, "100")) == "422 load_not_held, line 12"
+    expect upload_at_load(ann, site, recording, "100").contains("is -100.000000 A")
+    expect verdict(upload_at_load(ann, site, recording, "-50")) == "422 no_load, line 182"
+  })
+}
+
+test "the load's column may be anywhere, and the load tells one form from another" with scenarios {
+  with_server(() => {
+    ann = sign_up("ann")
+    site = new_site(ann, "Depot")
+    recording = with_note_and_total().replace("J1,", "J1,amps,").replace("ok,2.00,", "ok,2.00,100,")
+    form = two_jars() + file(recording)
+    first = post_form(ann, site, form + at_load() + ignoring("total, note"))
+    expect verdict(first) == "201 pass 94.4"
+      and first.json_at("ignore_columns") == `["note","total"]`
+
+    power_loss()
+    start([])
+    expect sheet_endings(ann, site, 1) == ["note; total"]
+    repeat = post_form(ann, site, form + at_load("100.0", " amps\u{a0}") + ignoring("note,total"))
+    expect repeat.status() == 200 and repeat.body == first.body
+
+    for (settings, expected) in [
+      (at_load("101") + ignoring("note,total"), "201 pass 94.4"),
+      (at_load() + ignoring("note,Total"), "422 no_such_column, line 1"),
+      (at_load() + ignoring("note,total,J1,J2"), "422 bad_header, line 1"),
+    ] {
+      expect verdict(post_form(ann, site, form + settings)) == expected
+    }
+
+    expect post_form(ann, site, form + at_load("100", "Amps") + ignoring("Total"))
+      .text_at("message")
+      .ends_with("with this name: Amps")
+    expect ann.get("{site}/tests").int_at("tests.size") == 2
+  })
+}
+
+test "a current in the last column can look cut off" with scenarios {
+  with_server(() => {
+    ann = sign_up("ann")
+    site = new_site(ann, "Depot")
+    cut = """
+      time,temperature_c,J1,J2,amps
+      2027-01-05T09:00:00Z,25,2,2,0.00
+      2027-01-05T09:01:00Z,25,2,1.7,100.0
+      """
+
+    refused = upload_at_load(ann, site, cut)
+    expect verdict(refused) == "422 cut_off, line 3" and refused.contains("its current looks")
+    expect verdict(upload_at_load(ann, site, cut + each("0", "\n"))) == "201 replace 0.0"
+  })
+}
+
+test "a load's fields come together, and are taken up to their limits" with scenarios {
+  with_server(() => {
+    ann = sign_up("ann")
+    site = new_site(ann, "Depot")
+    for (name, settings) in [
+      ("load_column", copy at_load()[..1]),
+      ("load_column", at_load("100", "")),
+      ("load_column", at_load("100", "\u{a0}")),
+      ("load_amps", copy at_load()[1..]),
+      ("load_amps", at_load("")),
+      ("load_amps", at_load(" ", "")),
+      ("load_amps", at_load("0")),
+      ("load_amps", at_load("100000.000001")),
+      ("load_amps", at_load("-100000.000001")),
+      ("load_amps", at_load("100.0000001")),
+      ("load_amps", at_load() + at_load()),
+      ("ignore_columns", at_load() + ignoring("note,,total")),
+      ("ignore_columns", at_load() + ignoring("note,note")),
+      ("ignore_columns", at_load() + ignoring("amps")),
+    ] {
+      refused = post_form(ann, site, two_jars() + settings + file(after_float()))
+      expect refused.status() == 400 and refused.text_at("field") == name
+    }
+
+    for amps in ["100000", "-100000", "0.000001"] {
+      expect upload_at_load(ann, site, ending_at(1, _ => amps), amps).status() == 201
+    }
+
+    // A browser sends the fields that were left empty.
+    first = upload(ann, site, "A")
+    expect post_form(ann, site, fields("A") + at_load("", "") + ignoring("") + file(passing)).body
+      == first.body
+  })
+}
+
 // The next two tests find each route by themselves, starting from what this sets up.
 fn set_up_customer(name: Str) -> Customer {
   (owner, technician, spare) = (sign_up(name), sign_up("{name}-tech"), sign_up("{name}-spare"))

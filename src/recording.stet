@@ -14,6 +14,7 @@ import ./discharge {
   Discharge, Outcome, Sample, Setup, Volts,
 }
 import ./jars { Jar }
+import ./load { Amps }
 import ./names { trim }
 
 const max_jars = 1_000
@@ -36,9 +37,13 @@ pub table Reason       | message: Literal {
   bad_time             | "the time must be like 2027-01-05T09:00:00Z, with a zone"
   bad_temperature      | "the temperature must be -40 to 60 °C, with at most six decimal places"
   bad_voltage          | "each voltage must be a number with at most six decimal places"
+  bad_current          | "the current must be a number with at most six decimal places"
   cut_off              | "its last voltage looks cut off. If it's whole, add a line ending after it"
+  current_cut_off      | "its current looks cut off. If it's whole, add a line ending after it"
   out_of_order         | "its time isn't later than the previous sample's"
   gap                  | "the time since the previous sample is longer than the declared interval"
+  no_load              | "no sample is within 2% of the load before a jar is low or the file ends"
+  load_not_held        | "the load wasn't held long enough for a grade"
   no_end               | "the recording stops before any jar is below the end voltage"
   implausible_capacity | "the rate is in minutes, and this one gives an implausible capacity"
   too_coarse           | "the grade is in doubt, so samples near the end must be closer together"
@@ -49,7 +54,8 @@ pub table Reason       | message: Literal {
 pub data Refusal { line: Int, reason: Reason, figures: error.Sentence = "", column: Text? = none }
 
 pub fn Refusal.error(self) -> error.Error {
-  failure = error.new(422, "line {@line}: {@reason.message}{@figures}", code: "{@reason}")
+  code: Reason = if @reason is :current_cut_off { :cut_off } else { @reason }
+  failure = error.new(422, "line {@line}: {@reason.message}{@figures}", code: "{code}")
 
   // A message is logged, so it can't hold what the client wrote.
   column = @column else return failure
@@ -87,7 +93,7 @@ pub spec fn agrees_with(report: Report, setup: Setup) -> Bool {
 }
 
 // The samples that `grade` has read so far, in order.
-spec fn samples_read() -> [Sample] { Rows.next_sample.calls.filter_map(call => call.result) }
+spec fn samples_read() -> [Sample] { Rows.sample.calls.filter_map(call => call.result) }
 
 // Whether each sample follows the one before with no gap, and none comes after a low jar.
 spec fn is_unbroken(samples: [Sample], setup: Setup) -> Bool {
@@ -109,7 +115,9 @@ spec fn has_jars_of(report: Report, setup: Setup, columns: Columns, end: Sample)
     and jars.are_weakest(report.weakest, jars_in(end, columns.jar_names()))
 }
 
-spec fn was_unreadable() -> Bool { Rows.read_header failed _ or Rows.next_sample failed _ }
+spec fn was_unreadable() -> Bool {
+  Rows.read_header failed _ or Rows.next failed _ or Rows.sample failed _
+}
 
 spec fn was_miscounted(declared_jars: JarCount?) -> Bool {
   declared_jars is some(count)
@@ -165,34 +173,51 @@ pub fn grade(
   }
 
   var rows = Rows()
-  columns = rows.read_header(ignored, source)
+  columns = rows.read_header(setup.load?.column, ignored, source)
   if declared_jars is some(count) and count != columns.jars.size {
     fail rows.refusal(:wrong_jar_count, ". It has {columns.jars.size}, and the form says {count}")
   }
 
-  var discharge = Discharge(setup, rows.next_sample(columns, source))
-  loop {
-    invariant discharge.setup == setup and discharge.counted == samples_read()
-    invariant Rows.next.calls.size == 1 + samples_read().size
-
-    if discharge.outcome() is some(outcome) {
-      if outcome.corrected > capacity.max_plausible {
-        tenths = outcome.corrected.units
-        fail rows.refusal(:implausible_capacity, " of {tenths / 10}.{tenths % 10}%")
-      }
-
-      if discharge.is_too_coarse() { fail rows.refusal(:too_coarse) }
-      return Report(setup, outcome, rows.lines.number, columns, discharge.latest)
-    }
-
-    sample = rows.next_sample(columns, source)
-    discharge.add(sample) catch broken {
-      fail rows.refusal(match broken {
-        :gap => :gap
-        :not_later => :out_of_order
-      })
-    }
+  var discharge = Discharge(setup, rows.find_start(setup, columns, source))
+  while not discharge.has_ended() and rows.next(source) {
+    sample = rows.sample(columns)
+    discharge.add(sample) catch broken { fail rows.refusal_for(broken) }
   }
+
+  outcome = discharge.outcome() else {
+    current = discharge.off_load?.current else fail rows.refusal(:no_end)
+    fail rows.refusal(:load_not_held, ". The current here is {current} A")
+  }
+
+  if outcome.corrected > capacity.max_plausible {
+    tenths = outcome.corrected.units
+    fail rows.refusal(:implausible_capacity, " of {tenths / 10}.{tenths % 10}%")
+  }
+
+  if discharge.is_too_coarse() { fail rows.refusal(:too_coarse) }
+  Report(setup, outcome, rows.lines.number, columns, discharge.latest)
+}
+
+// Reads as far as the first sample that's at load, and returns it.
+fn Rows.find_start(
+  edit self,
+  setup: Setup,
+  columns: Columns,
+  source: fn() -> List<u8>? fails error.Error,
+) -> Sample {
+  var previous: Sample? = none
+  while @next(source) {
+    sample = @sample(columns)
+    if previous is some(earlier) {
+      setup.check_step(earlier, sample) catch broken { fail @refusal_for(broken) }
+    }
+
+    if setup.sees_load(sample) { return sample }
+    if setup.sees_low_jar(sample) { fail @refusal(:no_load) }
+    previous = sample
+  }
+
+  fail @refusal(if setup.load is none { :no_end } else { :no_load })
 }
 
 fn Report.new(
@@ -217,7 +242,7 @@ fn Report.new(
   }
 }
 
-// `most_places` is the most decimal places that the last jar has had in a sample so far.
+// `most_places` is the most decimal places that the last column has had in a sample so far.
 type Rows { lines: streams.LineReader, parser: csv.LineReader, most_places: Int? = none }
 
 fn Rows.new() -> Rows {
@@ -229,6 +254,13 @@ fn Rows.new() -> Rows {
 
 fn Rows.refusal(self, reason: Reason, figures: error.Sentence = "") -> Refusal {
   Refusal { line: @lines.number, reason, figures }
+}
+
+fn Rows.refusal_for(self, broken: Break) -> Refusal {
+  @refusal(match broken {
+    :gap => :gap
+    :not_later => :out_of_order
+  })
 }
 
 // Moves to the next line that isn't blank, or returns false if there's none.
@@ -264,6 +296,7 @@ fn is_blank(line: [u8]) -> Bool { (line.strip_prefix("\u{feff}") else line).trim
 
 fn Rows.read_header(
   edit self,
+  load_column: Str?,
   ignored: [Text],
   source: fn() -> List<u8>? fails error.Error,
 ) -> Columns {
@@ -276,7 +309,7 @@ fn Rows.read_header(
   all_fit = names.all(name => 1 <= name.size <= max_jar_name_bytes)
   if not all_fit or Set.of(names).size != names.size { fail @refusal(:bad_jar_name) }
 
-  Columns(names, ignored) catch bad {
+  Columns(names, load_column, ignored) catch bad {
     fail match bad {
       :missing(name) => Refusal { ..@refusal(:no_such_column), column: name }
       :no_jar => @refusal(:bad_header, ". The form leaves it with no jar")
@@ -284,11 +317,8 @@ fn Rows.read_header(
   }
 }
 
-fn Rows.next_sample(
-  edit self,
-  columns: Columns,
-  source: fn() -> List<u8>? fails error.Error,
-) -> Sample {
+// Reads the row that `next` moved to.
+fn Rows.sample(edit self, columns: Columns) -> Sample {
   // Each reading comes from its own column of the row.
   claim if succeeds {
     row = @parser.row
@@ -297,9 +327,10 @@ fn Rows.next_sample(
       and time.parse(row[0].trim()) == result.at
       and Degrees.read(row[1].trim()) == result.temperature
       and every i, at in columns.jars { Volts.read(row[2 + at].trim()) == result.volts[i] }
+      and result.current
+        == (if columns.load is some(at) { Amps.read(row[2 + at].trim()) } else { none })
   }
 
-  if not @next(source) { fail @refusal(:no_end) }
   cells = @parser.row
   if cells.size != leading_columns.size + columns.names.size { fail @refusal(:wrong_width) }
 
@@ -309,17 +340,26 @@ fn Rows.next_sample(
   readings = cells[leading_columns.size..]
   volts = columns.jars.map(jar => Volts.read(readings[jar].trim()) else fail @refusal(:bad_voltage))
 
-  if not columns.is_last_ignored() { @check_not_cut(decimal_places(cells[cells.size - 1].trim())) }
-  Sample { at, temperature, volts }
+  var current: Amps? = none
+  if columns.load is some(load) {
+    current = Amps.read(readings[load].trim()) else fail @refusal(:bad_current)
+  }
+
+  if not columns.is_last_ignored() {
+    reason: Reason = if columns.is_load_last() { :current_cut_off } else { :cut_off }
+    @check_not_cut(decimal_places(cells[cells.size - 1].trim()), reason)
+  }
+
+  Sample { at, temperature, volts, current }
 }
 
 // A file that's cut off in its last cell can leave a number, such as 1 for 1.95, which would end
 // the test on a sound jar. But a whole file may lack its last line ending too. So without one, the
-// last reading has to be written as fully as that jar's earlier ones.
-fn Rows.check_not_cut(edit self, places: Int) {
+// last reading has to be written as fully as that column's earlier ones.
+fn Rows.check_not_cut(edit self, places: Int, reason: Reason) {
   is_whole =
     @lines.line_with_ending().ends_with("\n") or (@most_places is some(most) and places >= most)
-  if not is_whole { fail @refusal(:cut_off) }
+  if not is_whole { fail @refusal(reason) }
   @most_places = max(places, @most_places else 0)
 }
 

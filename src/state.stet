@@ -58,10 +58,10 @@ pub fn Test.new(
 }
 
 // Two uploads with the same key are one form that was sent twice.
-pub type UploadKey = (Text, Text, Text, Int, Int, Int, [u8; 32])
+pub type UploadKey = (Text, Text, Text, Int, Int, Int, (Int, Text), [u8; 32])
 
 fn Test.upload_key(self, site: Str) -> UploadKey {
-  Setup { rate_minutes, end_volts, interval_seconds } = @setup
+  Setup { rate_minutes, end_volts, interval_seconds, load } = @setup
   (
     site,
     @string,
@@ -69,6 +69,8 @@ fn Test.upload_key(self, site: Str) -> UploadKey {
     rate_minutes,
     end_volts.units,
     interval_seconds.units,
+    // No load is 0 A.
+    if load is some(given) { (given.amps.units, given.column) } else { (0, "") },
     @ignored_hash(),
   )
 }

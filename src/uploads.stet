@@ -12,6 +12,7 @@ import server/verbs { Verbs }
 import ./access
 import ./capacity { RateMinutes }
 import ./discharge { EndVolts, IntervalSeconds, Seconds, Setup, Volts }
+import ./load { Amps, Load, LoadAmps }
 import ./names
 import ./pages
 import ./recording { agrees_with, JarCount, Refusal, Report }
@@ -73,40 +74,59 @@ fn read_form(request: Request, edit out: http.Stream, edit spool: Spool) -> Decl
   while form.next_chunk(() => out.next_chunk(request)) is some(chunk) { spool.add(chunk) }
 
   fields = form.finish()
-  Declared {
-    string: field(fields, "string", "must be 1 to 100 bytes", text => Name.of(names.trim(text))),
-    setup: Setup {
-      rate_minutes: field(
-        fields,
-        "rate_minutes",
-        "must be a whole number from 1 to 100,000",
-        text => RateMinutes.of(try text.to_int()),
-      ),
-      end_volts: field(
-        fields,
-        "end_volts",
-        "must be above 0 and at most 100, to six decimal places",
-        text => EndVolts.of(try Volts.read(text)),
-      ),
-      interval_seconds: field(
-        fields,
-        "interval_seconds",
-        "must be from 0.001 to 86,400, to three decimal places",
-        text => IntervalSeconds.of(try Seconds.read(text)),
-      ),
-    },
-    jars: optional_field(
+  string = field(fields, "string", "must be 1 to 100 bytes", text => Name.of(names.trim(text)))
+  setup = Setup {
+    rate_minutes: field(
       fields,
-      "jars",
-      "must be a whole number from 1 to 1,000",
-      text => JarCount.of(try text.to_int()),
+      "rate_minutes",
+      "must be a whole number from 1 to 100,000",
+      text => RateMinutes.of(try text.to_int()),
     ),
-    ignored: optional_field(
+    end_volts: field(
       fields,
-      "ignore_columns",
-      "must be names with commas between, and none may be empty or repeated",
-      text => ignored_names(text),
-    ) else [],
+      "end_volts",
+      "must be above 0 and at most 100, to six decimal places",
+      text => EndVolts.of(try Volts.read(text)),
+    ),
+    interval_seconds: field(
+      fields,
+      "interval_seconds",
+      "must be from 0.001 to 86,400, to three decimal places",
+      text => IntervalSeconds.of(try Seconds.read(text)),
+    ),
+    load: read_load(fields),
+  }
+
+  jars = optional_field(
+    fields,
+    "jars",
+    "must be a whole number from 1 to 1,000",
+    text => JarCount.of(try text.to_int()),
+  )
+
+  ignored = optional_field(
+    fields,
+    "ignore_columns",
+    "must be names with commas between, and none may be empty, repeated or the load's",
+    text => ignored_names(text, setup.load?.column),
+  )
+
+  Declared { string, setup, jars, ignored: ignored else [] }
+}
+
+fn read_load(fields: multipart.Fields) -> Load? {
+  amps = optional_field(
+    fields,
+    "load_amps",
+    "must be from -100,000 to 100,000 and not 0, to six decimal places",
+    text => LoadAmps.of(try Amps.read(text)),
+  )
+
+  column = optional_field(fields, "load_column", "must be a name", text => column_name(text))
+  if amps is none and column is none { return none }
+  Load {
+    amps: error.check_field("load_amps", amps, "is needed with load_column"),
+    column: error.check_field("load_column", column, "is needed with load_amps"),
   }
 }
 
@@ -131,11 +151,11 @@ fn column_name(text: Str) -> Text? {
   if name.is_empty() { none } else { name }
 }
 
-fn ignored_names(text: Str) -> List<Text>? {
+fn ignored_names(text: Str, load_column: Str?) -> List<Text>? {
   var ignored = Set<Text>()
   for part in text.split(',') {
     name = try column_name(part)
-    if ignored.has(name) { return none }
+    if ignored.has(name) or name == load_column { return none }
     ignored.add(name)
   }
 
