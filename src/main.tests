@@ -697,6 +697,8 @@ test "a string's history downloads as a sheet that names each recording" with sc
       "weakest_jars=J2 (1.74 V); J4 (1.8 V); J1 (1.9 V)",
       "recording_url={cold.text_at("recording.url")}",
       "recording_sha256={cold.text_at("recording.sha256")}",
+      "load_amps=",
+      "load_column=",
       "ignore_columns=",
     ]
   })
@@ -733,7 +735,14 @@ test "a technician logs in, uploads and reads the grade in a browser" with scena
       expect form.contains("name=\"{name}\"")
     }
 
-    expect form.contains(`<input name="ignore_columns">`)
+    for optional in [
+      `<input name="load_amps" type="number" min="-100000" max="100000" step="any">`,
+      `<input name="load_column">`,
+      `<input name="ignore_columns">`,
+    ] {
+      expect form.contains(optional)
+    }
+
     expect form.contains(`<input name="jars" type="number" min="1" max="1000" required>`)
     report = bo.get(upload(bo, site, "<A>").header("location")).body
     expect report.contains("String &lt;A&gt;: pass") and report.contains("90.0%")
@@ -868,7 +877,7 @@ test "a test's JSON has each of its figures, in the upload's reply, alone and in
       "uploaded_by":"{bo_id}","uploaded_at":"{uploaded_at}",
       "recording":\{"url":"{site}/tests/{id}/recording","bytes":{cold_and_worn.size},
       "sha256":"{codec.hex(sha256.sha256(cold_and_worn))}","end_line":6},
-      "ignore_columns":[]}
+      "load_amps":null,"load_column":null,"ignore_columns":[]}
       """.replace("\n", "")
 
     expect reply.body == expected
@@ -899,6 +908,7 @@ test "a test's report page has each of its figures, and links to what backs them
       "began at 2027-01-05T09:00:00.000Z, and ended at 2027-01-05T09:02:20.000Z",
       "with 4 of 6 jars below 1.75 V.",
       "<ol><li>J4, at 1.62 V</li><li>J6, at 1.7 V</li><li>J5, at 1.73 V</li></ol>",
+      "No load was given",
       "href=\"{test_path}/recording\"",
       "href=\"{site}/history.csv?string=A%26B\"",
     ] {
@@ -1046,7 +1056,7 @@ test "the float before the load earns nothing" with scenarios {
     expect reply.int_at("recording.end_line") == 169 and reply.int_at("jar_count") == 2
 
     unloaded = post_form(ann, site, two_jars() + ignoring("amps") + file(after_float()))
-    expect verdict(unloaded) == "201 pass 90.0"
+    expect verdict(unloaded) == "201 pass 90.0" and unloaded.json_at("load_amps") == "null"
 
     part_load = after_float().replace(",30,0,", ",30,97,")
     expect verdict(upload_at_load(ann, site, part_load)) == "201 watch 84.4"
@@ -1190,6 +1200,24 @@ test "a load's fields come together, and are taken up to their limits" with scen
     first = upload(ann, site, "A")
     expect post_form(ann, site, fields("A") + at_load("", "") + ignoring("") + file(passing)).body
       == first.body
+  })
+}
+
+test "an owner sees a test's load in its JSON, its row and its page" with scenarios {
+  with_server(() => {
+    ann = sign_up("ann")
+    site = new_site(ann, "Depot")
+    (column, in_sheet, on_page) = each(("3-4", "'3-4", "3-4"), ("=<b>", "'=<b>", "=&lt;b&gt;"))
+    recording = ending_at(170, _ => "-12.5").replace("amps", column)
+    reply = post_form(ann, site, two_jars() + at_load("-12.50", column) + file(recording))
+    expect reply.json_at("load_amps") == "-12.500000" and reply.text_at("load_column") == column
+
+    power_loss()
+    start([])
+    expect ann.get("{site}/tests").json_at("tests.0") == reply.body
+    expect sheet_endings(ann, site, 3) == ["-12.5|{in_sheet}|"]
+    expect report_page(ann, site, reply)
+      .contains("The load was -12.5 A, in the column <bdi>{on_page}</bdi>.")
   })
 }
 

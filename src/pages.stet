@@ -104,6 +104,9 @@ fn upload_form(caller: SignedIn<Text>, site: Str) -> Response {
           <input name="end_volts" type="number" min="0" step="any" required></label></p>
         <p><label>Sample interval in seconds
           <input name="interval_seconds" type="number" min="0" step="any" required></label></p>
+        <p><label>Load in amps, if the logger recorded it, with the sign that it gives a discharge
+          <input name="load_amps" type="number" min="-100000" max="100000" step="any"></label></p>
+        <p><label>The column that has that current <input name="load_column"></label></p>
         <p><label>Columns to ignore, if any, with commas between
           <input name="ignore_columns"></label></p>
         <p><label>Recording, as CSV with the columns time, temperature_c, and one for each jar
@@ -133,11 +136,19 @@ fn report(caller: SignedIn<Text>, site: Str, id: Str) -> Response {
         {test.jars_below_end} of {test.jar_count} jars below {views.short(test.end_volts)} V.
         The weakest were:</p>
       <ol>{weakest}</ol>
+      {load_of(test)}
       {ignored_columns(test)}
       <p><a href="/sites/{site}/tests/{id}/recording">Download the recording</a>, or
         <a href="/sites/{site}/history.csv?string={test.string}">this string's history</a>.</p>
       """,
   )
+}
+
+fn load_of(test: TestView) -> Html {
+  (some(amps), some(column)) = (test.load_amps, test.load_column)
+    else return "<p>No load was given, so the test began at the first sample.</p>"
+
+  "<p>The load was {views.short(amps)} A, in the column <bdi>{column}</bdi>.</p>"
 }
 
 // An ignored column could hide a bad jar, so each is named.

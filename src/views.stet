@@ -2,6 +2,7 @@
 import json { Json }
 import ./capacity { Degrees, Grade, Percent }
 import ./discharge { Seconds, Volts }
+import ./load { Amps }
 import ./state { Test }
 
 pub data JarView { name: Text, volts: Volts }
@@ -27,10 +28,12 @@ pub data TestView {
   uploaded_by: Text,
   uploaded_at: Moment,
   recording: RecordingView,
+  load_amps: Amps?,
+  load_column: Text?,
   ignore_columns: List<Text>,
 }
 
-pub TestView is Json
+pub TestView is Json { writes_null = true }
 
 pub fn of_test(site: Str, id: Str, test: Test) -> TestView {
   outcome = test.report.outcome
@@ -57,6 +60,8 @@ pub fn of_test(site: Str, id: Str, test: Test) -> TestView {
       sha256: test.recording.sha256,
       end_line: test.report.end_line,
     },
+    load_amps: test.setup.load?.amps,
+    load_column: test.setup.load?.column,
     ignore_columns: test.report.ignored_columns,
   }
 }
