@@ -179,7 +179,8 @@ fn Discharge.grade_at(self, end: Moment) -> Grade {
   capacity.grade(capacity.corrected(end - @first.at, @setup.rate_minutes, @first.temperature))
 }
 
-// `temperature` is the one that the capacity was corrected from.
+// `temperature` is the one that the capacity was corrected from. `stopped` means that the test
+// ended with no low jar, so the string might have lasted longer.
 pub type Outcome {
   pub readonly started_at: Moment,
   pub readonly ended_at: Moment,
@@ -187,11 +188,15 @@ pub type Outcome {
   pub readonly delivered: Percent,
   pub readonly corrected: Percent,
   pub readonly grade: Grade,
+  pub readonly stopped: Bool = false,
 }
   // Every grade follows from its corrected capacity. The store also tests this of each one that it
   // reads, so new thresholds need a new version of this type.
   claim (@grade is :pass) == (@corrected.units >= 900)
   claim (@grade is :replace) == (@corrected.units < 800)
+
+  // A stop can show that a string is sound, but never that it's worn.
+  claim if @stopped { @grade is :pass }
 
 pub Outcome is store.Row, Equal
 
@@ -206,7 +211,8 @@ pub spec fn is_outcome_of(outcome: Outcome, setup: Setup, first: Sample, end: Sa
     and outcome.grade == capacity.grade(outcome.corrected)
 }
 
-// Returns none if the test hasn't ended.
+// The outcome if no more samples count. Without a low jar, there's only one if the test has a load,
+// and has already passed.
 pub fn Discharge.outcome(self) -> Outcome? {
   claim (result is not none) == has_low_jar(@latest, @setup)
   claim if result is some(outcome) { is_outcome_of(outcome, @setup, @first, @latest) }
@@ -220,15 +226,19 @@ pub fn Discharge.outcome(self) -> Outcome? {
     held_up_late(@counted, @setup) or owes_grade_to_long_step(@counted, @setup)
   }
 
-  if not @setup.sees_low_jar(@latest) { return none }
   lasted = @latest.at - @first.at
   corrected = capacity.corrected(lasted, @setup.rate_minutes, @first.temperature)
+  grade = capacity.grade(corrected)
+  stopped = not @setup.sees_low_jar(@latest)
+  if stopped and (@setup.load is none or grade is not :pass) { return none }
+
   Outcome {
     started_at: @first.at,
     ended_at: @latest.at,
     temperature: @first.temperature,
     delivered: capacity.delivered(lasted, @setup.rate_minutes),
     corrected,
-    grade: capacity.grade(corrected),
+    grade,
+    stopped,
   }
 }

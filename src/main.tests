@@ -697,6 +697,7 @@ test "a string's history downloads as a sheet that names each recording" with sc
       "weakest_jars=J2 (1.74 V); J4 (1.8 V); J1 (1.9 V)",
       "recording_url={cold.text_at("recording.url")}",
       "recording_sha256={cold.text_at("recording.sha256")}",
+      "stopped=false",
       "load_amps=",
       "load_column=",
       "ignore_columns=",
@@ -877,7 +878,7 @@ test "a test's JSON has each of its figures, in the upload's reply, alone and in
       "uploaded_by":"{bo_id}","uploaded_at":"{uploaded_at}",
       "recording":\{"url":"{site}/tests/{id}/recording","bytes":{cold_and_worn.size},
       "sha256":"{codec.hex(sha256.sha256(cold_and_worn))}","end_line":6},
-      "load_amps":null,"load_column":null,"ignore_columns":[]}
+      "stopped":false,"load_amps":null,"load_column":null,"ignore_columns":[]}
       """.replace("\n", "")
 
     expect reply.body == expected
@@ -1050,7 +1051,7 @@ test "the float before the load earns nothing" with scenarios {
     ann = sign_up("ann")
     site = new_site(ann, "Depot")
     reply = upload_at_load(ann, site, after_float())
-    expect verdict(reply) == "201 watch 84.4"
+    expect verdict(reply) == "201 watch 84.4" and reply.json_at("stopped") == "false"
     expect reply.text_at("started_at") == "1970-01-01T00:15:00.000Z"
     expect reply.json_at("temperature_c") == "25.000000"
     expect reply.int_at("recording.end_line") == 169 and reply.int_at("jar_count") == 2
@@ -1105,7 +1106,11 @@ test "the load may wander by 2%, and needn't be held in the sample with the low 
 
     reply = upload_at_load(ann, site, recording)
     expect verdict(reply) == expected
-    if reply.status() == 422 { expect reply.text_at("message").ends_with(" {amps} A") }
+    if reply.status() == 422 {
+      expect reply.text_at("message").ends_with(" {amps} A")
+    } else {
+      expect reply.json_at("stopped") == "false"
+    }
   })
 }
 
@@ -1218,6 +1223,84 @@ test "an owner sees a test's load in its JSON, its row and its page" with scenar
     expect sheet_endings(ann, site, 3) == ["-12.5|{in_sheet}|"]
     expect report_page(ann, site, reply)
       .contains("The load was -12.5 A, in the column <bdi>{on_page}</bdi>.")
+  })
+}
+
+// The load is taken off at minute 163, and no jar is ever low.
+fn stopped_on_time(amps_at_162: Str = "100") -> Text {
+  samples = logged(163, minute => match minute {
+    162 => "25,{amps_at_162},2.00,1.80"
+    163 => "25,0,1.76,2.00"
+    else => "25,100,2.00,2.00"
+  })
+
+  samples + "unhooked\n"
+}
+
+test "a test that's stopped from 90% passes, and says so wherever it's shown" with scenarios {
+  with_server(() => {
+    ann = sign_up("ann")
+    site = new_site(ann, "Depot")
+    reply = upload_at_load(ann, site, stopped_on_time())
+    expect verdict(reply) == "201 pass 90.0" and reply.json_at("stopped") == "true"
+    expect reply.text_at("ended_at") == "1970-01-01T02:42:00.000Z"
+    expect reply.int_at("recording.end_line") == 164 and reply.int_at("jars_below_end") == 0
+    expect reply.json_at("weakest_jars")
+      == `[{"name":"J2","volts":1.800000},{"name":"J1","volts":2.000000}]`
+
+    power_loss()
+    start([])
+    expect ann.get("{site}/tests/{reply.text_at("id")}").body == reply.body
+    expect ann.get("{site}/tests").json_at("tests.0") == reply.body
+    expect upload_at_load(ann, site, stopped_on_time()).body == reply.body
+    expect sheet_endings(ann, site, 4) == ["true|100|amps|"]
+    for passage in [
+      "corrected capacity is <b>at least 90.0%</b>. It delivered at least 90.0% of",
+      "was stopped at 1970-01-01T02:42:00.000Z with 0 of 2 jars below 1.75 V.",
+    ] {
+      expect report_page(ann, site, reply).contains(passage)
+    }
+
+    ended = report_page(ann, site, upload_at_load(ann, site, after_float()))
+    expect not ended.contains("at least") and not ended.contains("stopped")
+  })
+}
+
+test "a stop is refused if it's early or implausible, or its own sample is bad" with scenarios {
+  with_server(() => {
+    ann = sign_up("ann")
+    site = new_site(ann, "Depot")
+    in_hours = fields("A", rate_minutes: "3") + at_load() + file(stopped_on_time())
+    expect verdict(post_form(ann, site, in_hours)) == "422 implausible_capacity, line 164"
+    for (recording, expected) in [
+      (stopped_on_time(amps_at_162: "0"), "422 load_not_held, line 164"),
+      (stopped_on_time().replace(",25,", ",25.000001,"), "422 load_not_held, line 165"),
+      (stopped_on_time().replace("02:43:00", "02:43:01"), "422 gap, line 165"),
+      (stopped_on_time().replace("02:43:00", "02:42:00"), "422 out_of_order, line 165"),
+      (stopped_on_time().replace("1.76", ""), "422 bad_voltage, line 165"),
+    ] {
+      expect verdict(upload_at_load(ann, site, recording)) == expected
+    }
+
+    expect listed(ann.get("{site}/tests")) == []
+  })
+}
+
+test "a file that runs out at load is a stop, however far apart its samples are" with scenarios {
+  with_server(() => {
+    ann = sign_up("ann")
+    site = new_site(ann, "Depot")
+    reply = upload_at_load(ann, site, logged(162, _ => "25,100,2.00,2.00") + each("", "\n\n"))
+    expect verdict(reply) == "201 pass 90.0" and reply.json_at("stopped") == "true"
+    expect reply.int_at("recording.end_line") == 164
+    expect verdict(upload_at_load(ann, site, logged(161, _ => "25,100,2.00,2.00")))
+      == "422 no_end, line 163"
+
+    sparse = fields("A", "180", interval_seconds: "10800")
+      + file(logged(1, _ => "25,100,2.00,2.00").replace("T00:01", "T03:00"))
+    coarse = post_form(ann, site, sparse + at_load())
+    expect verdict(coarse) == "201 pass 100.0" and coarse.json_at("stopped") == "true"
+    expect verdict(post_form(ann, site, sparse + ignoring("amps"))) == "422 no_end, line 3"
   })
 }
 

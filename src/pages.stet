@@ -125,14 +125,16 @@ fn report(caller: SignedIn<Text>, site: Str, id: Str) -> Response {
     weakest.push("<li>{jar.name}, at {views.short(jar.volts)} V</li>")
   }
 
+  // A stopped test's string might have lasted longer.
+  (at_least, ended) = if test.stopped { ("at least ", "was stopped") } else { ("", "ended") }
   layout(
     200,
     "String {test.string}: {test.grade.name}",
     """
-      <p>Its corrected capacity is <b>{test.corrected_percent}%</b>. It delivered
-        {test.delivered_percent}% of the {test.rate_minutes}-minute rate at
+      <p>Its corrected capacity is <b>{at_least}{test.corrected_percent}%</b>. It delivered
+        {at_least}{test.delivered_percent}% of the {test.rate_minutes}-minute rate at
         {views.short(test.temperature_c)} °C.</p>
-      <p>The test began at {test.started_at.text()}, and ended at {test.ended_at.text()} with
+      <p>The test began at {test.started_at.text()}, and {ended} at {test.ended_at.text()} with
         {test.jars_below_end} of {test.jar_count} jars below {views.short(test.end_volts)} V.
         The weakest were:</p>
       <ol>{weakest}</ol>

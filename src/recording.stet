@@ -82,14 +82,15 @@ pub type Report {
 pub Report is store.Row, Equal
 
 // Whether the capacities follow from the report's times and temperature at this rate, and its
-// weakest jar is below this end voltage.
+// weakest jar is below this end voltage unless it was stopped, which takes a load.
 pub spec fn agrees_with(report: Report, setup: Setup) -> Bool {
   outcome = report.outcome
   lasted = outcome.ended_at.micros() - outcome.started_at.micros()
   capacity.is_rounded_down(outcome.delivered, lasted, setup.rate_minutes, 25)
     and capacity.is_rounded_down(outcome.corrected, lasted, setup.rate_minutes, outcome.temperature)
     and report.weakest.size > 0
-    and report.weakest[0].volts < setup.end_volts
+    and (report.weakest[0].volts < setup.end_volts) == not outcome.stopped
+    and (setup.load is not none or not outcome.stopped)
 }
 
 // The samples that `grade` has read so far, in order.
@@ -124,8 +125,8 @@ spec fn was_miscounted(declared_jars: JarCount?) -> Bool {
     and any Rows.read_header returned columns { columns.jars.size != count }
 }
 
-// Holds one line at a time, and reads no line after the test's end. So whatever a logger wrote
-// while it was being unhooked can't get a recording refused.
+// Holds one line at a time, and reads no line after the one that ends or stops the test. So
+// whatever a logger wrote while it was being unhooked can't get a recording refused.
 pub fn grade(
   setup: Setup,
   declared_jars: JarCount?,
@@ -179,9 +180,11 @@ pub fn grade(
   }
 
   var discharge = Discharge(setup, rows.find_start(setup, columns, source))
+  var end_line = rows.lines.number
   while not discharge.has_ended() and rows.next(source) {
     sample = rows.sample(columns)
     discharge.add(sample) catch broken { fail rows.refusal_for(broken) }
+    if discharge.off_load is none { end_line = rows.lines.number }
   }
 
   outcome = discharge.outcome() else {
@@ -191,11 +194,15 @@ pub fn grade(
 
   if outcome.corrected > capacity.max_plausible {
     tenths = outcome.corrected.units
-    fail rows.refusal(:implausible_capacity, " of {tenths / 10}.{tenths % 10}%")
+    fail Refusal {
+      line: end_line,
+      reason: :implausible_capacity,
+      figures: " of {tenths / 10}.{tenths % 10}%",
+    }
   }
 
-  if discharge.is_too_coarse() { fail rows.refusal(:too_coarse) }
-  Report(setup, outcome, rows.lines.number, columns, discharge.latest)
+  if not outcome.stopped and discharge.is_too_coarse() { fail rows.refusal(:too_coarse) }
+  Report(setup, outcome, end_line, columns, discharge.latest)
 }
 
 // Reads as far as the first sample that's at load, and returns it.

@@ -5,7 +5,8 @@ import ./views { short, TestView }
 const headings: List<Text> = [
   "string", "started_at", "ended_at", "grade", "corrected_percent", "delivered_percent",
   "temperature_c", "rate_minutes", "end_volts", "interval_seconds", "jar_count", "jars_below_end",
-  "weakest_jars", "recording_url", "recording_sha256", "load_amps", "load_column", "ignore_columns",
+  "weakest_jars", "recording_url", "recording_sha256", "stopped", "load_amps", "load_column",
+  "ignore_columns",
 ]
 
 const name_headings: List<Text> = ["string", "load_column", "ignore_columns"]
@@ -42,6 +43,7 @@ pub fn add_test(edit sheet: csv.Writer, test: TestView) {
     weakest.join("; "),
     test.recording.url,
     test.recording.sha256,
+    "{test.stopped}",
     test.load_amps.map(amps => short(amps)) else "",
     test.load_column else "",
     test.ignore_columns.join("; "),

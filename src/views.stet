@@ -7,7 +7,7 @@ import ./state { Test }
 
 pub data JarView { name: Text, volts: Volts }
 
-// `end_line` is the line of the sample that ended the test.
+// `end_line` is the line of the last sample that counts.
 pub data RecordingView { url: Text, bytes: Int, sha256: Text, end_line: Int }
 
 pub data TestView {
@@ -28,6 +28,7 @@ pub data TestView {
   uploaded_by: Text,
   uploaded_at: Moment,
   recording: RecordingView,
+  stopped: Bool,
   load_amps: Amps?,
   load_column: Text?,
   ignore_columns: List<Text>,
@@ -60,6 +61,7 @@ pub fn of_test(site: Str, id: Str, test: Test) -> TestView {
       sha256: test.recording.sha256,
       end_line: test.report.end_line,
     },
+    stopped: outcome.stopped,
     load_amps: test.setup.load?.amps,
     load_column: test.setup.load?.column,
     ignore_columns: test.report.ignored_columns,

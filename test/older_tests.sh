@@ -26,7 +26,7 @@ resend 180
 expect reply.json '"error":"too_coarse"'
 
 # Each has gained the fields that were added since, and nothing else has changed.
-added='"load_amps":null,"load_column":null,"ignore_columns":[]'
+added='"stopped":false,"load_amps":null,"load_column":null,"ignore_columns":[]'
 sed "s/\(\"end_line\":[0-9]*}\)/\1,$added/g" tests.json >expected.json
 call -f "$site/tests" | cmp - expected.json
 expect tests.json '"grade":"pass","corrected_percent":6000.0,'
