@@ -1,4 +1,5 @@
 import ./capacity { Grade, Percent, RateMinutes }
+import ./load { Load }
 
 const header = "time,temperature_c,A,B\n"
 const start = header + "2027-01-05T09:00:00Z,25,2.1,2.1\n"
@@ -13,9 +14,10 @@ fn grade_bytes(
   chunk_size: Size = 4_096,
   rate_minutes: RateMinutes = 2,
   ignored: [Text] = [],
+  load: Load? = none,
 ) -> Report {
   var at: Size = 0
-  grade(Setup { rate_minutes, end_volts: 1.75, interval_seconds: 60 }, none, ignored, () => {
+  grade(Setup { rate_minutes, end_volts: 1.75, interval_seconds: 60, load }, none, ignored, () => {
     if at == bytes.size { return none }
     chunk = bytes[at..].first_items(chunk_size)
     at += chunk.size
@@ -329,4 +331,133 @@ test "a line with an ignored cell still has to be one row of CSV" {
     reason: :bad_csv,
     ..,
   }
+}
+
+// A generated row from a logger that also records current. Most rows have no gap and are at load,
+// so that many tests get as far as a stop.
+type Choice = Int where 0 <= it < 8
+data LoggedRow { row: Row, may_have_gap: Bool, current: Choice }
+
+// The first six are within 2% of 100 A.
+const logged_milliamps: List<Int> = [100_000, 98_000, 102_000, 100_000, 99_000, 101_000, 97_999, 0]
+
+fn LoggedRow.pause(self) -> Int {
+  if @may_have_gap { @row.pause } else { min(@row.pause, 60) }
+}
+
+fn LoggedRow.is_at_load(self) -> Bool { 98_000 <= logged_milliamps[@current] <= 102_000 }
+fn LoggedRow.is_low(self) -> Bool { @row.readings(2).any(millivolts => millivolts < 1_750) }
+
+// `order` has the names of the columns after `temperature_c`. Row i is on line i + 2.
+fn as_logged_csv(rows: [LoggedRow], order: [Text], sign: Int) -> Text {
+  var text = "time,temperature_c,{order.join(",")}\n", at = Moment.epoch()
+  for logged in rows {
+    at += Duration.from_seconds(logged.pause())
+    cells = order.map(name => match name {
+      "amps" => "{Amps.units(sign * 1_000 * logged_milliamps[logged.current])}"
+      "J0" => "1.{logged.row.readings(2)[0] - 1_000}"
+      "J1" => "1.{logged.row.readings(2)[1] - 1_000}"
+      else => "0.5"
+    })
+
+    text.add("{at},{logged.row.degrees},{cells.join(",")}\n")
+  }
+
+  text
+}
+
+fn each_order() -> List<Text> {
+  each("amps,J0,J1,note", "note,J0,amps,J1", "J0,note,J1,amps").split(',').map(name => Text(name))
+}
+
+fn grade_at_load(bytes: [u8], rate: RateMinutes, sign: Int) -> Report {
+  load = Load { amps: if sign > 0 { 100 } else { -100 }, column: "amps" }
+  grade_bytes(bytes, rate_minutes: rate, ignored: ["note"], load: load)
+}
+
+// README.md's rules for a load, done the slow way. Returns the rows of the start and the end.
+fn modeled_span(rows: [LoggedRow], rate: Int) -> (Int, Int) {
+  first = rows.find_where(logged => logged.is_at_load()) else rows.size
+  low = rows.find_where(logged => logged.is_low()) else rows.size
+  off_load =
+    first + (rows[first..].find_where(logged => not logged.is_at_load()) else rows.size - first)
+  last_read = min(min(low, off_load), rows.size - 1)
+  for at in 1..=last_read {
+    if rows[at].pause() > 60 { fail Refusal { line: at + 2, reason: :gap } }
+  }
+
+  if low < first or first == rows.size { fail Refusal { line: last_read + 2, reason: :no_load } }
+
+  is_stopped = low != last_read
+  end = if is_stopped { off_load - 1 } else { low }
+  seconds = rows[first + 1..end + 1].sum(logged => logged.pause())
+  tenths = modeled_tenths(seconds, rate, rows[first].row.degrees)
+  if tenths > 2_000 {
+    fail Refusal { line: end + 2, reason: :implausible_capacity }
+  }
+
+  if is_stopped and tenths < 900 {
+    reason: Reason = if off_load == rows.size { :no_end } else { :load_not_held }
+    fail Refusal { line: last_read + 2, reason }
+  }
+
+  // Every step here is over 2% of the rate.
+  if not is_stopped and end > first {
+    earlier = modeled_tenths(seconds - rows[end].pause(), rate, rows[first].row.degrees)
+    if modeled_grade(earlier) != modeled_grade(tenths) {
+      fail Refusal { line: end + 2, reason: :too_coarse }
+    }
+  }
+
+  (first, end)
+}
+
+test "grading with a load matches a plain model" (rows: List<LoggedRow>, is_negative: Bool) {
+  (rate, sign) = (each(1, 2, 4), if is_negative { -1 } else { 1 })
+  text = as_logged_csv(rows, each_order(), sign)
+  (first, end) = modeled_span(rows, rate) catch modeled {
+    _ = grade_at_load(text, rate, sign) catch Refusal(refusal) {
+      expect (refusal.line, refusal.reason) == (modeled.line, modeled.reason)
+      return
+    }
+
+    panic("it should be refused as {modeled.reason}")
+  }
+
+  report = grade_at_load(text, rate, sign)
+  seconds = rows[first + 1..end + 1].sum(logged => logged.pause())
+  tenths = modeled_tenths(seconds, rate, rows[first].row.degrees)
+  expect report.outcome.corrected.units == tenths and report.outcome.grade == modeled_grade(tenths)
+  expect report.outcome.delivered.units == modeled_tenths(seconds, rate, 25)
+  expect report.outcome.temperature.units == rows[first].row.degrees * 1_000_000
+  expect report.outcome.started_at.seconds() == rows[..first + 1].sum(logged => logged.pause())
+  expect report.outcome.ended_at.seconds() == report.outcome.started_at.seconds() + seconds
+  expect report.outcome.stopped == not rows[end].is_low()
+
+  at_end = rows[end].row.readings(2)
+  expect (report.end_line, report.jar_count) == (end + 2, 2)
+  expect report.jars_below_end == at_end.count(millivolts => millivolts < 1_750)
+  expect report.weakest == modeled_weakest(at_end)
+}
+
+type FewLoggedRows = List<LoggedRow> where it.size <= 4
+
+test "a cut can stop a test that has a load, but never makes a jar look low" (rows: FewLoggedRows) {
+  bytes = as_logged_csv(rows, each_order(), 1).into_bytes()
+  for size in 0..bytes.size {
+    report = grade_at_load(bytes[..size], 2, 1) catch Refusal(_) { continue }
+    expect report.outcome.stopped or report == grade_at_load(bytes, 2, 1)
+  }
+}
+
+test "no bytes after the sample that stops a test change the result" (tail: List<u8>) {
+  stopped = """
+    time,temperature_c,amps,J1,note
+    2027-01-05T09:00:00Z,25,100,2.1,
+    2027-01-05T09:01:00Z,25,100,1.9,
+    2027-01-05T09:02:00Z,25,0,2.0,
+
+    """
+
+  expect grade_at_load(concat([stopped, tail]), 1, 1) == grade_at_load(stopped, 1, 1)
 }
