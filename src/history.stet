@@ -1,7 +1,7 @@
 // The routes that show a site's tests and their recordings.
 import json { Json }
 import server/attachments
-import server/http { Request, Response, SignedIn }
+import server/http { Request, SignedIn }
 import server/sheets
 import server/verbs { Verbs }
 import ./access
@@ -14,7 +14,7 @@ pub fn add_routes(edit router: http.Router<Text>) {
   router.read("GET /sites/:site/tests", list)
   router.read("GET /sites/:site/tests/:id", show)
   router.stream("GET /sites/:site/tests/:id/recording", send_recording)
-  router.read("GET /sites/:site/history.csv", download_sheet)
+  router.stream("GET /sites/:site/history.csv", download_sheet)
 }
 
 // With no `string`, the history is of all of the site's strings.
@@ -66,16 +66,22 @@ fn send_recording(
   )
 }
 
-// A site's quota of tests keeps this small enough to build in memory.
-fn download_sheet(caller: SignedIn<Text>, request: Request, site: Str, filter: Filter) -> Response {
-  database.read(request, state => {
-    viewer = access.viewer_for(state, caller, site)
-    var rows = sheet.new()
-    for row in state.history(site, filter.string) {
-      test = viewer.read_test(row.value()) else panic("a site's history has only its own tests")
-      sheet.add_test(edit rows, views.of_test(site, row.key().1, test))
+// A test may name 100 KB of ignored columns, so a whole sheet may not fit in a request's memory.
+fn download_sheet(
+  caller: SignedIn<Text>,
+  edit out: http.Stream,
+  site: Str,
+  request: Request,
+  filter: Filter,
+) {
+  out.send_with(http.bytes(200, sheets.content_type, []).as_attachment("history.csv"), body => {
+    body.add("\u{feff}")  // Excel needs this to read the rest as UTF-8.
+    var rows = sheet.new(), paging = Paging { limit: 200 }
+    loop {
+      page = list(caller, request, site, filter, paging)
+      for test in page.tests { sheet.add_test(edit rows, test) }
+      body.add(rows.take_text())
+      paging.from = page.next else break
     }
-
-    sheets.download("history.csv", rows)
   })
 }

@@ -705,6 +705,20 @@ test "a string's history downloads as a sheet that names each recording" with sc
   })
 }
 
+test "a sheet has each test once and in order, however many pages they take" with scenarios {
+  with_server(() => {
+    ann = sign_up("ann")
+    site = new_site(ann, "Depot")
+    strings = List.filled_by(each(0, 200, 201), i => "S{i.zero_pad(3)}")
+    for string in reverse strings { _ = upload(ann, site, string) }
+
+    reply = ann.get("{site}/history.csv")
+    expect reply.header("content-type") == "text/csv; charset=utf-8"
+    expect reply.body.starts_with("\u{feff}string,")
+    expect csv.rows(reply.body, ',')[1..].map(row => row[0]) == strings
+  })
+}
+
 test "a string's or a jar's name can't run as a formula in the sheet" with scenarios {
   with_server(() => {
     ann = sign_up("ann")
