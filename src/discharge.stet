@@ -58,6 +58,11 @@ pub spec fn owes_grade_to_long_step(samples: [Sample], setup: Setup) -> Bool {
       or (reaches_by(samples, end, 900, setup) and not reaches_by(samples, end - 1, 900, setup)))
 }
 
+// Whether a test of these samples passes if it's stopped after the last.
+pub spec fn may_stop(samples: [Sample], setup: Setup) -> Bool {
+  setup.load is not none and reaches_by(samples, samples.size - 1, 900, setup)
+}
+
 // Whether every jar was seen to hold up at 88% of the rated time, or later.
 pub spec fn held_up_late(samples: [Sample], setup: Setup) -> Bool {
   any i in 0..samples.size {
@@ -116,9 +121,14 @@ pub type Discharge {
   // There's no gap between the samples that count.
   claim every i in 1..@counted.size { follows(@counted[i - 1], @counted[i], @setup) }
 
+  // Every sample that counts is at load, except a last one that has a low jar.
+  claim is_at_load(@first, @setup)
+  claim every sample in @counted { is_at_load(sample, @setup) or has_low_jar(sample, @setup) }
+
 // `first` is the sample that starts the test.
 pub fn Discharge.new(setup: Setup, first: Sample) -> Discharge {
-  claim result.setup == setup and result.counted == [first]
+  proved require is_at_load(first, setup)
+  claim result.setup == setup and result.counted == [first] and result.off_load is none
 
   Discharge { setup, first, previous_at: first.at, latest: first, counted: proof_only([first]) }
 }
@@ -132,12 +142,13 @@ pub fn Discharge.has_ended(self) -> Bool {
 // Counts the next sample, unless the test has already ended or this one stops it.
 pub fn Discharge.add(edit self, take sample: Sample) {
   claim @setup == old @setup
-  claim fails
-    == (not has_low_jar(old @latest, @setup) and not follows(old @latest, old sample, @setup))
-  claim if fails or has_low_jar(old @latest, @setup) {
+  claim fails == (not (old self).has_ended() and not follows(old @latest, old sample, @setup))
+  claim if fails or (old self).has_ended() {
     identical(self, old self)
+  } else if is_at_load(old sample, @setup) or has_low_jar(old sample, @setup) {
+    @counted == old @counted + [old sample] and @off_load is none
   } else {
-    @counted == old @counted + [old sample]
+    @counted == old @counted and @off_load == old sample
   }
 
   if @has_ended() { return }
@@ -209,12 +220,13 @@ pub spec fn is_outcome_of(outcome: Outcome, setup: Setup, first: Sample, end: Sa
     and capacity.is_rounded_down(outcome.delivered, lasted, setup.rate_minutes, 25)
     and capacity.is_rounded_down(outcome.corrected, lasted, setup.rate_minutes, first.temperature)
     and outcome.grade == capacity.grade(outcome.corrected)
+    and outcome.stopped == not has_low_jar(end, setup)
 }
 
 // The outcome if no more samples count. Without a low jar, there's only one if the test has a load,
 // and has already passed.
 pub fn Discharge.outcome(self) -> Outcome? {
-  claim (result is not none) == has_low_jar(@latest, @setup)
+  claim (result is not none) == (has_low_jar(@latest, @setup) or may_stop(@counted, @setup))
   claim if result is some(outcome) { is_outcome_of(outcome, @setup, @first, @latest) }
 
   // These relate the outcome to the samples, for a caller that decides whether they support it.
@@ -223,7 +235,8 @@ pub fn Discharge.outcome(self) -> Outcome? {
   }
 
   claim if result is some(outcome) and outcome.grade is :pass and outcome.temperature >= 25 {
-    held_up_late(@counted, @setup) or owes_grade_to_long_step(@counted, @setup)
+    held_up_late(@counted, @setup)
+      or (not outcome.stopped and owes_grade_to_long_step(@counted, @setup))
   }
 
   lasted = @latest.at - @first.at

@@ -10,8 +10,8 @@ import server/store
 import ./capacity { Celsius, Degrees }
 import ./columns { BadColumns, Columns }
 import ./discharge {
-  follows, has_low_jar, held_up_late, is_implausible, is_outcome_of, owes_grade_to_long_step, Break,
-  Discharge, Outcome, Sample, Setup, Volts,
+  follows, has_low_jar, held_up_late, is_at_load, is_implausible, is_outcome_of, may_stop,
+  owes_grade_to_long_step, Break, Discharge, Outcome, Sample, Setup, Volts,
 }
 import ./jars { Jar }
 import ./load { Amps }
@@ -96,11 +96,34 @@ pub spec fn agrees_with(report: Report, setup: Setup) -> Bool {
 // The samples that `grade` has read so far, in order.
 spec fn samples_read() -> [Sample] { Rows.sample.calls.filter_map(call => call.result) }
 
-// Whether each sample follows the one before with no gap, and none comes after a low jar.
+// Whether each sample follows the one before with no gap.
 spec fn is_unbroken(samples: [Sample], setup: Setup) -> Bool {
-  every i in 1..samples.size {
-    follows(samples[i - 1], samples[i], setup) and not has_low_jar(samples[i - 1], setup)
-  }
+  every i in 1..samples.size { follows(samples[i - 1], samples[i], setup) }
+}
+
+// Whether a jar has been low, or the load has dropped.
+spec fn is_over(samples: [Sample], setup: Setup) -> Bool {
+  (any sample in samples { has_low_jar(sample, setup) })
+    or (any i in 1..samples.size {
+      is_at_load(samples[i - 1], setup) and not is_at_load(samples[i], setup)
+    })
+}
+
+// The samples that count. No line is read once the test `is_over`, so these are next to each other.
+spec fn counted(setup: Setup) -> [Sample] {
+  samples_read().filter(sample => is_at_load(sample, setup) or has_low_jar(sample, setup))
+}
+
+// Whether the samples that count start at load, and support a grade.
+spec fn can_be_graded(samples: [Sample], setup: Setup) -> Bool {
+  samples.size > 0
+    and is_at_load(samples[0], setup)
+    and not is_implausible(samples, setup)
+    and if has_low_jar(samples[samples.size - 1], setup) {
+      not owes_grade_to_long_step(samples, setup)
+    } else {
+      may_stop(samples, setup)
+    }
 }
 
 spec fn jars_in(sample: Sample, names: [Text]) -> [Jar] {
@@ -125,6 +148,12 @@ spec fn was_miscounted(declared_jars: JarCount?) -> Bool {
     and any Rows.read_header returned columns { columns.jars.size != count }
 }
 
+spec fn has_bad_line(setup: Setup, declared_jars: JarCount?) -> Bool {
+  was_unreadable() or was_miscounted(declared_jars) or not is_unbroken(samples_read(), setup)
+}
+
+spec fn ran_out() -> Bool { Rows.next returned false }
+
 // Holds one line at a time, and reads no line after the one that ends or stops the test. So
 // whatever a logger wrote while it was being unhooked can't get a recording refused.
 pub fn grade(
@@ -133,44 +162,51 @@ pub fn grade(
   ignored: [Text],
   source: fn() -> List<u8>? fails error.Error,
 ) -> Report {
-  // A recording is refused exactly when a line up to its end is unreadable or missing, or the
-  // header has the wrong number of jars, or a sample up to the end follows a gap or is out of
-  // order, or its capacity is implausible, or its grade is owed to a long last step.
-  claim fails
-    == (was_unreadable()
-      or was_miscounted(declared_jars)
-      or not is_unbroken(samples_read(), setup)
-      or is_implausible(samples_read(), setup)
-      or owes_grade_to_long_step(samples_read(), setup))
+  // A recording is refused exactly when a line that's read is unreadable, follows a gap or is out
+  // of order, or the header has the wrong number of jars, or the samples can't be graded.
+  claim fails == (has_bad_line(setup, declared_jars) or not can_be_graded(counted(setup), setup))
 
-  // Nothing more is read after a refusal, or after a sample that has a low jar.
+  // It reads on until there's a bad line, the test is over or the file runs out, and no further.
+  claim has_bad_line(setup, declared_jars) or is_over(samples_read(), setup) or ran_out()
   claim before Rows.next {
-    not was_unreadable()
-      and not was_miscounted(declared_jars)
-      and is_unbroken(samples_read(), setup)
-      and every sample in samples_read() { not has_low_jar(sample, setup) }
+    not has_bad_line(setup, declared_jars) and not is_over(samples_read(), setup) and not ran_out()
   }
 
   // Every row that's read is the header or a sample.
-  claim if succeeds { Rows.next.calls.size == 1 + samples_read().size }
-
-  // The last sample that's read has a low jar. It ends the time that's credited, and the weakest
-  // jars are its lowest.
   claim if succeeds {
-    samples_read().last() is some(end)
-      and has_low_jar(end, setup)
-      and is_outcome_of(result.outcome, setup, samples_read()[0], end)
+    Rows.next.calls.size == 1 + samples_read().size + if ran_out() { 1 } else { 0 }
+  }
+
+  // The columns are the ones that the form asks for.
+  claim before Columns.new(_, load_column, skipped) {
+    load_column == setup.load?.column and skipped == ignored
+  }
+
+  // The time that's credited runs from the first sample that counts to the last, and the weakest
+  // jars are the last one's lowest.
+  claim if succeeds {
+    counted(setup).last() is some(end)
+      and is_outcome_of(result.outcome, setup, counted(setup)[0], end)
       and any Rows.read_header returned columns { has_jars_of(result, setup, columns, end) }
   }
 
   // This is the part of that which a saved test can be held to, without its samples.
   claim if succeeds { agrees_with(result, setup) }
 
+  // No time is credited while the string was on float or at another load.
+  claim if succeeds {
+    every sample in samples_read() {
+      if result.outcome.started_at <= sample.at < result.outcome.ended_at {
+        is_at_load(sample, setup)
+      }
+    }
+  }
+
   // No capacity is over 200.0%. In a room at 25 °C or more, a string only passes if every jar was
   // seen to hold up at 88% of its time or later.
   claim if succeeds { result.outcome.corrected <= 200 }
   claim if succeeds and result.outcome.grade is :pass and result.outcome.temperature >= 25 {
-    held_up_late(samples_read(), setup)
+    held_up_late(counted(setup), setup)
   }
 
   var rows = Rows()
@@ -182,6 +218,17 @@ pub fn grade(
   var discharge = Discharge(setup, rows.find_start(setup, columns, source))
   var end_line = rows.lines.number
   while not discharge.has_ended() and rows.next(source) {
+    invariant discharge.setup == setup and discharge.counted == counted(setup)
+    invariant not has_bad_line(setup, declared_jars) and not ran_out()
+    invariant is_over(samples_read(), setup) == discharge.has_ended()
+    invariant samples_read().last() == (discharge.off_load else discharge.latest)
+    invariant Rows.next.calls.size == 1 + samples_read().size
+    invariant every sample in samples_read() {
+      is_at_load(sample, setup)
+        or sample.at < discharge.counted[0].at
+        or (discharge.has_ended() and sample.at >= discharge.latest.at)
+    }
+
     sample = rows.sample(columns)
     discharge.add(sample) catch broken { fail rows.refusal_for(broken) }
     if discharge.off_load is none { end_line = rows.lines.number }
@@ -214,6 +261,14 @@ fn Rows.find_start(
 ) -> Sample {
   var previous: Sample? = none
   while @next(source) {
+    invariant previous == samples_read().last() and is_unbroken(samples_read(), setup)
+    invariant every sample in samples_read() {
+      not is_at_load(sample, setup)
+        and not has_low_jar(sample, setup)
+        and previous is some(latest)
+        and sample.at <= latest.at
+    }
+
     sample = @sample(columns)
     if previous is some(earlier) {
       setup.check_step(earlier, sample) catch broken { fail @refusal_for(broken) }
@@ -307,6 +362,10 @@ fn Rows.read_header(
   ignored: [Text],
   source: fn() -> List<u8>? fails error.Error,
 ) -> Columns {
+  claim if succeeds {
+    any Columns.new returned columns { columns == result }
+  }
+
   if not @next(source) { fail Refusal { line: 1, reason: :bad_header } }
   cells = @parser.row.map(cell => Text(trim(cell)))
   leading = cells.first_items(leading_columns.size).map(cell => cell.lower_ascii())
