@@ -74,7 +74,14 @@ fn download_sheet(
   request: Request,
   filter: Filter,
 ) {
-  out.send_with(http.bytes(200, sheets.content_type, []).as_attachment("history.csv"), body => {
+  // A stream doesn't get these three headers by itself, as a whole response does.
+  head = http.bytes(200, sheets.content_type, [])
+    .as_attachment("history.csv")
+    .header("content-security-policy", "sandbox; default-src 'none'")
+    .header("referrer-policy", "no-referrer")
+    .header("cache-control", "private, no-store")
+
+  out.send_with(head, body => {
     body.add("\u{feff}")  // Excel needs this to read the rest as UTF-8.
     var rows = sheet.new(), paging = Paging { limit: 200 }
     loop {

@@ -709,11 +709,14 @@ test "a sheet has each test once and in order, however many pages they take" wit
   with_server(() => {
     ann = sign_up("ann")
     site = new_site(ann, "Depot")
-    strings = List.filled_by(each(0, 200, 201), i => "S{i.zero_pad(3)}")
+    strings = List.filled_by(each(0, 200, 201, 401), i => "S{i.zero_pad(3)}")
     for string in reverse strings { _ = upload(ann, site, string) }
 
     reply = ann.get("{site}/history.csv")
     expect reply.header("content-type") == "text/csv; charset=utf-8"
+    expect reply.header("content-security-policy") == "sandbox; default-src 'none'"
+    expect reply.header("referrer-policy") == "no-referrer"
+    expect reply.header("cache-control") == "private, no-store"
     expect reply.body.starts_with("\u{feff}string,")
     expect csv.rows(reply.body, ',')[1..].map(row => row[0]) == strings
   })
