@@ -15,7 +15,7 @@ expect() { grep -qF "$2" "$1" || { echo "expected $2 in:"; cat "$1" server.log; 
 
 upload() {
   call "$site/tests" -F recording=@recording.csv \
-    -F string=A -F jars=1000 -F rate_minutes=1000 -F end_volts=1.75 -F interval_seconds=1 "$@"
+    -F string=A -F rate_minutes=1000 -F end_volts=1.75 -F interval_seconds=1 "$@"
 }
 
 trap 'kill $server 2>/dev/null || true' EXIT
@@ -35,7 +35,7 @@ awk 'BEGIN {
       t < 53300 ? "1.90" : "1.74"
 }' >recording.csv
 
-upload -o graded.json
+upload -F jars=1000 -o graded.json
 expect graded.json '"grade":"watch","corrected_percent":88.8,'
 expect graded.json '"weakest_jars":[{"name":"J1000",'
 
@@ -47,6 +47,11 @@ call -f "$test_url" | cmp - graded.json
 call -f "$test_url/recording" | cmp - recording.csv
 call -f "$site/history.csv?string=A" -o history.csv
 expect history.csv '"watch","88.8"'
+
+# With one column as the load and the low one ignored, it's stopped where the file runs out. A rate
+# of 60,000 s makes that too soon, but only once every line has been read.
+upload -F jars=998 -F load_amps=2 -F load_column=J1 -F ignore_columns=J1000 -o stopped.json
+expect stopped.json '"error":"no_end","message":"line 53302: '
 
 head -c 1000000 /dev/zero >>recording.csv
 upload -o /dev/null -w '%{http_code}' >status
