@@ -68,6 +68,7 @@ They apply to a recording's times as they're read, which is to the microsecond.
 - `jars` isn't saved, and isn't one of the settings that make a form a repeat. It's checked even so.
 - The weakest jars are ranked by their volts at the end, and a tie goes to the earlier column.
   `jars_below_end` counts all that were below the end voltage, which may be more than the three.
+- A long sheet is read 200 tests at a time, so it may or may not have a test that's saved meanwhile.
 - In the sheet, a name that a spreadsheet would run or convert has a ' before it.
 - A form may have 256 MiB, and take two hours to send, with no pause of over a minute. A recording
   may have 1,000 columns after `temperature_c` and 256 KiB in a line with its ending, and a name 100

@@ -33,6 +33,24 @@ A technician can log in and upload from a browser. Sites are set up through the 
 
 That string delivered 85.0% at 20 °C, which is 87.6% corrected, so its grade is watch.
 
+If the logger recorded the load's current, its file can be sent as it is:
+
+    cat > logger.csv <<END
+    time,temperature_c,amps,J1,J2,note
+    2027-01-06T08:45:00Z,24,0.4,2.25,2.25,on float
+    2027-01-06T09:00:00Z,25,-100.2,2.08,2.07,
+    2027-01-06T09:20:00Z,25,-99.8,1.99,1.97,
+    2027-01-06T09:40:00Z,26,-100.1,1.94,1.91,
+    2027-01-06T10:00:00Z,26,-99.9,1.88,1.84,
+    2027-01-06T10:01:00Z,26,0,2.01,1.99,load off
+    END
+
+    curl -b cookies 127.0.0.1:8080/sites/$SITE/tests -F recording=@logger.csv \
+      -F string=B -F jars=2 -F rate_minutes=60 -F end_volts=1.75 -F interval_seconds=1200 \
+      -F load_amps=-100 -F load_column=amps -F ignore_columns=note
+
+That test ran from 09:00 until it was stopped at 10:00, so the string passes with at least 100.0%.
+
 | Route | What it does |
 |-|-|
 | `POST /join`, `/login`, `/logout` | Accounts, with a `name` and a `password`. The session is a cookie |
@@ -55,6 +73,7 @@ the accounts, the grades and the recordings. Don't copy it while the server runs
     cp -a data /mnt/backup/grader-$(date +%F)
 
 To restore it, stop the server and put the copy in the folder's place, which loses what was saved since.
+Take a copy before an upgrade too, since an earlier version may refuse what a later one has saved.
 
 **Sending a form again doesn't mend or check the stored recording.** If the disk has damaged one, its
 download fails, and the same form still gets 200 and the first test. Only a backup brings the file
@@ -62,13 +81,26 @@ back. To do that and keep later tests, stop the server and copy the backup's blo
 
 ## How a recording is graded
 A recording is CSV in UTF-8. Its columns are `time` (RFC 3339), `temperature_c`, and then each jar's
-volts under the jar's name. Its first sample must be the moment that the load was applied.
-A time's digits after the sixth decimal place are dropped, and every rule applies to the time that's
-left. Volts and temperatures that need more than six places are refused.
+volts under the jar's name. Unless the form gives a load, its first sample must be the moment that the
+load was applied. A time's digits after the sixth decimal place are dropped, and every rule applies to
+the time that's left. Volts, amps and temperatures that need more than six places are refused.
+
+Columns that aren't jars may be anywhere after `temperature_c`, if the form names them. These fields
+are optional, and one that's empty is left out:
+
+| Field | What it is |
+|-|-|
+| `load_amps` | The test's load, with the sign that the logger gives a discharge. From −100,000 to 100,000, and not 0 |
+| `load_column` | The column of current. It and `load_amps` come together |
+| `ignore_columns` | Other columns that aren't jars, with commas between. Their cells may hold any text |
+
+A name that isn't in the header gets 422 and `no_such_column`. **An ignored column could hide a bad
+jar,** so a test's JSON, its row in the sheet and its report page show all three fields.
 
 `jars` is the string's number of jars, from 1 to 1,000. A header with more or fewer jar columns gets
 422 and `wrong_jar_count`. The browser's form requires it. **If it's left out or empty, nothing is
-checked,** so an extra column, such as `load_on`, is read as a jar and can condemn a sound string.
+checked,** so an extra column that the form doesn't name, such as `load_on`, is read as a jar and can
+condemn a sound string.
 
 The test ends at the first sample in which any jar is below `end_volts`. The recording is refused if
 two samples up to and including that one are more than `interval_seconds` apart.
@@ -76,7 +108,7 @@ two samples up to and including that one are more than `interval_seconds` apart.
     corrected capacity = (end time − start time) / rate_minutes / (1 + 0.006 × (T − 25))
 
 `rate_minutes` is how long the string is rated to carry the test's load, such as 180 for the 3-hour
-rate. T is the first sample's temperature in °C. **The exact value is rounded down to a tenth of a
+rate. T is the temperature at the start, in °C. **The exact value is rounded down to a tenth of a
 percent,** and nothing is rounded before that. From 90.0% the string passes, from 80.0% to 89.9% it's
 watched, and below 80.0% it's replaced. These are common values for lead-acid, and no maker's table is
 used.
@@ -90,7 +122,23 @@ A grade is permanent, so one that the upload can't support is refused, with 422 
 Tests that were saved before these two rules stay as they are, and sending their forms again gets the
 refusal.
 
+### With a load
+A sample is *at load* if its current is within 2% of `load_amps`, inclusive. The test starts at the
+first such sample. Earlier lines are checked like any other, gaps included. If a jar is below the end
+voltage before the start, or there's no start, the recording is refused with `no_load`.
+
+After the start, a sample with a low jar ends the test as above, whatever its current. Failing that,
+the test is *stopped* when a sample isn't at load, or the file runs out. That sample is checked too,
+and nothing later is read. The end is then the last sample at load, and the string might have lasted
+longer, so:
+- From 90.0% it passes, with `stopped` true, and its page says "at least". `implausible_capacity`
+  still applies, and `too_coarse` doesn't.
+- Below that it's refused, with `no_end` if the file ran out. Otherwise it gets `load_not_held`, with
+  the line and current of the sample that wasn't at load.
+
 ## Limits
+- **Time before the start earns nothing, even at part load.** A string that was drawn on while the load
+  was being set has given more than it's credited with, so its grade may be lower than it deserves.
 - **A rate in hours is graded if it gives 200.0% or less.** A string that lasts 4 minutes of its 180
   deserves replace at 2.2%, and passes at 133.3% if its rate is typed as 3.
 - **A stranger's name may look like an owner's.** "аnn" with a Cyrillic а can sign up beside "ann",
@@ -100,43 +148,54 @@ refusal.
 
 ## What's proved, checked and tested
 **Proved of grading,** for any recording, from the samples that are read out of it:
-- The test ends at the first sample with a jar below the end voltage, and no later line is read.
+- The test starts at the first sample at load, which is the very first if there's no load. It ends at
+  the first sample with a jar below the end voltage, unless a sample that isn't at load or the file's
+  end stops it sooner. No later line is read.
+- Every sample that counts is at load, except a last one with a low jar. No time is credited from a
+  sample that isn't at load to the next.
+- A test is marked as stopped exactly when it ends with no low jar.
 - A recording is refused exactly when one of these holds, and a refusal ends the grading:
-  - Up to its end, the reader refuses or runs out of lines, or a sample follows a gap or isn't later
-    than the one before.
+  - The reader refuses a line, or a sample follows a gap or isn't later than the one before.
   - Grading is given a number of jars, and the header has another.
-  - Its corrected capacity is over 200.0%, or it owes its grade to a last step of over 2% of the rate.
+  - It has no start, or a jar is low before the start.
+  - Its corrected capacity is over 200.0%.
+  - It ends on a low jar, and owes its grade to a last step of over 2% of the rate.
+  - It ends with no low jar, and has no load or is under 90.0%.
 - At 25 °C or more, a string only passes if all of its jars were seen at or above the end voltage at
   88% of its rated time, or later.
 - A rate that's typed in hours gives over 200.0% if the string lasted a twentieth of its true time.
 - Capacity is the formula's exact value rounded down, and the grade follows from it by the thresholds.
   At 25 °C or more, a string that lasts under 90% of its time never passes. At 25 °C or less, one
   that lasts for all of it always does.
-- The weakest jars are the three lowest in the sample that ended the test, in order, and
+- The weakest jars are the three lowest in the last sample that counts, in order, and
   `jars_below_end` is the count of that sample's jars that are below the end voltage.
+- Every column after `temperature_c` is a jar unless the form names it, and a header is refused if it
+  lacks such a name or has no jar left. The ignored columns are reported in the header's order.
 - Each of a sample's readings comes from its own column, and no row that the CSV parser gives is
   skipped.
 - What an upload passes on to be saved is the report that grading gave, with the settings that it was
-  graded by. Grading is given the number of jars that was read from the form.
+  graded by. Grading is given the number of jars and the ignored names that were read from the form.
 
 Those proofs stop at the reader. Which text it accepts, skips as blank or takes to be cut off, the
-values, times and jar names that it reads from that text, line numbers, a refusal's reason and message,
+values, times and column names that it reads from that text, line numbers, a refusal's reason and message,
 and the order of jars that tie are only tested, mostly against a plain model.
 
 **Proved of saved data,** for every route:
 - A test's grade follows from its corrected capacity. Both capacities follow from the times,
-  temperature and rate that are saved with it, and its weakest jar is below its end voltage. This is
-  also checked as each test is read from disk.
+  temperature and rate that are saved with it. Its weakest jar is below its end voltage exactly when
+  it wasn't stopped, and a stopped test has a load and is a pass. This is also checked as each test is
+  read from disk.
 - No new test is over 200.0%.
 - A test is never changed or removed, and only its site's owner and technicians add one. Only its
   owner changes a site, except that a technician may take themself off it, and no site is removed.
   These are also checked on every change.
-- Two uploads have the same key for spotting a repeated form exactly when their site, string,
-  settings and recording's hash all match. Finding the first test by that key is only tested.
+- Two uploads have the same key for spotting a repeated form exactly when their site, string, rate,
+  end voltage, interval and load all match, and so do the hashes of their recordings and of their
+  ignored names. Finding the first test by that key is only tested.
 
 **Proved of privacy:**
 - A saved test is only opened for its site's owner or technicians. The store's indexes hold its
-  string, start, settings and hash outside that protection.
+  string, start, settings and hashes outside that protection.
 - The check that admits someone to a site refuses an outsider just as if the site didn't exist.
 - Looking up one test gives the same answer whatever tests there are at sites that the caller isn't at.
 
@@ -152,6 +211,6 @@ few hundred bytes.
 
 **Only tested:** reading the form, its limits, that a valid request is accepted, such as one to leave a
 site, which tests are in a string's history, and what the JSON, the sheet and the pages show, such as
-a site's owner. So is that older tests still open, that a test's recording is the one that was graded,
-and that both are kept through crashes, disk faults, retries and simultaneous uploads. Backing up and
-restoring were only tried by hand.
+a site's owner, a test's load or that it was stopped. So is that older tests still open, that a test's
+recording is the one that was graded, and that both are kept through crashes, disk faults, retries and
+simultaneous uploads. Backing up and restoring were only tried by hand.
