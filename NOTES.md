@@ -3,9 +3,11 @@
 ## Open questions about the spec
 Each has the answer that the program uses today.
 
-1. **May an ignored cell break its line's CSV?** No. It may hold any text, but its line still has to
-   be one row of CSV in UTF-8. So a note with a stray quote, a line break or a Latin-1 ° gets
-   `bad_csv`. The alternative is to guess where such a cell ends, which could misplace a jar's reading.
+1. **Is a withdrawn test erased?** No, since rule 5 says that no grade or recording is ever lost. It
+   leaves the history, but the site's people can still get its JSON, its report and its recording by
+   its id. Its report says that it was withdrawn, and its JSON is as it was. It still counts toward
+   the site's quotas. The alternative is to erase it and free its room, which needs an exception to
+   rule 5.
 
 ## Rules that must always hold
 They apply to a recording's times as they're read, which is to the microsecond.
@@ -19,9 +21,9 @@ They apply to a recording's times as they're read, which is to the microsecond.
    number alone. So rounding never gives a string a better grade than it earned.
 4. The jars that are named as weakest are the lowest at the end.
 5. Every grade is backed by the recording that it came from, byte for byte, and neither is ever
-   changed or lost.
-6. Only a site's owner and technicians see or add its tests. Only its owner adds a technician, or
-   removes one other than themself.
+   changed or lost, even if the test is withdrawn.
+6. Only a site's owner and technicians see or add its tests. Only its owner withdraws one of its
+   tests, adds a technician, or removes one other than themself.
 7. No new test is over 200.0%. None that ends on a low jar owes its grade to a last step of over 2% of
    the rated time. Older ones may do either, and stay as they are.
 8. Given a load, capacity counts only from the first sample at load, and every sample that counts is
@@ -30,6 +32,8 @@ They apply to a recording's times as they're read, which is to the microsecond.
    and ignored columns are shown with it.
 10. A form with no load and no ignored columns is graded on every column, from its first sample to
     its first low jar. Saved tests keep their results.
+11. A withdrawn test never comes back into a history, even after a restart.
+12. Withdrawing a test changes no other test.
 
 ## Other rules
 - A site's owner may upload too, and its technicians see all of its history. Anyone else gets 404.
@@ -43,8 +47,14 @@ They apply to a recording's times as they're read, which is to the microsecond.
 - The same recording, sent again for the same string with the same settings, gets 200 and the first
   test. A new test gets 201. A refused recording isn't kept. A form is graded before it's looked
   up or counted against a quota, so an older test's form is refused if a new one would be.
-- A mistaken upload can't be withdrawn. Sending the recording again with the right settings adds a
-  second test, and both stay in the history.
+- Sending a recording again with the right settings adds a second test, and both stay in the history
+  until the owner withdraws one.
+- A technician who tries to withdraw a test gets 403 and `not_owner`, whatever the id. The owner gets
+  404 for an id that was never the site's.
+- A withdrawn test's form is no longer a repeat. It's graded by today's rules, takes room of its own
+  and gets a new id, and later repeats get that new test.
+- Withdrawals leave no holes in a list's pages, and a `next` that was given earlier still works.
+- A withdrawn test's report has no button to withdraw it.
 - Saved tests are held to the formula and the thresholds, so a change to those has to say what becomes
   of the grades that were already given.
 - A recording's other refusals come before `implausible_capacity` and `too_coarse`.
@@ -68,7 +78,8 @@ They apply to a recording's times as they're read, which is to the microsecond.
 - `jars` isn't saved, and isn't one of the settings that make a form a repeat. It's checked even so.
 - The weakest jars are ranked by their volts at the end, and a tie goes to the earlier column.
   `jars_below_end` counts all that were below the end voltage, which may be more than the three.
-- A long sheet is read 200 tests at a time, so it may or may not have a test that's saved meanwhile.
+- A long sheet is read 200 tests at a time, so it may or may not have a test that's saved or withdrawn
+  meanwhile.
 - In the sheet, a name that a spreadsheet would run or convert has a ' before it.
 - A form may have 256 MiB, and take two hours to send, with no pause of over a minute. A recording
   may have 1,000 columns after `temperature_c` and 256 KiB in a line with its ending, and a name 100

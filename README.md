@@ -145,6 +145,8 @@ longer, so:
   and their two Depots then look alike.
 - **A leap second is read as the second after it.** So a recording that samples both is refused as out
   of order, but one that only samples the leap second is graded.
+- **An ignored cell can't break its line's CSV.** It may hold any text, but its line still has to be
+  one row of CSV in UTF-8. So a note with a stray quote, a line break or a Latin-1 ° gets `bad_csv`.
 
 ## What's proved, checked and tested
 **Proved of grading,** for any recording, from the samples that are read out of it:
