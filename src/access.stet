@@ -1,5 +1,5 @@
 // Who may do what. A site's owner and technicians may see it and its tests, and add tests. Only the
-// owner chooses the technicians, though one may leave.
+// owner withdraws tests and chooses the technicians, though one may leave.
 import error
 import server/http { SignedIn }
 import server/private_rows { Private, Reader }
@@ -57,5 +57,11 @@ pub fn Viewer.read_test(self, stored: Private<Test>) -> Test? {
 }
 
 pub fn Viewer.test(self, state: State, id: Str) -> Test {
-  error.found(@read_test(error.found(state.tests.get((@reader.owner, id)))))
+  error.found(@read_test(error.found(state.saved_test(@reader.owner, id))))
+}
+
+// A technician is refused whatever the id.
+pub fn Viewer.test_to_withdraw(self, state: State, id: Str) -> Test {
+  _ = @site_to_manage()
+  @test(state, id)
 }

@@ -18,6 +18,7 @@ import ./privacy
 import ./sites
 import ./state { database }
 import ./uploads
+import ./withdrawals
 
 // A saved test can only be read for someone whom its site admits. That takes these claims, and
 // those in access.stet and on `State.site_of`.
@@ -35,6 +36,7 @@ fn add_routes(edit router: http.Router<Text>) {
   sites.add_routes(edit router)
   uploads.add_routes(edit router)
   history.add_routes(edit router)
+  withdrawals.add_routes(edit router)
   pages.add_routes(edit router)
   router.health("/healthz", () => true)
 }

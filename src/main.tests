@@ -1321,6 +1321,97 @@ test "a file that runs out at load is a stop, however far apart its samples are"
   })
 }
 
+// A recording that starts on this day, and in which J2 falls below 1.75 V at this minute.
+fn run_on(day_number: Int, last: Size) -> Text {
+  sampled_at(List.filled_by(last + 1, minute => 86_400 * day_number + 60 * minute))
+}
+
+fn upload_run(client: TestClient, site: Str, recording: Str, string: Str = "A") -> Reply {
+  post_form(client, site, fields(string, rate_minutes: "180") + file(recording))
+}
+
+// Returns Ann, her technician Tom, and her site.
+fn staffed_site() -> (TestClient, TestClient, Text) {
+  (ann, tom) = (sign_up("ann"), sign_up("tom"))
+  site = new_site(ann, "Depot")
+  _ = add_technician(ann, site, "tom")
+  (ann, tom, site)
+}
+
+fn path_of(site: Str, test: Reply) -> Text { "{site}/tests/{test.text_at("id")}" }
+
+// Expects the list and the sheet to have just these uploads' tests, in this order.
+fn expect_history(client: TestClient, site: Str, tests: [Reply], query: Str = "") {
+  expect client.get("{site}/tests{query}").json_at("tests")
+    == "[{tests.map(test => test.body).join(",")}]"
+  expect csv.rows(client.get("{site}/history.csv{query}").body, ',').map(row => row[13])
+    == [Text("recording_url")] + tests.map(test => test.text_at("recording.url"))
+}
+
+test "a withdrawn test is gone from the history for good" with scenarios {
+  with_server(() => {
+    (ann, tom, site) = staffed_site()
+    mistake = upload_run(tom, site, run_on(0, 30))
+    sound = upload_run(tom, site, run_on(1, 170))
+    expect verdict(mistake) == "201 replace 16.6" and verdict(sound) == "201 pass 94.4"
+
+    (reader, query) = (each(ann, tom), each("", "?string=A"))
+    expect_history(reader, site, [mistake, sound], query)
+    expect ann.delete(path_of(site, mistake)).status() == 204
+    expect_history(reader, site, [sound], query)
+
+    power_loss()
+    start([])
+    expect_history(reader, site, [sound], query)
+    expect ann.delete(path_of(site, mistake)).status() == 204
+    expect_history(reader, site, [sound], query)
+  })
+}
+
+test "only its site's owner withdraws a test" with scenarios {
+  with_server(() => {
+    (ann, tom, site) = staffed_site()
+    eve = sign_up("eve")
+    (eves_site, anns_yard) = (new_site(eve, "Depot"), new_site(ann, "Yard"))
+    test = upload_run(tom, site, run_on(0, 170))
+    is_withdrawn = each(false, true)
+    if is_withdrawn { expect ann.delete(path_of(site, test)).status() == 204 }
+
+    made_up: List<Text> = ["{site}/tests/made-up", "{site}/tests/{"x".repeat(4_000)}"]
+    for path in made_up + [path_of(site, test)] {
+      refused = tom.delete(path)
+      expect refused.status() == 403 and refused.text_at("error") == "not_owner"
+      expect eve.delete(path).status() == 404 and anonymous().delete(path).status() == 401
+    }
+
+    expect eve.delete(path_of(eves_site, test)).status() == 404
+    for path in made_up + [path_of(anns_yard, test)] { expect ann.delete(path).status() == 404 }
+    expect_history(ann, site, if is_withdrawn { List<Reply>() } else { [test] })
+  })
+}
+
+test "a withdrawn test and its recording are kept, for the site's people alone" with scenarios {
+  with_server(() => {
+    (ann, tom, site) = staffed_site()
+    test = upload(tom, site, "A")
+    expect ann.delete(path_of(site, test)).status() == 204
+
+    // By now the store would have erased a file that no row holds.
+    wait(48h, jumps: 10)
+    power_loss()
+    start([])
+    for reader in [ann, tom] {
+      expect reader.get(path_of(site, test)).body == test.body
+      expect reader.get(test.text_at("recording.url")).body == passing
+    }
+
+    eve = sign_up("eve")
+    for path in [path_of(site, test), path_of(new_site(eve, "Depot"), test)] {
+      for part in ["", "/recording", "/report"] { expect eve.get(path + part).status() == 404 }
+    }
+  })
+}
+
 // The next two tests find each route by themselves, starting from what this sets up.
 fn set_up_customer(name: Str) -> Customer {
   (owner, technician, spare) = (sign_up(name), sign_up("{name}-tech"), sign_up("{name}-spare"))
@@ -1330,7 +1421,10 @@ fn set_up_customer(name: Str) -> Customer {
   _ = upload(technician, site, "{name} string")
   Customer {
     people: [owner, technician],
-    refused: [(technician, "POST DELETE /sites/:site/technicians/*")],
+    refused: [
+      (technician, "POST DELETE /sites/:site/technicians/*"),
+      (technician, "DELETE /sites/:site/tests/:id"),
+    ],
     leavers: [(spare, owner.new_request("DELETE", "{site}/technicians/{spare_id}", ""))],
   }
 }

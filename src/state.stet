@@ -103,10 +103,13 @@ pub TestIndexes is store.Indexes<(Text, Text), Private<Test>> {
   }
 }
 
-// A test's key is its site's id and its own, and its row belongs to the site.
+// A test's key is its site's id and its own, and its row belongs to the site. Withdrawing a test
+// moves its row to `withdrawn`, which keeps it and its recording. That has no indexes, so the test
+// is in no history, and its form isn't a repeat.
 pub type State {
   sites: store.Table<Text, Site, store.InMemory, SiteIndexes> = store.Table(),
   pub tests: store.Table<(Text, Text), Private<Test>, store.InMemory, TestIndexes> = store.Table(),
+  pub withdrawn: store.Table<(Text, Text), Private<Test>> = store.Table(),
 }
 
 pub State is store.Tables
@@ -135,7 +138,27 @@ pub fn State.sites_of(self, member: Str, cursor: Str, limit: Int) -> store.Page<
 pub fn State.add_site(edit self, id: Str, take site: Site) { @sites.insert(id, site) }
 pub fn State.put_site(edit self, id: Str, take site: Site) { @sites.put(id, site) }
 
-// Returns the id of the site's test that has the same string, settings and recording, if any.
+pub fn State.add_test(edit self, site: Str, id: Str, take test: Test) {
+  if @is_withdrawn(site, id) { panic("an id is never used twice") }
+  @tests.insert((site, id), Private(site, test))
+}
+
+// Does nothing if the test is already withdrawn.
+pub fn State.withdraw(edit self, site: Str, id: Str) {
+  stored = @tests.get((site, id)) else return
+  @withdrawn.insert((site, id), stored)
+  @tests.remove((site, id))
+}
+
+pub fn State.is_withdrawn(self, site: Str, id: Str) -> Bool { @withdrawn.has((site, id)) }
+
+// Finds a test whether or not it was withdrawn.
+pub fn State.saved_test(self, site: Str, id: Str) -> Private<Test>? {
+  @tests.get((site, id)) else @withdrawn.get((site, id))
+}
+
+// Returns the id of the test in the site's history that has the same string, settings and
+// recording, if any.
 pub fn State.find_repeated(self, site: Str, test: Test) -> Text? {
   ((_, id), _) = try @tests.find(it => it.upload, test.upload_key(site))
   id
@@ -155,7 +178,7 @@ pub State is saved_state.Stored {
   keeps_files = true
 
   fn rules(before: State, after: State, edit tx: Tx) {
-    State { sites, tests } = after  // A new table won't compile until it's listed here.
+    State { sites, tests, withdrawn } = after  // A new table won't compile until it's listed here.
 
     by_owner = sites.all_new_values(before.sites, site => site.owner, id => id == tx.user_id)
       and sites.all_changes(before.sites, (_, previous, new) => {
@@ -173,12 +196,31 @@ pub State is saved_state.Stored {
     kept_sites_stay = tx.keeps_rule("a site is never removed", sites_stay)
     proved require kept_sites_stay
 
-    are_fixed = tests.all_old_rows(before.tests, _ => false)
-    kept_are_fixed = tx.keeps_rule("a test is never changed or removed", are_fixed)
+    are_fixed = withdrawn.all_old_rows(before.withdrawn, _ => false)
+      and tests.all_changes(before.tests, (key, previous, new) => {
+        previous is none or (new is none and withdrawn.get(key) == previous)
+      })
+
+    kept_are_fixed = tx.keeps_rule("a test is never changed or lost", are_fixed)
     proved require kept_are_fixed
 
+    withdrawn_by_owner = withdrawn.all_changes(before.withdrawn, (key, _, _) => {
+      before.sites.get(key.0)?.owner == tx.user_id and before.tests.has(key) and not tests.has(key)
+    })
+
+    kept_withdrawn_by_owner =
+      tx.keeps_rule("only a site's owner withdraws a test from its history", withdrawn_by_owner)
+    proved require kept_withdrawn_by_owner
+
+    stay_out =
+      tests.all_changes(before.tests, (key, _, new) => new is none or not withdrawn.has(key))
+
+    kept_stay_out = tx.keeps_rule("a withdrawn test never comes back", stay_out)
+    proved require kept_stay_out
+
     by_site_people = tests.all_changes(before.tests, ((site_id, _), _, new) => {
-      new?.owner == site_id and before.sites.get(site_id) is some(site) and site.admits(tx.user_id)
+      added = new else return true
+      added.owner == site_id and before.sites.get(site_id) is some(site) and site.admits(tx.user_id)
     })
 
     kept_by_site_people =
@@ -199,8 +241,10 @@ pub State is saved_state.Stored {
     )
 
     tx.guard_rule(
-      "a site has at most 20,000 tests",
-      tests.all_changes(before.tests, ((site_id, _), _, _) => tests.count_under(site_id) <= 20_000),
+      "a site has at most 20,000 tests, counting those that were withdrawn",
+      tests.all_changes(before.tests, ((site_id, _), _, new) => {
+        new is none or tests.count_under(site_id) + withdrawn.count_under(site_id) <= 20_000
+      }),
       message: "This site has too many tests.",
     )
   }

@@ -15,12 +15,13 @@ fn test_at(site: Str, string: Name = "A") -> Private<Test> {
   Private(site, Test(tx, string, hour_rate, report, attachments.fake_file()))
 }
 
-// Returns whether the rules let `user_id` make this edit. Ann owns a depot that has one test, and
-// Bo is a technician there.
+// Returns whether the rules let `user_id` make this edit. Ann owns a depot that has one test in
+// its history and one that she withdrew, and Bo is a technician there.
 fn is_allowed(user_id: Str, make_edit: fn(edit State)) -> Bool {
   var before = State {}
   before.put_site("depot", depot)
   before.tests.insert(("depot", "first"), test_at("depot"))
+  before.withdrawn.insert(("depot", "mistake"), test_at("depot", "M"))
   var after = copy before, tx = saved_state.fake_tx(user_id, Moment.epoch())
   make_edit(edit after)
   saved_state.run_rules(before, after, edit tx)
@@ -102,9 +103,34 @@ test "a site has at most 200 technicians" {
   expect is_allowed("ann", state => state.put_site("depot", crowded)) == (count == 200)
 }
 
-test "a test is never changed or removed" {
+test "a test is never changed or lost" {
   expect not is_allowed("ann", state => state.tests.remove(("depot", "first")))
   expect not is_allowed("ann", state => state.tests.put(("depot", "first"), test_at("depot", "B")))
+  expect not is_allowed("ann", state => state.withdrawn.remove(("depot", "mistake")))
+  expect not is_allowed("ann", state => state.withdrawn.put(("depot", "mistake"), test_at("depot")))
+  expect not is_allowed("ann", state => {
+    state.withdraw("depot", "first")
+    state.withdrawn.put(("depot", "first"), test_at("depot", "B"))
+  })
+}
+
+test "only a site's owner withdraws a test, which has to leave its history" {
+  user = each("ann", "bo", "cy", "")
+  expect is_allowed(user, state => state.withdraw("depot", "first")) == (user == "ann")
+
+  id = each("first", "made up")
+  expect not is_allowed(user, state => state.withdrawn.insert(("depot", id), test_at("depot")))
+}
+
+test "a withdrawn test never comes back, though its form may be saved anew" {
+  mistake = test_at("depot", "M")
+  expect is_allowed("ann", state => state.tests.insert(("depot", "2"), mistake))
+
+  is_moved = each(false, true)
+  expect not is_allowed("ann", state => {
+    state.tests.insert(("depot", "mistake"), mistake)
+    if is_moved { state.withdrawn.remove(("depot", "mistake")) }
+  })
 }
 
 test "only a site's owner and technicians add its tests" {
@@ -127,12 +153,12 @@ test "a test that was saved with blanks around its string's name is in that stri
   expect state.history("depot", each("A", "A\u{a0}")).count() == 2
 }
 
-test "a site has at most 20,000 tests" {
+test "a site has at most 20,000 tests, counting those that were withdrawn" {
   set_time_limit(2m)
   count = each(20_000, 20_001)
   allowed = is_allowed(
     "ann",
-    state => for i in 1..count {
+    state => for i in 2..count {
       state.tests.insert(("depot", "{i}"), test_at("depot", "S{i}"))
     },
   )

@@ -5,7 +5,6 @@ import multipart
 import tasks
 import server/attachments
 import server/http { Request, SignedIn }
-import server/private_rows { Private }
 import server/rules
 import server/slots
 import server/verbs { Verbs }
@@ -214,7 +213,7 @@ fn save(
       }
 
       id = tx.new_id()
-      state.tests.insert((site, id), Private(site, test))
+      state.add_test(site, id, test)
       Saved { view: views.of_test(site, id, test), is_new: true }
     },
   )
