@@ -1412,6 +1412,164 @@ test "a withdrawn test and its recording are kept, for the site's people alone" 
   })
 }
 
+test "a test that's withdrawn from the wrong string leaves the right one's as it was"
+    with scenarios {
+  with_server(() => {
+    (ann, tom, site) = staffed_site()
+    recording = run_on(0, 150)
+    (wrong, right) = (upload_run(tom, site, recording, "B"), upload_run(tom, site, recording, "A"))
+    expect verdict(wrong) == "201 watch 83.3" and verdict(right) == "201 watch 83.3"
+
+    expect ann.delete(path_of(site, wrong)).status() == 204
+    expect_history(ann, site, [], "?string=B")
+    expect_history(ann, site, [right])
+    expect ann.get(right.text_at("recording.url")).body == recording
+    repeat = upload_run(tom, site, recording, "A")
+    expect repeat.status() == 200 and repeat.body == right.body
+  })
+}
+
+test "a withdrawn test's form makes a new test, which later repeats get" with scenarios {
+  with_server(() => {
+    (ann, tom, site) = staffed_site()
+    recording = run_on(0, 170)
+    first = upload_run(tom, site, recording)
+    expect ann.delete(path_of(site, first)).status() == 204
+    second = upload_run(tom, site, recording)
+    expect verdict(second) == "201 pass 94.4"
+
+    if each(false, true) {
+      power_loss()
+      start([])
+    }
+
+    repeat = upload_run(tom, site, recording)
+    expect repeat.status() == 200 and repeat.body == second.body
+    expect ann.delete(path_of(site, first)).status() == 204
+    expect_history(ann, site, [second])
+
+    expect ann.delete(path_of(site, second)).status() == 204
+    third = upload_run(tom, site, recording)
+    expect third.status() == 201
+    expect Set.of([first, second, third].map(test => test.text_at("id"))).size == 3
+    expect_history(ann, site, [third])
+  })
+}
+
+fn ids_in(list: Reply) -> List<Text> {
+  List.filled_by(list.int_at("tests.size"), i => list.text_at("tests.{i}.id"))
+}
+
+test "withdrawals leave a list's pages full, and an earlier `next` working" with scenarios {
+  with_server(() => {
+    (ann, tom, site) = staffed_site()
+    ids = List.filled_by(5, i => upload_run(tom, site, run_on(i, 170)).text_at("id"))
+    list = "{site}/tests?limit=2{each("", "&string=A")}"
+    earlier = ann.get(list)
+    expect ids_in(earlier) == [ids[0], ids[1]]
+
+    for id in ids[1..3] { expect ann.delete("{site}/tests/{id}").status() == 204 }
+    expect ids_in(ann.get("{list}&from={earlier.text_at("next")}")) == [ids[3], ids[4]]
+
+    first_page = ann.get(list)
+    last_page = ann.get("{list}&from={first_page.text_at("next")}")
+    expect ids_in(first_page) == [ids[0], ids[3]]
+    expect ids_in(last_page) == [ids[4]] and last_page.json_at("next") == "null"
+  })
+}
+
+test "a withdrawn test's recording still takes room" with scenarios {
+  scenarios.run(serve_with_room_for_two, () => {
+    (ann, tom, site) = staffed_site()
+    for _ in 0..2 {
+      expect ann.delete(path_of(site, upload(tom, site, "A"))).status() == 204
+    }
+
+    expect upload(tom, site, "A").text_at("error") == "over_quota"
+  })
+}
+
+test "a form that's sent again as its test is withdrawn twice never brings it back" with scenarios {
+  with_server(() => {
+    (ann, tom, site) = staffed_site()
+    first = upload(tom, site, "A")
+    replies = simulate(only: [], () => tasks.map_index(3, i => {
+      if i == 0 { upload(tom, site, "A") } else { ann.delete(path_of(site, first)) }
+    }))
+
+    expect replies[1].status() == 204 and replies[2].status() == 204
+    resent = replies[0]
+    if resent.status() == 200 {
+      expect resent.body == first.body
+      expect_history(ann, site, [])
+    } else {
+      expect resent.status() == 201 and resent.text_at("id") != first.text_at("id")
+      expect_history(ann, site, [resent])
+    }
+  })
+}
+
+test "whatever fails, a withdrawal that got 204 holds, and no test is lost" with scenarios {
+  set_time_limit(5m)
+  with_server(() => {
+    (ann, tom, site) = staffed_site()
+    (mistake, sound) = (upload(tom, site, "B"), upload(tom, site, "A"))
+    reply = simulate(() => ann.delete(path_of(site, mistake)))
+    if reply.end is :status(204) { expect_history(ann, site, [sound]) }
+
+    expect ann.delete(path_of(site, mistake)).status() == 204
+    expect_history(ann, site, [sound])
+    for test in [mistake, sound] {
+      expect ann.get(test.text_at("recording.url")).body == passing
+    }
+  })
+}
+
+// With so few forms, a run often repeats one, and has tests of one string that began together.
+type FormNumber = Int where 0 <= it < 6
+type HistoryStep = send(FormNumber) | withdraw(u8) | restart
+type HistorySteps = List<HistoryStep> where it.size <= 20
+
+data ModelTest { form: FormNumber, place: (Text, Int), reply: Reply, is_withdrawn: Bool = false }
+
+test "a history agrees with a plain list of uploads" (steps: HistorySteps) with scenarios {
+  set_time_limit(5m)
+  with_server(() => {
+    (ann, tom, site) = staffed_site()
+    var model = List<ModelTest>()
+    for step in steps {
+      match step {
+        :send(form) => {
+          (string, year) = (if form < 4 { "A" } else { "B" }, 2025 + form % 2)
+          reply = upload(tom, site, string, run_in(year) + "form {form}")
+          if model.first_where(test => test.form == form and not test.is_withdrawn) is some(first) {
+            expect reply.status() == 200 and reply.body == first.reply.body
+          } else {
+            expect reply.status() == 201
+            model.push(ModelTest { form, place: (string, year), reply })
+          }
+        }
+        :withdraw(number) => if not model.is_empty() {
+          edit chosen = model[Int(number) % model.size]
+          expect ann.delete(path_of(site, chosen.reply)).status() == 204
+          chosen.is_withdrawn = true
+        }
+        :restart => {
+          power_loss()
+          start([])
+        }
+      }
+
+      history = model.filter(test => not test.is_withdrawn).sorted_by(test => test.place)
+      expect_history(ann, site, history.map(test => test.reply))
+    }
+
+    for test in model {
+      expect ann.get(path_of(site, test.reply)).body == test.reply.body
+    }
+  })
+}
+
 // The next two tests find each route by themselves, starting from what this sets up.
 fn set_up_customer(name: Str) -> Customer {
   (owner, technician, spare) = (sign_up(name), sign_up("{name}-tech"), sign_up("{name}-spare"))

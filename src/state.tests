@@ -165,3 +165,17 @@ test "a site has at most 20,000 tests, counting those that were withdrawn" {
 
   expect allowed == (count == 20_000)
 }
+
+test "a test may be withdrawn from a site that's full" {
+  set_time_limit(2m)
+  var before = State {}
+  before.put_site("depot", depot)
+  for i in 0..20_000 {
+    before.tests.insert(("depot", "{i}"), test_at("depot", "S{i}"))
+  }
+
+  var after = copy before, tx = saved_state.fake_tx("ann", Moment.epoch())
+  after.withdraw("depot", "0")
+  saved_state.run_rules(before, after, edit tx)
+  expect tx.broken_rule is none and after.is_withdrawn("depot", "0")
+}
