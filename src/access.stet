@@ -37,8 +37,10 @@ pub fn writer_for(state: State, tx: Tx, site_id: Str) -> Viewer {
   admit(state, tx.user_id, site_id)
 }
 
+pub fn Viewer.may_manage(self) -> Bool { @role is :owner }
+
 pub fn Viewer.site_to_manage(self) -> Site {
-  if @role is not :owner {
+  if not @may_manage() {
     fail error.forbidden("only the site's owner may do this", code: "not_owner")
   }
 

@@ -1570,6 +1570,79 @@ test "a history agrees with a plain list of uploads" (steps: HistorySteps) with 
   })
 }
 
+// The address that a page's one form is sent to, by this method.
+fn form_action(page: Reply, method: Str) -> Text {
+  expect page.body.count("<form") == 1
+  rest = page.body.cut_text("<form method=\"{method}\" action=\"").1 else panic("no such form")
+  rest.cut('"').0
+}
+
+test "an owner withdraws a test from its report page, once she has confirmed" with scenarios {
+  with_server(() => {
+    (ann, tom, site) = staffed_site()
+    test = upload_run(tom, site, run_on(0, 30))
+    expect not report_page(tom, site, test).lower_ascii().contains("withdraw")
+
+    var browser = in_browser(anonymous()).with_cookies()
+    _ = browser.post("/login", "name=ann&password=ann+password")
+    report = browser.get("{path_of(site, test)}/report")
+    expect report.body.contains("<button>Withdraw this test</button>")
+    question_path = form_action(report, "get")
+    question = browser.get("{question_path}?")
+    expect question.body.contains("String A: replace") and question.body.contains("16.6%")
+    expect question.body.contains("<button>Yes, withdraw it</button>")
+
+    confirm_path = form_action(question, "post")
+    for (client, status) in [(in_browser(tom), 403), (in_browser(sign_up("eve")), 404)] {
+      expect client.get(question_path).status() == status
+      expect client.post(confirm_path, "", :form).status() == status
+    }
+
+    expect browser.post_cross_site(confirm_path, "").status() == 403
+    expect_history(ann, site, [test])
+
+    // She may press it twice.
+    for _ in 0..2 {
+      expect browser.post(confirm_path, "").body.contains("<h1>Your sites</h1>")
+      expect browser.path == "/"
+      expect_history(ann, site, [])
+    }
+  })
+}
+
+test "a withdrawn test's report says so, and has no button" with scenarios {
+  with_server(() => {
+    (ann, tom, site) = staffed_site()
+    (test, other) = (upload(tom, site, "A"), upload(tom, site, "B"))
+    expect in_browser(ann).delete(path_of(site, test)).status() == 204
+
+    reader = each(ann, tom)
+    page = report_page(reader, site, test)
+    expect page.contains("This test was withdrawn") and page.contains("<b>90.0%</b>")
+    expect not page.contains("<form")
+    expect not report_page(reader, site, other).contains("withdrawn")
+    expect ann.get("{path_of(site, test)}/withdraw").header("location")
+      == "{path_of(site, test)}/report"
+  })
+}
+
+test "an owner who's asked to confirm sees a test's stop, load and ignored columns" with scenarios {
+  with_server(() => {
+    (ann, tom, site) = staffed_site()
+    form = fields("<A>", rate_minutes: "180") + at_load() + ignoring("J1") + file(stopped_on_time())
+    page = ann.get("{path_of(site, post_form(tom, site, form))}/withdraw").body
+    for passage in [
+      "String &lt;A&gt;: pass",
+      "at least 90.0%",
+      "was stopped",
+      "The load was 100 A",
+      "<li>J1</li>",
+    ] {
+      expect page.contains(passage)
+    }
+  })
+}
+
 // The next two tests find each route by themselves, starting from what this sets up.
 fn set_up_customer(name: Str) -> Customer {
   (owner, technician, spare) = (sign_up(name), sign_up("{name}-tech"), sign_up("{name}-spare"))
@@ -1582,6 +1655,7 @@ fn set_up_customer(name: Str) -> Customer {
     refused: [
       (technician, "POST DELETE /sites/:site/technicians/*"),
       (technician, "DELETE /sites/:site/tests/:id"),
+      (technician, "GET POST /sites/:site/tests/:id/withdraw"),
     ],
     leavers: [(spare, owner.new_request("DELETE", "{site}/technicians/{spare_id}", ""))],
   }

@@ -1,4 +1,4 @@
-// What a technician sees in a browser: their sites, the upload form, and a test's grade.
+// What a member sees in a browser: their sites, the upload form, and a test's grade.
 import error
 import json
 import markup
@@ -15,6 +15,7 @@ pub fn add_routes(edit router: http.Router<Text>) {
   router.read("GET /", home)
   router.read("GET /sites/:site/upload", upload_form)
   router.read("GET /sites/:site/tests/:id/report", report)
+  router.read("GET /sites/:site/tests/:id/withdraw", withdrawal_form)
 }
 
 // Programs and browsers post the same forms. A program gets JSON, and a browser is sent to a page.
@@ -119,7 +120,42 @@ fn upload_form(caller: SignedIn<Text>, site: Str) -> Response {
 
 fn report(caller: SignedIn<Text>, site: Str, id: Str) -> Response {
   state = database.state()
-  test = views.of_test(site, id, access.viewer_for(state, caller, site).test(state, id))
+  viewer = access.viewer_for(state, caller, site)
+  test = views.of_test(site, id, viewer.test(state, id))
+  var parts: List<Html> = [details(site, test)]
+  if state.is_withdrawn(site, id) {
+    parts.insert(0, "<p><b>This test was withdrawn,</b> so it isn't in the history.</p>")
+  } else if viewer.may_manage() {
+    parts.push("""
+      <form method="get" action="/sites/{site}/tests/{id}/withdraw">
+        <button>Withdraw this test</button>
+      </form>
+      """)
+  }
+
+  layout(200, "String {test.string}: {test.grade.name}", "{parts}")
+}
+
+// The report's button leads here, where the owner has to confirm.
+fn withdrawal_form(caller: SignedIn<Text>, site: Str, id: Str) -> Response {
+  state = database.state()
+  test = views.of_test(site, id, access.viewer_for(state, caller, site).test_to_withdraw(state, id))
+  if state.is_withdrawn(site, id) { return http.redirect("/sites/{site}/tests/{id}/report") }
+  layout(
+    200,
+    "Withdraw this test?",
+    """
+      <p>It will be taken out of the history, and <b>this can't be undone.</b></p>
+      <h2>String {test.string}: {test.grade.name}</h2>
+      {details(site, test)}
+      <form method="post" action="/sites/{site}/tests/{id}/withdraw">
+        <button>Yes, withdraw it</button> or <a href="/sites/{site}/tests/{id}/report">keep it</a>
+      </form>
+      """,
+  )
+}
+
+fn details(site: Str, test: TestView) -> Html {
   var weakest = List<Html>()
   for jar in test.weakest_jars {
     weakest.push("<li>{jar.name}, at {views.short(jar.volts)} V</li>")
@@ -127,23 +163,19 @@ fn report(caller: SignedIn<Text>, site: Str, id: Str) -> Response {
 
   // A stopped test's string might have lasted longer.
   (at_least, ended) = if test.stopped { ("at least ", "was stopped") } else { ("", "ended") }
-  layout(
-    200,
-    "String {test.string}: {test.grade.name}",
+  """
+    <p>Its corrected capacity is <b>{at_least}{test.corrected_percent}%</b>. It delivered
+      {at_least}{test.delivered_percent}% of the {test.rate_minutes}-minute rate at
+      {views.short(test.temperature_c)} °C.</p>
+    <p>The test began at {test.started_at.text()}, and {ended} at {test.ended_at.text()} with
+      {test.jars_below_end} of {test.jar_count} jars below {views.short(test.end_volts)} V.
+      The weakest were:</p>
+    <ol>{weakest}</ol>
+    {load_of(test)}
+    {ignored_columns(test)}
+    <p><a href="/sites/{site}/tests/{test.id}/recording">Download the recording</a>, or
+      <a href="/sites/{site}/history.csv?string={test.string}">this string's history</a>.</p>
     """
-      <p>Its corrected capacity is <b>{at_least}{test.corrected_percent}%</b>. It delivered
-        {at_least}{test.delivered_percent}% of the {test.rate_minutes}-minute rate at
-        {views.short(test.temperature_c)} °C.</p>
-      <p>The test began at {test.started_at.text()}, and {ended} at {test.ended_at.text()} with
-        {test.jars_below_end} of {test.jar_count} jars below {views.short(test.end_volts)} V.
-        The weakest were:</p>
-      <ol>{weakest}</ol>
-      {load_of(test)}
-      {ignored_columns(test)}
-      <p><a href="/sites/{site}/tests/{id}/recording">Download the recording</a>, or
-        <a href="/sites/{site}/history.csv?string={test.string}">this string's history</a>.</p>
-      """,
-  )
 }
 
 fn load_of(test: TestView) -> Html {
