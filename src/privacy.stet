@@ -35,19 +35,27 @@ pub fn hides_site(
 }
 
 // Whichever test an outsider asks for, even through a site of their own, it makes no difference
-// that another site has a test, or what's in it. The JSON, the report and the download all ask so.
+// that another site has a test, what's in it, or whether it was withdrawn. The JSON, the report and
+// the download all ask so.
 pub fn hides_test(
   edit state: State,
   caller: SignedIn<Text>,
   asked: (Text, Text),
   secret_key: (Text, Text),
   secret: Private<Test>,
+  is_withdrawn: Bool,
 ) -> ProofOnly<Bool> fails nothing {
   claim result
 
   if state.site_of(caller.id, secret_key.0) is not none { return proof_only(true) }
   before = answer(() => access.viewer_for(state, caller, asked.0).test(state, asked.1))
-  state.tests.put(secret_key, secret)
+  if is_withdrawn {
+    state.tests.remove(secret_key)
+    state.withdrawn.put(secret_key, secret)
+  } else {
+    state.tests.put(secret_key, secret)
+  }
+
   after = answer(() => access.viewer_for(state, caller, asked.0).test(state, asked.1))
   proof_only(identical(before, after))
 }

@@ -145,6 +145,19 @@ pub fn State.add_test(edit self, site: Str, id: Str, take test: Test) {
 
 // Does nothing if the test is already withdrawn.
 pub fn State.withdraw(edit self, site: Str, id: Str) {
+  claim @tests.row((site, id)) is none
+
+  // No other test changes, or enters or leaves a history.
+  claim every key: (Text, Text) {
+    if key.0 != site or key.1 != id {
+      identical(@tests.row(key), (old @tests).row(key))
+        and identical(@withdrawn.row(key), (old @withdrawn).row(key))
+    }
+  }
+
+  // Whoever could look this one up before finds just the same.
+  claim identical(@saved_test(site, id), (old self).saved_test(site, id))
+
   stored = @tests.get((site, id)) else return
   @withdrawn.insert((site, id), stored)
   @tests.remove((site, id))
