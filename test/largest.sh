@@ -53,6 +53,11 @@ expect history.csv '"watch","88.8"'
 upload -F jars=998 -F load_amps=2 -F load_column=J1 -F ignore_columns=J1000 -o stopped.json
 expect stopped.json '"error":"no_end","message":"line 53302: '
 
+# Once it's withdrawn, the sheet has only its headings, and the recording is still kept.
+call -f -X DELETE "$test_url"
+test "$(call -f "$site/history.csv" | wc -l)" -eq 1
+call -f "$test_url/recording" | cmp - recording.csv
+
 head -c 1000000 /dev/zero >>recording.csv
 upload -o /dev/null -w '%{http_code}' >status
 expect status 413

@@ -3,6 +3,12 @@
 # has the data folder of such a server, with a test of each kind, and the history that it sent.
 set -e
 
+start() {
+  "$PROGRAM" >>server.log 2>&1 &
+  server=$!
+  curl -fsS -o /dev/null --retry 30 --retry-delay 1 --retry-connrefused "$URL/healthz" 2>/dev/null
+}
+
 call() { curl -sS -b cookies -c cookies "$@"; }
 expect() { grep -qF "$2" "$1" || { echo "expected $2 in:"; cat "$1" server.log; exit 1; }; }
 
@@ -12,10 +18,8 @@ resend() {
 }
 
 tar -xzf "$(dirname "$0")/older_tests.tar.gz"
-"$PROGRAM" >server.log 2>&1 &
-server=$!
 trap 'kill $server 2>/dev/null || true' EXIT
-curl -fsS -o /dev/null --retry 30 --retry-delay 1 --retry-connrefused "$URL/healthz" 2>/dev/null
+start
 
 call -f "$URL/login" -d 'name=ann&password=a+long+password' -o /dev/null
 site="$URL/sites/$(call -f "$URL/sites" | cut -d '"' -f 6)"
@@ -31,7 +35,19 @@ sed "s/\(\"end_line\":[0-9]*}\)/\1,$added/g" tests.json >expected.json
 call -f "$site/tests" | cmp - expected.json
 expect tests.json '"grade":"pass","corrected_percent":6000.0,'
 expect tests.json '"grade":"pass","corrected_percent":100.0,'
-for id in $(grep -o '"id":"[^"]*' tests.json | cut -d '"' -f 4); do
+ids=$(grep -o '"id":"[^"]*' tests.json | cut -d '"' -f 4)
+for id in $ids; do
+  call -f "$site/tests/$id/recording" | cmp - recording.csv
+done
+
+# They may be withdrawn, though they'd be refused today, and their recordings are still kept.
+for id in $ids; do call -f -X DELETE "$site/tests/$id"; done
+kill -9 $server
+wait $server || true
+start
+call -f "$site/tests" -o left.json
+expect left.json '{"tests":[],"next":null}'
+for id in $ids; do
   call -f "$site/tests/$id/recording" | cmp - recording.csv
 done
 
