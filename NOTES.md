@@ -53,7 +53,8 @@ They apply to a recording's times as they're read, which is to the microsecond.
   404 for an id that was never the site's.
 - A withdrawn test's form is no longer a repeat. It's graded by today's rules, takes room of its own
   and gets a new id, and later repeats get that new test.
-- Withdrawals leave no holes in a list's pages, and a `next` that was given earlier still works.
+- Withdrawals leave no holes in a list's pages, and a `next` that was given earlier still works. A page
+  only ends early if its tests take about 1 MB, as eight with the most ignored names do.
 - A withdrawn test's report has no button to withdraw it.
 - Saved tests are held to the formula and the thresholds, so a change to those has to say what becomes
   of the grades that were already given.
@@ -78,7 +79,7 @@ They apply to a recording's times as they're read, which is to the microsecond.
 - `jars` isn't saved, and isn't one of the settings that make a form a repeat. It's checked even so.
 - The weakest jars are ranked by their volts at the end, and a tie goes to the earlier column.
   `jars_below_end` counts all that were below the end voltage, which may be more than the three.
-- A long sheet is read 200 tests at a time, so it may or may not have a test that's saved or withdrawn
+- A long sheet is read a page at a time, so it may or may not have a test that's saved or withdrawn
   meanwhile.
 - In the sheet, a name that a spreadsheet would run or convert has a ' before it.
 - A form may have 256 MiB, and take two hours to send, with no pause of over a minute. A recording

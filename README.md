@@ -61,10 +61,25 @@ That test ran from 09:00 until it was stopped at 10:00, so the string passes wit
 | `POST /sites/:site/tests` | Grades the multipart form above, or gives 422 with the line and the reason |
 | `GET /sites/:site/tests`, `/sites/:site/history.csv` | The history, as JSON or a sheet. `?string=` picks one string |
 | `GET /sites/:site/tests/:id`, and `…/recording` | One test, and the file that it was graded from |
+| `DELETE /sites/:site/tests/:id` | The owner withdraws a test, and gets 204 |
 
 Two sites may have the same name, so the home page and the upload form show each one's owner too.
 
 A JSON list comes in pages. Pass its `next` as `?from=`, and a `limit` of up to 200.
+
+## Withdrawing a mistaken test
+A site's owner, and nobody else, can take any test out of its history:
+
+    TEST=$(curl -b cookies "127.0.0.1:8080/sites/$SITE/tests?string=B" | cut -d '"' -f 6)
+    curl -b cookies -X DELETE 127.0.0.1:8080/sites/$SITE/tests/$TEST
+
+In a browser, the test's page at `/sites/:site/tests/:id/report` has a button for that, and asks the
+owner to confirm. The test is then gone from the list and the sheet for good, and withdrawing it again
+changes nothing. If its form is sent again, that makes a new test with a new id.
+
+**A withdrawn test isn't erased.** The site's people can still get it and its recording by its id, and
+it still counts toward the site's 20,000 tests and 16 GiB. Its page says that it was withdrawn, but its
+JSON doesn't.
 
 ## Backing it up
 Stop the server, copy the whole data folder to another machine, and start it again. The folder has
@@ -73,7 +88,8 @@ the accounts, the grades and the recordings. Don't copy it while the server runs
     cp -a data /mnt/backup/grader-$(date +%F)
 
 To restore it, stop the server and put the copy in the folder's place, which loses what was saved since.
-Take a copy before an upgrade too, since an earlier version may refuse what a later one has saved.
+That includes withdrawals, so those have to be made again. Take a copy before an upgrade too, since an
+earlier version may refuse what a later one has saved.
 
 **Sending a form again doesn't mend or check the stored recording.** If the disk has damaged one, its
 download fails, and the same form still gets 200 and the first test. Only a backup brings the file
@@ -113,7 +129,7 @@ percent,** and nothing is rounded before that. From 90.0% the string passes, fro
 watched, and below 80.0% it's replaced. These are common values for lead-acid, and no maker's table is
 used.
 
-A grade is permanent, so one that the upload can't support is refused, with 422 and the end's line:
+A grade is never changed, so one that the upload can't support is refused, with 422 and the end's line:
 - `implausible_capacity`, if the corrected capacity is over 200.0%, as when a rate is typed in hours.
 - Failing that, `too_coarse`, if the step from the sample before the end is over 2% of the rated time,
   and ending at that sample would have given a lower grade. Readings that are far apart are still
@@ -147,6 +163,9 @@ longer, so:
   of order, but one that only samples the leap second is graded.
 - **An ignored cell can't break its line's CSV.** It may hold any text, but its line still has to be
   one row of CSV in UTF-8. So a note with a stray quote, a line break or a Latin-1 ° gets `bad_csv`.
+- **Ignored columns' names stay in the server's memory,** even once their test is withdrawn. A test may
+  have 999 names of 100 bytes, which take about 150 KB there, so a site's 20,000 tests can take about
+  3 GB. Nothing limits the total over all sites but the server's memory.
 
 ## What's proved, checked and tested
 **Proved of grading,** for any recording, from the samples that are read out of it:
@@ -188,9 +207,13 @@ and the order of jars that tie are only tested, mostly against a plain model.
   it wasn't stopped, and a stopped test has a load and is a pass. This is also checked as each test is
   read from disk.
 - No new test is over 200.0%.
-- A test is never changed or removed, and only its site's owner and technicians add one. Only its
-  owner changes a site, except that a technician may take themself off it, and no site is removed.
-  These are also checked on every change.
+- A test is never changed or lost, even if it's withdrawn, and only its site's owner and technicians
+  add one. Only its owner changes a site, except that a technician may take themself off it, and no
+  site is removed. These are also checked on every change.
+- Only a site's owner withdraws its tests, and a withdrawn test is never again among the rows that
+  histories are read from. These are also checked on every change.
+- Withdrawing a test takes it out of those rows, and leaves every other test as and where it was. That
+  a request withdraws just the test that it names is only tested.
 - Two uploads have the same key for spotting a repeated form exactly when their site, string, rate,
   end voltage, interval and load all match, and so do the hashes of their recordings and of their
   ignored names. Finding the first test by that key is only tested.
@@ -199,7 +222,8 @@ and the order of jars that tie are only tested, mostly against a plain model.
 - A saved test is only opened for its site's owner or technicians. The store's indexes hold its
   string, start, settings and hashes outside that protection.
 - The check that admits someone to a site refuses an outsider just as if the site didn't exist.
-- Looking up one test gives the same answer whatever tests there are at sites that the caller isn't at.
+- Looking up one test gives the same answer whatever tests there are at sites that the caller isn't at,
+  and whether or not they were withdrawn.
 
 That each route makes that check first, and that lists, sheets and uploads tell an outsider nothing,
 is only tested, by running the server with and without a secret. Nothing covers how long a reply takes.
@@ -212,7 +236,9 @@ quota of recordings, as each is saved. That quota is proved to be set to 16 GiB,
 few hundred bytes.
 
 **Only tested:** reading the form, its limits, that a valid request is accepted, such as one to leave a
-site, which tests are in a string's history, and what the JSON, the sheet and the pages show, such as
-a site's owner, a test's load or that it was stopped. So is that older tests still open, that a test's
-recording is the one that was graded, and that both are kept through crashes, disk faults, retries and
-simultaneous uploads. Backing up and restoring were only tried by hand.
+site or withdraw a test, which tests are in a string's history and on each of its pages, and what the
+JSON, the sheet and the pages show, such as a site's owner, a test's load, that it was stopped, or the
+button that withdraws it. So is that a withdrawn test's form is no longer a repeat, that older tests
+still open, that a test's recording is the one that was graded, and that tests, recordings and
+withdrawals are kept through crashes, disk faults, retries and simultaneous requests. Backing up and
+restoring were only tried by hand.
