@@ -1493,8 +1493,11 @@ test "a form that's sent again as its test is withdrawn twice never brings it ba
   with_server(() => {
     (ann, tom, site) = staffed_site()
     first = upload(tom, site, "A")
+    head_start = each(0ms, 10ms, 1s)  // With none, the withdrawals always win.
     replies = simulate(only: [], () => tasks.map_index(3, i => {
-      if i == 0 { upload(tom, site, "A") } else { ann.delete(path_of(site, first)) }
+      if i == 0 { return upload(tom, site, "A") }
+      wait(head_start)
+      ann.delete(path_of(site, first))
     }))
 
     expect replies[1].status() == 204 and replies[2].status() == 204
