@@ -176,30 +176,30 @@ longer, so:
   sample that isn't at load to the next.
 - A test is marked as stopped exactly when it ends with no low jar.
 - A recording is refused exactly when one of these holds, and a refusal ends the grading:
-  - The reader refuses a line, or a sample follows a gap or isn't later than the one before.
-  - Grading is given a number of jars, and the header has another.
+  - A line can't be read, or a sample follows a gap or isn't later than the one before.
+  - The form gives a number of jars, and the header has another.
   - It has no start, or a jar is low before the start.
   - Its corrected capacity is over 200.0%.
   - It ends on a low jar, and owes its grade to a last step of over 2% of the rate.
   - It ends with no low jar, and has no load or is under 90.0%.
 - At 25 °C or more, a string only passes if all of its jars were seen at or above the end voltage at
   88% of its rated time, or later.
-- A rate that's typed in hours gives over 200.0% if the string lasted a twentieth of its true time.
+- A rate that's typed in hours gives over 200.0% if the string lasted at least a twentieth of its
+  true time.
 - Capacity is the formula's exact value rounded down, and the grade follows from it by the thresholds.
   At 25 °C or more, a string that lasts under 90% of its time never passes. At 25 °C or less, one
-  that lasts for all of it always does.
+  that lasts for all of it passes, unless its recording is refused.
 - The weakest jars are the three lowest in the last sample that counts, in order, and
   `jars_below_end` is the count of that sample's jars that are below the end voltage.
 - Every column after `temperature_c` is a jar unless the form names it, and a header is refused if it
   lacks such a name or has no jar left. The ignored columns are reported in the header's order.
 - Each of a sample's readings comes from its own column, and no row that the CSV parser gives is
   skipped.
-- What an upload passes on to be saved is the report that grading gave, with the settings that it was
-  graded by. Grading is given the number of jars and the ignored names that were read from the form.
+- What an upload hands over to be saved is the result of grading, and the settings that it was graded by.
 
-Those proofs stop at the reader. Which text it accepts, skips as blank or takes to be cut off, the
-values, times and column names that it reads from that text, line numbers, a refusal's reason and message,
-and the order of jars that tie are only tested, mostly against a plain model.
+Taking those settings from the form is only tested. So is reading the file's text: which lines are
+accepted, skipped as blank or taken to be cut off, and the values, times and column names in them. Line
+numbers, a refusal's reason and message, and the order of jars that tie are only tested too.
 
 **Proved of saved data,** for every route:
 - A test's grade follows from its corrected capacity. Both capacities follow from the times,
@@ -210,23 +210,25 @@ and the order of jars that tie are only tested, mostly against a plain model.
 - A test is never changed or lost, even if it's withdrawn, and only its site's owner and technicians
   add one. Only its owner changes a site, except that a technician may take themself off it, and no
   site is removed. These are also checked on every change.
-- Only a site's owner withdraws its tests, and a withdrawn test is never again among the rows that
-  histories are read from. These are also checked on every change.
-- Withdrawing a test takes it out of those rows, and leaves every other test as and where it was. That
-  a request withdraws just the test that it names is only tested.
-- Two uploads have the same key for spotting a repeated form exactly when their site, string, rate,
-  end voltage, interval and load all match, and so do the hashes of their recordings and of their
-  ignored names. Finding the first test by that key is only tested.
+- Only a site's owner withdraws its tests, and a withdrawn test never returns to the site's saved
+  history. These are also checked on every change.
+- Withdrawing a test takes it out of that history, and changes no other test. That a request withdraws
+  just the test that it names is only tested.
+- A repeated form is spotted by a fingerprint, which differs whenever the site, string, rate, end
+  voltage, interval, load or recording's hash does. That it also tells ignored columns apart, and that
+  a repeat and nothing else gets the first test, is only tested.
 
 **Proved of privacy:**
 - A saved test is only opened for its site's owner or technicians. The store's indexes hold its
   string, start, settings and hashes outside that protection.
-- The check that admits someone to a site refuses an outsider just as if the site didn't exist.
+- The check that admits someone to a site refuses every outsider. If they ask to see the site, it
+  refuses them just as if the site didn't exist.
 - Looking up one test gives the same answer whatever tests there are at sites that the caller isn't at,
   and whether or not they were withdrawn.
 
-That each route makes that check first, and that lists, sheets and uploads tell an outsider nothing,
-is only tested, by running the server with and without a secret. Nothing covers how long a reply takes.
+It's only tested that each route makes that check first, and that an outsider learns nothing from a
+list or a sheet, or by trying to upload, withdraw a test or change a site's technicians. Nothing covers
+how long a reply takes.
 
 The proofs take the sign-in, the store and Stet's other libraries on trust. Most say nothing of a
 request that panics.
