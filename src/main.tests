@@ -1321,6 +1321,57 @@ test "a file that runs out at load is a stop, however far apart its samples are"
   })
 }
 
+// The fields for a logger's file, with its load and without.
+fn with_or_without_load() -> List<multipart.Part> { each(at_load(), ignoring("amps")) }
+
+// Two 12 V jars, of which J2 falls to 6 V at minute 30.
+fn failed_12_volt_jar(load_from: Int = 0) -> Text {
+  logged(180, minute => {
+    "25,{if minute < load_from { 0 } else { 100 }},12.00,{if minute < 30 { 12 } else { 6 }}.00"
+  })
+}
+
+test "an end voltage per cell doesn't pass a failed string" with scenarios {
+  with_server(() => {
+    (ann, _, site) = staffed_site()
+    rest = with_or_without_load() + file(failed_12_volt_jar())
+    per_cell = post_form(ann, site, two_jars() + rest)
+    expect verdict(per_cell) == "422 implausible_end_volts, line 2"
+    expect per_cell.contains("the end voltage is per jar, not per cell")
+    expect verdict(upload_at_load(ann, site, failed_12_volt_jar(load_from: 15)))
+      == "422 implausible_end_volts, line 17"
+    expect listed(ann.get("{site}/tests")) == []
+
+    per_jar = post_form(ann, site, fields("A", "180", end_volts: "10.5") + jars("2") + rest)
+    expect verdict(per_jar) == "201 replace 16.6"
+  })
+}
+
+// Gives one minute of a logger's file other cells after its time, or leaves it out.
+fn with_minute(recording: Str, minute: Size, cells: Str?) -> Text {
+  line = "{recording.lines()[minute + 1]}\n"
+  recording.replace(line, if cells is some(new) { "{line.cut(',').0},{new}\n" } else { "" })
+}
+
+test "an end voltage is refused only if every jar starts at over twice it" with scenarios {
+  with_server(() => {
+    (ann, _, site) = staffed_site()
+    sound = ending_at(170, _ => "100")
+    over = with_minute(sound, 0, "25,100,12.00,3.500001")
+    on_float = ending_at(185, minute => if minute < 15 { "0" } else { "100" })
+    for (recording, expected) in [
+      (with_minute(sound, 0, "25,100,12.00,3.50"), "201 pass 94.4"),
+      (over, "422 implausible_end_volts, line 2"),
+      (with_minute(over, 1, none), "422 implausible_end_volts, line 2"),
+      (with_minute(sound, 0, ",100,12.00,3.500001"), "422 bad_temperature, line 2"),
+      (with_minute(failed_12_volt_jar(load_from: 15), 14, none), "422 gap, line 16"),
+      (on_float.replace(",0,2.00,2.00", ",0,4.00,4.00"), "201 pass 94.4"),
+    ] {
+      expect verdict(upload_at_load(ann, site, recording)) == expected
+    }
+  })
+}
+
 // A recording that starts on this day, and in which J2 falls below 1.75 V at this minute.
 fn run_on(day_number: Int, last: Size) -> Text {
   sampled_at(List.filled_by(last + 1, minute => 86_400 * day_number + 60 * minute))
