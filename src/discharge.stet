@@ -27,6 +27,10 @@ pub spec fn has_low_jar(sample: Sample, setup: Setup) -> Bool {
   any volts in sample.volts { volts < setup.end_volts }
 }
 
+pub spec fn is_over_twice_end(sample: Sample, setup: Setup) -> Bool {
+  every volts in sample.volts { volts.units > 2 * setup.end_volts.units }
+}
+
 pub spec fn follows(earlier: Sample, later: Sample, setup: Setup) -> Bool {
   0 < later.at.micros() - earlier.at.micros() <= setup.interval_seconds.units * 1_000
 }

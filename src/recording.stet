@@ -10,8 +10,8 @@ import server/store
 import ./capacity { Celsius, Degrees }
 import ./columns { BadColumns, Columns }
 import ./discharge {
-  follows, has_low_jar, held_up_late, is_at_load, is_implausible, is_outcome_of, may_stop,
-  owes_grade_to_long_step, Break, Discharge, Outcome, Sample, Setup, Volts,
+  follows, has_low_jar, held_up_late, is_at_load, is_implausible, is_outcome_of, is_over_twice_end,
+  may_stop, owes_grade_to_long_step, Break, Discharge, Outcome, Sample, Setup, Volts,
 }
 import ./jars { Jar }
 import ./load { Amps }
@@ -26,27 +26,28 @@ pub type JarCount = Int where 1 <= it <= max_jars
 // The jars' columns, and any others, come after these.
 const leading_columns: List<Text> = ["time", "temperature_c"]
 
-pub table Reason       | message: Literal {
-  bad_csv              | "it isn't a row of CSV in UTF-8"
-  too_long             | "it's over 256 KiB, or has more than 1,000 jars"
-  bad_header           | "the header must be time, temperature_c, and then a column for each jar"
-  bad_jar_name         | "each jar needs a name of its own, of 1 to 100 bytes"
-  no_such_column       | "the header has no column after temperature_c with this name"
-  wrong_jar_count      | "the header must have just one column for each jar"
-  wrong_width          | "it doesn't have one cell for each column"
-  bad_time             | "the time must be like 2027-01-05T09:00:00Z, with a zone"
-  bad_temperature      | "the temperature must be -40 to 60 °C, with at most six decimal places"
-  bad_voltage          | "each voltage must be a number with at most six decimal places"
-  bad_current          | "the current must be a number with at most six decimal places"
-  cut_off              | "its last voltage looks cut off. If it's whole, add a line ending after it"
-  current_cut_off      | "its current looks cut off. If it's whole, add a line ending after it"
-  out_of_order         | "its time isn't later than the previous sample's"
-  gap                  | "the time since the previous sample is longer than the declared interval"
-  no_load              | "no sample is within 2% of the load before a jar is low or the file ends"
-  load_not_held        | "the load wasn't held long enough for a grade"
-  no_end               | "the recording stops before any jar is below the end voltage"
-  implausible_capacity | "the rate is in minutes, and this one gives an implausible capacity"
-  too_coarse           | "the grade is in doubt, so samples near the end must be closer together"
+pub table Reason        | message: Literal {
+  bad_csv               | "it isn't a row of CSV in UTF-8"
+  too_long              | "it's over 256 KiB, or has more than 1,000 jars"
+  bad_header            | "the header must be time, temperature_c, and then a column for each jar"
+  bad_jar_name          | "each jar needs a name of its own, of 1 to 100 bytes"
+  no_such_column        | "the header has no column after temperature_c with this name"
+  wrong_jar_count       | "the header must have just one column for each jar"
+  wrong_width           | "it doesn't have one cell for each column"
+  bad_time              | "the time must be like 2027-01-05T09:00:00Z, with a zone"
+  bad_temperature       | "the temperature must be -40 to 60 °C, with at most six decimal places"
+  bad_voltage           | "each voltage must be a number with at most six decimal places"
+  bad_current           | "the current must be a number with at most six decimal places"
+  cut_off               | "its last voltage looks cut off. If it's whole, add a line ending after it"
+  current_cut_off       | "its current looks cut off. If it's whole, add a line ending after it"
+  out_of_order          | "its time isn't later than the previous sample's"
+  gap                   | "the time since the previous sample is longer than the declared interval"
+  implausible_end_volts | "the end voltage is per jar, not per cell, and every jar is over twice it"
+  no_load               | "no sample is within 2% of the load before a jar is low or the file ends"
+  load_not_held         | "the load wasn't held long enough for a grade"
+  no_end                | "the recording stops before any jar is below the end voltage"
+  implausible_capacity  | "the rate is in minutes, and this one gives an implausible capacity"
+  too_coarse            | "the grade is in doubt, so samples near the end must be closer together"
 }
 
 // Why a recording can't be graded. Lines are counted from 1. `figures` ends the reason's message
@@ -148,8 +149,16 @@ spec fn was_miscounted(declared_jars: JarCount?) -> Bool {
     and any Rows.read_header returned columns { columns.jars.size != count }
 }
 
+// Whether the samples that count begin in a way that no true test does.
+spec fn starts_badly(samples: [Sample], setup: Setup) -> Bool {
+  samples.size > 0 and is_over_twice_end(samples[0], setup)
+}
+
 spec fn has_bad_line(setup: Setup, declared_jars: JarCount?) -> Bool {
-  was_unreadable() or was_miscounted(declared_jars) or not is_unbroken(samples_read(), setup)
+  was_unreadable()
+    or was_miscounted(declared_jars)
+    or not is_unbroken(samples_read(), setup)
+    or starts_badly(counted(setup), setup)
 }
 
 spec fn ran_out() -> Bool { Rows.next returned false }
@@ -163,7 +172,8 @@ pub fn grade(
   source: fn() -> List<u8>? fails error.Error,
 ) -> Report {
   // A recording is refused exactly when a line that's read is unreadable, follows a gap or is out
-  // of order, or the header has the wrong number of jars, or the samples can't be graded.
+  // of order, or the header has the wrong number of jars, or the test starts badly, or the samples
+  // can't be graded.
   claim fails == (has_bad_line(setup, declared_jars) or not can_be_graded(counted(setup), setup))
 
   // It reads on until there's a bad line, the test is over or the file runs out, and no further.
@@ -198,6 +208,16 @@ pub fn grade(
     every sample in samples_read() {
       if result.outcome.started_at <= sample.at < result.outcome.ended_at {
         is_at_load(sample, setup)
+      }
+    }
+  }
+
+  // Whatever end voltage is given, no time is credited after a jar has fallen to under half of what
+  // the lowest one started at.
+  claim if succeeds {
+    every i in 0..counted(setup).size - 1 {
+      every volts in counted(setup)[i].volts {
+        any at_start in counted(setup)[0].volts { at_start.units <= 2 * volts.units }
       }
     }
   }

@@ -1,4 +1,5 @@
 import ./capacity { Grade, Percent, RateMinutes }
+import ./discharge { EndVolts }
 import ./load { Load }
 
 const header = "time,temperature_c,A,B\n"
@@ -15,9 +16,10 @@ fn grade_bytes(
   rate_minutes: RateMinutes = 2,
   ignored: [Text] = [],
   load: Load? = none,
+  end_volts: EndVolts = 1.75,
 ) -> Report {
   var at: Size = 0
-  grade(Setup { rate_minutes, end_volts: 1.75, interval_seconds: 60, load }, none, ignored, () => {
+  grade(Setup { rate_minutes, end_volts, interval_seconds: 60, load }, none, ignored, () => {
     if at == bytes.size { return none }
     chunk = bytes[at..].first_items(chunk_size)
     at += chunk.size
@@ -25,8 +27,11 @@ fn grade_bytes(
   })
 }
 
-fn refusal_of(bytes: [u8], rate_minutes: RateMinutes = 2) -> Refusal? {
-  _ = grade_bytes(bytes, rate_minutes: rate_minutes) catch Refusal(refusal) { return refusal }
+fn refusal_of(bytes: [u8], rate_minutes: RateMinutes = 2, end_volts: EndVolts = 1.75) -> Refusal? {
+  _ = grade_bytes(bytes, rate_minutes: rate_minutes, end_volts: end_volts) catch Refusal(refusal) {
+    return refusal
+  }
+
   none
 }
 
@@ -175,6 +180,9 @@ fn Row.readings(self, jar_count: FewJars) -> List<Int> {
   @millivolts[..jar_count].map(millivolts => millivolts + if @is_worn { 0 } else { 3 })
 }
 
+// With the second, no jar is ever low, and a row's readings are around twice the end voltage.
+fn each_end_volts() -> EndVolts { each(EndVolts(1.75), EndVolts(0.876)) }
+
 fn as_csv(rows: [Row], jar_count: FewJars) -> Text {
   var text = "time,temperature_c", at = Moment.epoch()
   for jar in 0..jar_count { text.add(",J{jar}") }
@@ -203,6 +211,14 @@ fn modeled_grade(tenths: Int) -> Grade {
   if tenths < 800 { :replace } else if tenths < 900 { :watch } else { :pass }
 }
 
+fn modeled_low(readings: [Int], end_volts: EndVolts) -> Bool {
+  readings.any(millivolts => millivolts * 1_000 < end_volts.units)
+}
+
+fn modeled_per_cell(readings: [Int], end_volts: EndVolts) -> Bool {
+  readings.all(millivolts => millivolts * 500 > end_volts.units)
+}
+
 fn modeled_weakest(readings: [Int]) -> List<Jar> {
   var ranked = List<Jar>()
   for millivolts in 1_740..1_760 {
@@ -218,9 +234,14 @@ fn modeled_weakest(readings: [Int]) -> List<Jar> {
 
 test "grading matches a plain model" (rows: List<Row>, jar_count: FewJars) {
   text = as_csv(rows, jar_count)
-  rate = each(1, 2, 10)
-  refusal = refusal_of(text, rate)
-  end = rows.find_where(row => row.readings(jar_count).any(millivolts => millivolts < 1_750))
+  (rate, end_volts) = (each(1, 2, 10), each_end_volts())
+  refusal = refusal_of(text, rate, end_volts)
+  if rows.size > 0 and modeled_per_cell(rows[0].readings(jar_count), end_volts) {
+    expect refusal == Refusal { line: last_line(rows[..1]), reason: :implausible_end_volts }
+    return
+  }
+
+  end = rows.find_where(row => modeled_low(row.readings(jar_count), end_volts))
   counted = if end is some(at) { rows[..at + 1] } else { rows[..] }
   for at in 1..counted.size {
     if counted[at].pause > 60 {
@@ -346,7 +367,6 @@ fn LoggedRow.pause(self) -> Int {
 }
 
 fn LoggedRow.is_at_load(self) -> Bool { 98_000 <= logged_milliamps[@current] <= 102_000 }
-fn LoggedRow.is_low(self) -> Bool { @row.readings(2).any(millivolts => millivolts < 1_750) }
 
 // `order` has the names of the columns after `temperature_c`. Row i is on line i + 2.
 fn as_logged_csv(rows: [LoggedRow], order: [Text], sign: Int) -> Text {
@@ -370,20 +390,23 @@ fn each_order() -> List<Text> {
   each("amps,J0,J1,note", "note,J0,amps,J1", "J0,note,J1,amps").split(',').map(name => Text(name))
 }
 
-fn grade_at_load(bytes: [u8], rate: RateMinutes, sign: Int) -> Report {
+fn grade_at_load(bytes: [u8], rate: RateMinutes, sign: Int, end_volts: EndVolts = 1.75) -> Report {
   load = Load { amps: if sign > 0 { 100 } else { -100 }, column: "amps" }
-  grade_bytes(bytes, rate_minutes: rate, ignored: ["note"], load: load)
+  grade_bytes(bytes, rate_minutes: rate, ignored: ["note"], load: load, end_volts: end_volts)
 }
 
 // README.md's rules for a load, done the slow way. Returns the rows of the start and the end.
-fn modeled_span(rows: [LoggedRow], rate: Int) -> (Int, Int) {
+fn modeled_span(rows: [LoggedRow], rate: Int, end_volts: EndVolts) -> (Int, Int) {
   first = rows.find_where(logged => logged.is_at_load()) else rows.size
-  low = rows.find_where(logged => logged.is_low()) else rows.size
+  low = rows.find_where(logged => modeled_low(logged.row.readings(2), end_volts)) else rows.size
   off_load =
     first + (rows[first..].find_where(logged => not logged.is_at_load()) else rows.size - first)
   last_read = min(min(low, off_load), rows.size - 1)
-  for at in 1..=last_read {
-    if rows[at].pause() > 60 { fail Refusal { line: at + 2, reason: :gap } }
+  for at in 0..=last_read {
+    if at > 0 and rows[at].pause() > 60 { fail Refusal { line: at + 2, reason: :gap } }
+    if at == first and modeled_per_cell(rows[at].row.readings(2), end_volts) {
+      fail Refusal { line: at + 2, reason: :implausible_end_volts }
+    }
   }
 
   if low < first or first == rows.size { fail Refusal { line: last_read + 2, reason: :no_load } }
@@ -415,8 +438,9 @@ fn modeled_span(rows: [LoggedRow], rate: Int) -> (Int, Int) {
 test "grading with a load matches a plain model" (rows: List<LoggedRow>, is_negative: Bool) {
   (rate, sign) = (each(1, 2, 4), if is_negative { -1 } else { 1 })
   text = as_logged_csv(rows, each_order(), sign)
-  (first, end) = modeled_span(rows, rate) catch modeled {
-    _ = grade_at_load(text, rate, sign) catch Refusal(refusal) {
+  end_volts = each_end_volts()
+  (first, end) = modeled_span(rows, rate, end_volts) catch modeled {
+    _ = grade_at_load(text, rate, sign, end_volts) catch Refusal(refusal) {
       expect (refusal.line, refusal.reason) == (modeled.line, modeled.reason)
       return
     }
@@ -424,7 +448,7 @@ test "grading with a load matches a plain model" (rows: List<LoggedRow>, is_nega
     panic("it should be refused as {modeled.reason}")
   }
 
-  report = grade_at_load(text, rate, sign)
+  report = grade_at_load(text, rate, sign, end_volts)
   seconds = rows[first + 1..end + 1].sum(logged => logged.pause())
   tenths = modeled_tenths(seconds, rate, rows[first].row.degrees)
   expect report.outcome.corrected.units == tenths and report.outcome.grade == modeled_grade(tenths)
@@ -432,11 +456,11 @@ test "grading with a load matches a plain model" (rows: List<LoggedRow>, is_nega
   expect report.outcome.temperature.units == rows[first].row.degrees * 1_000_000
   expect report.outcome.started_at.seconds() == rows[..first + 1].sum(logged => logged.pause())
   expect report.outcome.ended_at.seconds() == report.outcome.started_at.seconds() + seconds
-  expect report.outcome.stopped == not rows[end].is_low()
 
   at_end = rows[end].row.readings(2)
+  expect report.outcome.stopped == not modeled_low(at_end, end_volts)
   expect (report.end_line, report.jar_count) == (end + 2, 2)
-  expect report.jars_below_end == at_end.count(millivolts => millivolts < 1_750)
+  expect report.jars_below_end == at_end.count(millivolts => modeled_low([millivolts], end_volts))
   expect report.weakest == modeled_weakest(at_end)
 }
 
