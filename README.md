@@ -129,13 +129,17 @@ percent,** and nothing is rounded before that. From 90.0% the string passes, fro
 watched, and below 80.0% it's replaced. These are common values for lead-acid, and no maker's table is
 used.
 
-A grade is never changed, so one that the upload can't support is refused, with 422 and the end's line:
-- `implausible_capacity`, if the corrected capacity is over 200.0%, as when a rate is typed in hours.
-- Failing that, `too_coarse`, if the step from the sample before the end is over 2% of the rated time,
-  and ending at that sample would have given a lower grade. Readings that are far apart are still
+A grade is never changed, so one that the upload can't support is refused with 422, with or without a
+load. The first of these that applies is given:
+- `implausible_end_volts`, with the start's line, if every jar is then over twice `end_volts`. The end
+  voltage is per jar and not per cell, so a 12 V jar's is 10.5 where its data sheet says 1.75.
+- `implausible_capacity`, with the end's line, if the corrected capacity is over 200.0%, as when a rate
+  is typed in hours.
+- `too_coarse`, with the end's line, if the step from the sample before the end is over 2% of the rated
+  time, and ending at that sample would have given a lower grade. Readings that are far apart are still
   graded where the grade isn't in doubt.
 
-Tests that were saved before these two rules stay as they are, and sending their forms again gets the
+Tests that were saved before these rules stay as they are, and sending their forms again gets the
 refusal.
 
 ### With a load
@@ -157,6 +161,12 @@ longer, so:
   was being set has given more than it's credited with, so its grade may be lower than it deserves.
 - **A rate in hours is graded if it gives 200.0% or less.** A string that lasts 4 minutes of its 180
   deserves replace at 2.2%, and passes at 133.3% if its rate is typed as 3.
+- **An end voltage that's too low is graded if any one jar starts at twice it or less.** A 12 V jar that
+  falls to 6 V at minute 30 deserves replace at 16.6%. If it's logged at load to minute 180, it passes
+  with an end voltage of 6. So it does with 1.75, if a column that reads 2.00 is taken for another jar.
+- **A long charge is graded if the load's minus sign is left off.** After 170 minutes of charging at
+  100 A, a discharge at −100 A that ends in 30 deserves replace at 16.6%. With `load_amps` as 100, the
+  charge passes with at least 93.8%.
 - **A stranger's name may look like an owner's.** "аnn" with a Cyrillic а can sign up beside "ann",
   and their two Depots then look alike.
 - **A leap second is read as the second after it.** So a recording that samples both is refused as out
@@ -179,11 +189,14 @@ longer, so:
   - A line can't be read, or a sample follows a gap or isn't later than the one before.
   - The form gives a number of jars, and the header has another.
   - It has no start, or a jar is low before the start.
+  - Every jar is over twice the end voltage at the start.
   - Its corrected capacity is over 200.0%.
   - It ends on a low jar, and owes its grade to a last step of over 2% of the rate.
   - It ends with no low jar, and has no load or is under 90.0%.
 - At 25 °C or more, a string only passes if all of its jars were seen at or above the end voltage at
   88% of its rated time, or later.
+- Whatever the end voltage, no time is credited after a jar is seen at under half of what the lowest
+  one started at.
 - A rate that's typed in hours gives over 200.0% if the string lasted at least a twentieth of its
   true time.
 - Capacity is the formula's exact value rounded down, and the grade follows from it by the thresholds.

@@ -96,6 +96,13 @@ pub fn Setup.sees_low_jar(self, sample: Sample) -> Bool {
   sample.volts.any(volts => volts < @end_volts)
 }
 
+// A jar of several cells starts far above an end voltage that was meant for one cell.
+pub fn Setup.sees_over_twice_end(self, sample: Sample) -> Bool {
+  claim result == is_over_twice_end(sample, self)
+
+  sample.volts.all(volts => volts.units > 2 * @end_volts.units)
+}
+
 pub fn Setup.check_step(self, earlier: Sample, later: Sample) {
   claim succeeds == follows(earlier, later, self)
 

@@ -342,12 +342,14 @@ test "a form's fields are taken up to their limits, and refused past them" with 
     }
 
     // The store works a capacity out again as it reads it, so these also have to outlast a restart.
-    for (form, degrees, end, percent) in [
-      (fields("A", "1", "0.000001", "0.001"), 25, "05T09:00:00.001", "0.0"),
-      (fields("B", "100000", "1.75", "86400"), -40, "06T09:00:00", "2.3"),
-      (fields("é".repeat(50), "100000", "100", "86400"), 60, "06T09:00:00", "1.1"),
+    for (form, degrees, volts, end, percent) in [
+      (fields("A", "1", "0.000001", "0.001"), 25, "0.000002", "05T09:00:00.001", "0.0"),
+      (fields("B", "100000", "1.75", "86400"), -40, "3.5", "06T09:00:00", "2.3"),
+      (fields("é".repeat(50), "100000", "100", "86400"), 60, "100", "06T09:00:00", "1.1"),
     ] {
-      recording = "time,temperature_c,J1\n2027-01-05T09:00:00Z,{degrees},100\n2027-01-{end}Z,25,0\n"
+      recording = "time,temperature_c,J1\n"
+        + "2027-01-05T09:00:00Z,{degrees},{volts}\n"
+        + "2027-01-{end}Z,25,0\n"
       expect post_form(ann, site, form + file(recording)).json_at("corrected_percent") == percent
     }
 

@@ -235,7 +235,10 @@ pub fn grade(
     fail rows.refusal(:wrong_jar_count, ". It has {columns.jars.size}, and the form says {count}")
   }
 
-  var discharge = Discharge(setup, rows.find_start(setup, columns, source))
+  first = rows.find_start(setup, columns, source)
+  if setup.sees_over_twice_end(first) { fail rows.refusal(:implausible_end_volts) }
+
+  var discharge = Discharge(setup, first)
   var end_line = rows.lines.number
   while not discharge.has_ended() and rows.next(source) {
     invariant discharge.setup == setup and discharge.counted == counted(setup)
