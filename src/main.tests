@@ -1374,6 +1374,59 @@ test "an end voltage is refused only if every jar starts at over twice it" with 
   })
 }
 
+// A string that's replace at 77.7%, with another temperature in one minute.
+fn worn_with_reading(degrees: Str, minute: Size = 0) -> Text {
+  with_minute(ending_at(140, _ => "100"), minute, "{degrees},100,2.00,2.00")
+}
+
+test "one bad temperature doesn't pass a worn string" with scenarios {
+  with_server(() => {
+    (ann, _, site) = staffed_site()
+    form = fields("A", rate_minutes: each("180", "3")) + jars("2") + with_or_without_load()
+    refused = post_form(ann, site, form + file(worn_with_reading("0")))
+    expect verdict(refused) == "422 temperature_jump, line 3"
+    expect refused.text_at("message").ends_with("from 0.000000 °C to 25.000000 °C")
+    expect listed(ann.get("{site}/tests")) == []
+  })
+}
+
+test "the first two temperatures that count may be 10 °C apart, and no more" with scenarios {
+  with_server(() => {
+    (ann, _, site) = staffed_site()
+    cold_start = worn_with_reading("0")
+    for (recording, expected) in [
+      (worn_with_reading("15"), "201 watch 82.7"),
+      (worn_with_reading("35"), "201 replace 73.3"),
+      (worn_with_reading("14.999999"), "422 temperature_jump, line 3"),
+      (worn_with_reading("35.000001"), "422 temperature_jump, line 3"),
+      (with_minute(cold_start, 1, none), "422 gap, line 3"),
+      (with_minute(cold_start, 1, "25,100,2.00,"), "422 bad_voltage, line 3"),
+      (with_minute(cold_start, 2, none), "422 temperature_jump, line 3"),
+      (with_minute(cold_start, 1, "25,0,2.00,1.70"), "422 temperature_jump, line 3"),
+      (with_minute(cold_start, 0, "0,100,12,12"), "422 implausible_end_volts, line 2"),
+      (with_minute(after_float(), 15, "0,100,2.00,2.00"), "422 temperature_jump, line 18"),
+    ] {
+      expect verdict(upload_at_load(ann, site, recording)) == expected
+    }
+  })
+}
+
+test "no other jump in temperature is refused" with scenarios {
+  with_server(() => {
+    (ann, _, site) = staffed_site()
+    on_float = ending_at(185, minute => if minute < 15 { "0" } else { "100" })
+    cold_second = worn_with_reading("0", minute: 1)
+    for (recording, expected) in [
+      (worn_with_reading("0", minute: 2), "201 replace 77.7"),
+      (on_float.replace(",25,0,", ",0,0,"), "201 pass 94.4"),
+      (with_minute(cold_second, 0, "25,100,2.00,1.70"), "201 replace 0.0"),
+      (with_minute(cold_second, 1, "0,0,2.00,2.00"), "422 load_not_held, line 3"),
+    ] {
+      expect verdict(upload_at_load(ann, site, recording)) == expected
+    }
+  })
+}
+
 // A recording that starts on this day, and in which J2 falls below 1.75 V at this minute.
 fn run_on(day_number: Int, last: Size) -> Text {
   sampled_at(List.filled_by(last + 1, minute => 86_400 * day_number + 60 * minute))
