@@ -31,6 +31,10 @@ pub spec fn is_over_twice_end(sample: Sample, setup: Setup) -> Bool {
   every volts in sample.volts { volts.units > 2 * setup.end_volts.units }
 }
 
+pub spec fn temperature_jumps(earlier: Sample, later: Sample) -> Bool {
+  (later.temperature.units - earlier.temperature.units).abs() > 10_000_000
+}
+
 pub spec fn follows(earlier: Sample, later: Sample, setup: Setup) -> Bool {
   0 < later.at.micros() - earlier.at.micros() <= setup.interval_seconds.units * 1_000
 }

@@ -11,7 +11,8 @@ import ./capacity { Celsius, Degrees }
 import ./columns { BadColumns, Columns }
 import ./discharge {
   follows, has_low_jar, held_up_late, is_at_load, is_implausible, is_outcome_of, is_over_twice_end,
-  may_stop, owes_grade_to_long_step, Break, Discharge, Outcome, Sample, Setup, Volts,
+  may_stop, owes_grade_to_long_step, temperature_jumps, Break, Discharge, Outcome, Sample, Setup,
+  Volts,
 }
 import ./jars { Jar }
 import ./load { Amps }
@@ -43,6 +44,7 @@ pub table Reason        | message: Literal {
   out_of_order          | "its time isn't later than the previous sample's"
   gap                   | "the time since the previous sample is longer than the declared interval"
   implausible_end_volts | "the end voltage is per jar, not per cell, and every jar is over twice it"
+  temperature_jump      | "the temperature changes by over 10 °C between the test's first two samples"
   no_load               | "no sample is within 2% of the load before a jar is low or the file ends"
   load_not_held         | "the load wasn't held long enough for a grade"
   no_end                | "the recording stops before any jar is below the end voltage"
@@ -151,7 +153,8 @@ spec fn was_miscounted(declared_jars: JarCount?) -> Bool {
 
 // Whether the samples that count begin in a way that no true test does.
 spec fn starts_badly(samples: [Sample], setup: Setup) -> Bool {
-  samples.size > 0 and is_over_twice_end(samples[0], setup)
+  (samples.size > 0 and is_over_twice_end(samples[0], setup))
+    or (samples.size > 1 and temperature_jumps(samples[0], samples[1]))
 }
 
 spec fn has_bad_line(setup: Setup, declared_jars: JarCount?) -> Bool {
@@ -219,6 +222,18 @@ pub fn grade(
       every volts in counted(setup)[i].volts {
         any at_start in counted(setup)[0].volts { at_start.units <= 2 * volts.units }
       }
+    }
+  }
+
+  // One reading never makes the difference between pass and replace: the second sample's
+  // temperature wouldn't have given the opposite grade.
+  claim if succeeds and counted(setup).size > 1 {
+    lasted = result.outcome.ended_at.micros() - result.outcome.started_at.micros()
+    second = counted(setup)[1].temperature
+    match result.outcome.grade {
+      :pass => capacity.reaches(800, lasted, setup.rate_minutes, second)
+      :watch => true
+      :replace => not capacity.reaches(900, lasted, setup.rate_minutes, second)
     }
   }
 

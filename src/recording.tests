@@ -180,6 +180,17 @@ fn Row.readings(self, jar_count: FewJars) -> List<Int> {
   @millivolts[..jar_count].map(millivolts => millivolts + if @is_worn { 0 } else { 3 })
 }
 
+// Most drawn temperatures are too far apart to be graded. This keeps them within 10 °C of each
+// other, and often just that far apart.
+fn Row.steadied(self, first: Row) -> Row {
+  Row { ..self, degrees: @degrees.clamp(first.degrees - 5, first.degrees + 5) }
+}
+
+// Returns the rows as they were drawn, and with steady temperatures.
+fn each_climate(drawn: [Row]) -> List<Row> {
+  each(copy drawn, drawn.map(row => row.steadied(drawn[0])))
+}
+
 // With the second, no jar is ever low, and a row's readings are around twice the end voltage.
 fn each_end_volts() -> EndVolts { each(EndVolts(1.75), EndVolts(0.876)) }
 
@@ -232,7 +243,8 @@ fn modeled_weakest(readings: [Int]) -> List<Jar> {
   ranked.first_items(3)
 }
 
-test "grading matches a plain model" (rows: List<Row>, jar_count: FewJars) {
+test "grading matches a plain model" (drawn: List<Row>, jar_count: FewJars) {
+  rows = each_climate(drawn)
   text = as_csv(rows, jar_count)
   (rate, end_volts) = (each(1, 2, 10), each_end_volts())
   refusal = refusal_of(text, rate, end_volts)
@@ -246,6 +258,13 @@ test "grading matches a plain model" (rows: List<Row>, jar_count: FewJars) {
   for at in 1..counted.size {
     if counted[at].pause > 60 {
       expect refusal == Refusal { line: last_line(rows[..at + 1]), reason: :gap }
+      return
+    }
+
+    if at == 1 and (rows[1].degrees - rows[0].degrees).abs() > 10 {
+      expect (refusal?.line, refusal?.reason) == (last_line(rows[..2]), :temperature_jump)
+      expect "{refusal?.figures else ""}"
+        == ", from {rows[0].degrees}.000000 °C to {rows[1].degrees}.000000 °C"
       return
     }
   }
@@ -316,9 +335,10 @@ fn report_of(bytes: [u8]) -> Report? {
 }
 
 test "wherever a recording is cut, it's refused or it gets the whole one's report" (
-  rows: FewRows,
+  drawn: FewRows,
   jar_count: FewJars,
 ) {
+  rows = each_climate(drawn)
   bytes = as_csv(rows, jar_count).replace("\n", each("\n", "\r\n")).into_bytes()
   uncut = report_of(bytes)
   for size in 0..bytes.size {
@@ -386,6 +406,11 @@ fn as_logged_csv(rows: [LoggedRow], order: [Text], sign: Int) -> Text {
   text
 }
 
+fn each_logged_climate(drawn: [LoggedRow]) -> List<LoggedRow> {
+  rows = each_climate(drawn.map(logged => logged.row))
+  List.filled_by(drawn.size, i => LoggedRow { ..drawn[i], row: rows[i] })
+}
+
 fn each_order() -> List<Text> {
   each("amps,J0,J1,note", "note,J0,amps,J1", "J0,note,J1,amps").split(',').map(name => Text(name))
 }
@@ -406,6 +431,11 @@ fn modeled_span(rows: [LoggedRow], rate: Int, end_volts: EndVolts) -> (Int, Int)
     if at > 0 and rows[at].pause() > 60 { fail Refusal { line: at + 2, reason: :gap } }
     if at == first and modeled_per_cell(rows[at].row.readings(2), end_volts) {
       fail Refusal { line: at + 2, reason: :implausible_end_volts }
+    }
+
+    is_second = at == first + 1 and (at == low or rows[at].is_at_load())
+    if is_second and (rows[at].row.degrees - rows[first].row.degrees).abs() > 10 {
+      fail Refusal { line: at + 2, reason: :temperature_jump }
     }
   }
 
@@ -435,7 +465,8 @@ fn modeled_span(rows: [LoggedRow], rate: Int, end_volts: EndVolts) -> (Int, Int)
   (first, end)
 }
 
-test "grading with a load matches a plain model" (rows: List<LoggedRow>, is_negative: Bool) {
+test "grading with a load matches a plain model" (drawn: List<LoggedRow>, is_negative: Bool) {
+  rows = each_logged_climate(drawn)
   (rate, sign) = (each(1, 2, 4), if is_negative { -1 } else { 1 })
   text = as_logged_csv(rows, each_order(), sign)
   end_volts = each_end_volts()
@@ -466,8 +497,10 @@ test "grading with a load matches a plain model" (rows: List<LoggedRow>, is_nega
 
 type FewLoggedRows = List<LoggedRow> where it.size <= 4
 
-test "a cut can stop a test that has a load, but never makes a jar look low" (rows: FewLoggedRows) {
-  bytes = as_logged_csv(rows, each_order(), 1).into_bytes()
+test "a cut can stop a test that has a load, but never makes a jar look low" (
+  drawn: FewLoggedRows,
+) {
+  bytes = as_logged_csv(each_logged_climate(drawn), each_order(), 1).into_bytes()
   for size in 0..bytes.size {
     report = grade_at_load(bytes[..size], 2, 1) catch Refusal(_) { continue }
     expect report.outcome.stopped or report == grade_at_load(bytes, 2, 1)
