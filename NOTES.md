@@ -34,7 +34,8 @@ They apply to a recording's times as they're read, which is to the microsecond.
     its first low jar. Saved tests keep their results.
 11. A withdrawn test never comes back into a history, even after a restart.
 12. Withdrawing a test changes no other test.
-13. No new test starts with every jar over twice its end voltage. Older ones may, and stay as they are.
+13. No new test starts with every jar over twice its end voltage, or with its first two counted
+    temperatures over 10 °C apart. Older ones may do either, and stay as they are.
 
 ## Other rules
 - A site's owner may upload too, and its technicians see all of its history. Anyone else gets 404.
@@ -60,8 +61,8 @@ They apply to a recording's times as they're read, which is to the microsecond.
 - Saved tests are held to the formula and the thresholds, so a change to those has to say what becomes
   of the grades that were already given.
 - A recording's other refusals come before `implausible_capacity` and `too_coarse`.
-- `implausible_end_volts` comes after its own line's other faults, including a gap before it, and
-  before any later line's.
+- `implausible_end_volts` and `temperature_jump` each come after their own line's other faults,
+  including a gap before it, and before any later line's.
 - A jar that's exactly at the end voltage doesn't end the test. If one is below it in the sample
   that starts the test, the capacity is 0.0%. Capacity can be over 100%.
 - Up to the sample that ends or stops the test, a recording is refused if a time isn't later than the

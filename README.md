@@ -133,6 +133,9 @@ A grade is never changed, so one that the upload can't support is refused with 4
 load. The first of these that applies is given:
 - `implausible_end_volts`, with the start's line, if every jar is then over twice `end_volts`. The end
   voltage is per jar and not per cell, so a 12 V jar's is 10.5 where its data sheet says 1.75.
+- `temperature_jump`, with the second one's line and both temperatures, if the first two samples that
+  count are over 10 °C apart. A sample before the start doesn't count, and nor does one that stops the
+  test.
 - `implausible_capacity`, with the end's line, if the corrected capacity is over 200.0%, as when a rate
   is typed in hours.
 - `too_coarse`, with the end's line, if the step from the sample before the end is over 2% of the rated
@@ -164,6 +167,9 @@ longer, so:
 - **An end voltage that's too low is graded if any one jar starts at twice it or less.** A 12 V jar that
   falls to 6 V at minute 30 deserves replace at 16.6%. If it's logged at load to minute 180, it passes
   with an end voltage of 6. So it does with 1.75, if a column that reads 2.00 is taken for another jar.
+- **A probe that stays wrong is believed,** even if it's only for the first two samples. A string that
+  deserves replace at 77.7% passes at 91.5% if both read 0 °C in a room at 25 °C. A first reading that's
+  off by 10 °C or less is believed too, and can move the grade by one step.
 - **A long charge is graded if the load's minus sign is left off.** After 170 minutes of charging at
   100 A, a discharge at −100 A that ends in 30 deserves replace at 16.6%. With `load_amps` as 100, the
   charge passes with at least 93.8%.
@@ -190,6 +196,7 @@ longer, so:
   - The form gives a number of jars, and the header has another.
   - It has no start, or a jar is low before the start.
   - Every jar is over twice the end voltage at the start.
+  - The first two samples that count are over 10 °C apart.
   - Its corrected capacity is over 200.0%.
   - It ends on a low jar, and owes its grade to a last step of over 2% of the rate.
   - It ends with no low jar, and has no load or is under 90.0%.
@@ -197,6 +204,8 @@ longer, so:
   88% of its rated time, or later.
 - Whatever the end voltage, no time is credited after a jar is seen at under half of what the lowest
   one started at.
+- Correcting from the second sample's temperature would never turn a pass into replace, or replace
+  into a pass.
 - A rate that's typed in hours gives over 200.0% if the string lasted at least a twentieth of its
   true time.
 - Capacity is the formula's exact value rounded down, and the grade follows from it by the thresholds.

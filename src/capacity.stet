@@ -99,3 +99,18 @@ pub proof fn a_rate_in_hours_is_caught(lasted: Duration, hours: RateMinutes, roo
 
   claim corrected(lasted, hours, room) > max_plausible
 }
+
+// A temperature that's within 10 °C of another never gives the opposite grade.
+pub proof fn ten_degrees_move_a_grade_one_step(
+  capacity: Percent,
+  lasted_micros: Int,
+  rate: RateMinutes,
+  used: Celsius,
+  other: Celsius,
+) {
+  require is_rounded_down(capacity, lasted_micros, rate, used)
+  require (other.units - used.units).abs() <= 10_000_000
+
+  claim if grade(capacity) is :pass { reaches(800, lasted_micros, rate, other) }
+  claim if grade(capacity) is :replace { not reaches(900, lasted_micros, rate, other) }
+}

@@ -129,6 +129,7 @@ pub type Discharge {
   claim @counted.size > 0 and @counted[0] == @first and @counted[@counted.size - 1] == @latest
   claim @previous_at == @counted[max(@counted.size - 2, 0)].at
   claim @first.at <= @previous_at <= @latest.at
+  claim (@previous_at == @first.at) == (@counted.size <= 2)
 
   // No sample counts after one that has a jar below the end voltage.
   claim every i in 0..@counted.size - 1 { not has_low_jar(@counted[i], @setup) }
@@ -176,6 +177,14 @@ pub fn Discharge.add(edit self, take sample: Sample) {
   @counted = proof_only(@counted + [sample])
   @previous_at = @latest.at
   @latest = sample
+}
+
+// The correction rests on the first temperature alone, so the second has to bear it out. Returns
+// whether the latest sample is the second, and doesn't.
+pub fn Discharge.doubts_first_temperature(self) -> Bool {
+  claim result == (@counted.size == 2 and temperature_jumps(@counted[0], @counted[1]))
+
+  @previous_at == @first.at and (@latest.temperature - @first.temperature).abs() > 10
 }
 
 // A jar may have failed at any time since the previous sample. Returns whether that step is long,

@@ -349,7 +349,7 @@ test "a form's fields are taken up to their limits, and refused past them" with 
     ] {
       recording = "time,temperature_c,J1\n"
         + "2027-01-05T09:00:00Z,{degrees},{volts}\n"
-        + "2027-01-{end}Z,25,0\n"
+        + "2027-01-{end}Z,{degrees},0\n"
       expect post_form(ann, site, form + file(recording)).json_at("corrected_percent") == percent
     }
 

@@ -257,6 +257,7 @@ pub fn grade(
   var end_line = rows.lines.number
   while not discharge.has_ended() and rows.next(source) {
     invariant discharge.setup == setup and discharge.counted == counted(setup)
+    invariant not starts_badly(discharge.counted, setup)
     invariant not has_bad_line(setup, declared_jars) and not ran_out()
     invariant is_over(samples_read(), setup) == discharge.has_ended()
     invariant samples_read().last() == (discharge.off_load else discharge.latest)
@@ -269,6 +270,12 @@ pub fn grade(
 
     sample = rows.sample(columns)
     discharge.add(sample) catch broken { fail rows.refusal_for(broken) }
+    if discharge.doubts_first_temperature() {
+      prove starts_badly(discharge.counted, setup) and discharge.counted == counted(setup)
+      (from, to) = (first.temperature, discharge.latest.temperature)
+      fail rows.refusal(:temperature_jump, ", from {from} °C to {to} °C")
+    }
+
     if discharge.off_load is none { end_line = rows.lines.number }
   }
 
@@ -287,6 +294,14 @@ pub fn grade(
   }
 
   if not outcome.stopped and discharge.is_too_coarse() { fail rows.refusal(:too_coarse) }
+  proof capacity.ten_degrees_move_a_grade_one_step(
+    outcome.corrected,
+    outcome.ended_at.micros() - outcome.started_at.micros(),
+    setup.rate_minutes,
+    outcome.temperature,
+    discharge.counted[min(1, discharge.counted.size - 1)].temperature,
+  )
+
   Report(setup, outcome, end_line, columns, discharge.latest)
 }
 
