@@ -5,7 +5,7 @@ set -e
 readme=$(cd "$(dirname "$0")/.." && pwd)/README.md
 
 start() {
-  DATA=data "$PROGRAM" >>server.log 2>&1 &
+  DATA=data MORE_DATA=$more_data "$PROGRAM" >>server.log 2>&1 &
   server=$!
   curl -fsS -o /dev/null --retry 30 --retry-delay 1 --retry-connrefused "$URL/healthz" 2>/dev/null
 }
@@ -20,12 +20,29 @@ from_readme() {
     sed 's|/mnt/backup|backups|g'
 }
 
-# Runs the backup command at this time of one day.
-back_up_at() (
-  now="2027-01-07 $1"
-  date() { command date -d "$now" "$@"; }
-  eval "$(from_readme 1)"
-)
+contents() { for copy; do find "$copy" -type f -exec sha256sum {} + -o -print; done | sort; }
+
+# Runs the backup command at this time of one day, after any command that sets up a fault. Whatever
+# happens, earlier copies stay as they were. It then has to have made one whole copy that shares
+# nothing, which is left in $made, or else have failed and left nothing that looks like one.
+back_up_at() {
+  earlier=$(find backups -mindepth 1 -maxdepth 1)
+  before=$(contents $earlier)
+  status=0
+  sh -c "date() { command date -d '2027-01-07 $1' \"\$@\"; }
+    $2
+    $(from_readme 1)" 2>>backup.log || status=$?
+
+  test "$(contents $earlier)" = "$before" || fail "the backup at $1 changed an earlier copy"
+  made=$(find backups -mindepth 1 -maxdepth 1 ! -name '*.part' | grep -vxF "$earlier" || true)
+  if [ $status -ne 0 ]; then
+    test -z "$made" || fail "the backup at $1 failed, but left $made"
+  else
+    diff -r data/ "$made" || fail "the backup at $1 isn't whole"
+    test -z "$(find "$made" -type l -o -type f -links +1)" || fail "$made isn't separate"
+    test -z "$(find "$made" -perm /077)" || fail "other users can read $made"
+  fi
+}
 
 upload() {
   printf 'time,temperature_c,J1\n2027-01-05T09:00:00Z,25,1.7\nstring %s\n' "$1" >"$1.csv"
@@ -50,10 +67,14 @@ expect_restored() {
 }
 
 trap 'kill $server 2>/dev/null || true' EXIT
-for layout in folder link; do
-  mkdir "$layout" "$layout/backups" "$layout/elsewhere"
+for layout in folder link linked_blobs; do
+  mkdir -m 700 "$layout" "$layout/backups" "$layout/elsewhere"
   cd "$layout"
-  if [ "$layout" = link ]; then ln -s "$PWD/elsewhere" data; fi
+  more_data=
+  case $layout in
+    link) ln -s "$PWD/elsewhere" data ;;
+    linked_blobs) more_data=$PWD/elsewhere && mkdir -m 700 data && ln -s "$more_data" data/blobs ;;
+  esac
 
   start
   call "$URL/join" -d 'name=ann&password=a+long+password' -o /dev/null
@@ -63,15 +84,20 @@ for layout in folder link; do
   upload A
   stop
   back_up_at 09:00:00
-  first=$(ls -d backups/*)
+  first=$made
 
   start
   upload B
   stop
+  back_up_at 09:00:00  # The clock was put back.
+  back_up_at 10:00:00 'trap "" XFSZ; ulimit -f 8'  # The disk fills up.
+  back_up_at 10:00:00
+  back_up_at 11:00:00 'mkdir wrong && ln -s ../backups wrong && cd wrong'  # There's no data here.
   back_up_at 15:00:00
-  second=$(ls -d backups/* | tail -n 1)
+  second=$made
 
   rm -rf elsewhere
+  more_data=
   expect_restored "$second" A B
   expect_restored "$first" A
   cd ..
