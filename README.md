@@ -83,17 +83,28 @@ JSON doesn't.
 
 ## Backing it up
 Stop the server, copy the whole data folder to another machine, and start it again. The folder has
-the accounts, the grades and the recordings. Don't copy it while the server runs.
+the accounts, the grades and the recordings. Don't copy it while the server runs. If DATA is set, put
+that folder in place of `data` in these commands.
 
-    cp -a data /mnt/backup/grader-$(date +%F)
+    COPY=/mnt/backup/grader-$(date +%F-%H%M%S) &&
+      mkdir -m 700 "$COPY.part" && cp -aL data/. "$COPY.part" && mv -T "$COPY.part" "$COPY"
 
-To restore it, stop the server and put the copy in the folder's place, which loses what was saved since.
-That includes withdrawals, so those have to be made again. Take a copy before an upgrade too, since an
-earlier version may refuse what a later one has saved.
+That follows links, and makes a whole, separate copy each time, or else fails and leaves earlier copies
+as they were. A folder whose name ends in .part is left from a failure, so delete it and never restore
+it. Take a copy before an upgrade too, since an earlier version may refuse what a later one has saved.
+
+To restore a copy, stop the server, move the data folder out of the way, and put the copy in its place:
+
+    mkdir -m 700 data && cp -a /mnt/backup/grader-2027-01-07-090000/. data
+
+**A restore loses what was saved since the copy.** So it brings back tests that were withdrawn since,
+and **lets back in a technician who was removed since.** Withdraw and remove those again.
 
 **Sending a form again doesn't mend or check the stored recording.** If the disk has damaged one, its
 download fails, and the same form still gets 200 and the first test. Only a backup brings the file
-back. To do that and keep later tests, stop the server and copy the backup's blobs/ over data/blobs/.
+back. To do that and keep later tests, stop the server and copy the backup's recordings over the others:
+
+    cp -a /mnt/backup/grader-2027-01-07-090000/blobs/. data/blobs/
 
 ## How a recording is graded
 A recording is CSV in UTF-8. Its columns are `time` (RFC 3339), `temperature_c`, and then each jar's
@@ -264,5 +275,5 @@ site or withdraw a test, which tests are in a string's history and on each of it
 JSON, the sheet and the pages show, such as a site's owner, a test's load, that it was stopped, or the
 button that withdraws it. So is that a withdrawn test's form is no longer a repeat, that older tests
 still open, that a test's recording is the one that was graded, and that tests, recordings and
-withdrawals are kept through crashes, disk faults, retries and simultaneous requests. Backing up and
-restoring were only tried by hand.
+withdrawals are kept through crashes, disk faults, retries and simultaneous requests. The commands above
+that back up, restore and mend the data are tested as they're written here.

@@ -50,16 +50,15 @@ upload() {
     -F string="$1" -F rate_minutes=180 -F end_volts=1.75 -F interval_seconds=60 -o "$1.json"
 }
 
-# Restores a copy, and expects just these strings' tests, with their recordings.
-expect_restored() {
-  copy=$1
-  shift
-  rm -rf data
-  cp -a "$copy" data || fail "$copy can't be restored"
+# These run README.md's other two commands on a copy.
+restore() { from_readme 2 | sed "s|backups/grader-[0-9-]*|$1|" | sh; }
+mend() { from_readme 3 | sed "s|backups/grader-[0-9-]*|$1|" | sh; }
 
+# Expects just these strings' tests, with their recordings.
+expect_tests() {
   start
   found=$(call "$site/tests" | grep -o '"string":"[^"]*' | cut -d '"' -f 4 | paste -s -d ' ')
-  test "$found" = "$*" || fail "$copy has the tests \"$found\", and not \"$*\""
+  test "$found" = "$*" || fail "it has the tests \"$found\", and not \"$*\""
   for string; do
     call "$site/tests/$(cut -d '"' -f 4 "$string.json")/recording" | cmp - "$string.csv"
   done
@@ -96,9 +95,18 @@ for layout in folder link linked_blobs; do
   back_up_at 15:00:00
   second=$made
 
-  rm -rf elsewhere
+  echo damaged >"$(grep -Rl 'string A' data/blobs/)"
+  mend "$first"
+  if restore "$first" 2>>backup.log; then fail "a copy was restored over other data"; fi
+  expect_tests A B
+
+  rm -rf data elsewhere
   more_data=
-  expect_restored "$second" A B
-  expect_restored "$first" A
+  restore "$second"
+  expect_tests A B
+
+  rm -rf data
+  restore "$first"
+  expect_tests A
   cd ..
 done
