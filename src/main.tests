@@ -1427,6 +1427,33 @@ test "no other jump in temperature is refused" with scenarios {
   })
 }
 
+fn expect_bad_field(reply: Reply, name: Str) {
+  expect reply.status() == 400 and reply.text_at("field") == name
+  expect reply.text_at("message").starts_with("{name}: ")
+}
+
+test "a misspelled field doesn't change the grade in silence" with scenarios {
+  with_server(() => {
+    (ann, _, site) = staffed_site()
+    recording = file(ending_at(167, minute => if minute < 15 { "2" } else { "100" }))
+    form = fields("A", rate_minutes: "180")
+    misspelled = form + [:field("load_amp", "100"), :field("load_col", "amps")] + recording
+    expect_bad_field(post_form(ann, site, misspelled), "load_amp")
+    expect listed(ann.get("{site}/tests")) == []
+
+    right = form + jars("2") + at_load() + recording
+    expect verdict(post_form(ann, site, right)) == "201 watch 84.4"
+
+    comment: List<multipart.Part> = [:field("comment", "")]
+    expect_bad_field(post_form(ann, site, each(comment + right, right + comment)), "comment")
+    expect_bad_field(
+      post_form(ann, site, form + [:field("Jars", "2")] + at_load() + recording),
+      "Jars",
+    )
+    expect verdict(post_form(ann, site, right)) == "200 watch 84.4"
+  })
+}
+
 // A recording that starts on this day, and in which J2 falls below 1.75 V at this minute.
 fn run_on(day_number: Int, last: Size) -> Text {
   sampled_at(List.filled_by(last + 1, minute => 86_400 * day_number + 60 * minute))
