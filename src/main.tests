@@ -1454,6 +1454,101 @@ test "a misspelled field doesn't change the grade in silence" with scenarios {
   })
 }
 
+const one_sample = "time,temperature_c,amps,J1,J2\n2027-01-05T09:00:00Z,25,100,2.00,1.70\n"
+
+// Every field of the upload form, each with a value that's accepted.
+fn full_form() -> List<multipart.Part> {
+  fields("A") + jars("1") + file(one_sample) + at_load() + ignoring("J1")
+}
+
+fn name_of(part: multipart.Part) -> Text {
+  match part {
+    :field(name, _) | :file(name, _, _, _) => name
+  }
+}
+
+// The ways to send a field, each as what follows its name. The last is a file input left empty.
+fn ways_to_send() -> List<List<u8>> {
+  [
+    concat(["\r\n\r\n1"]),
+    concat(["\r\n\r\n"]),
+    concat(["\r\n\r\n", [u8(0xff)]]),
+    concat(["; filename=\"a.csv\"\r\n\r\n1"]),
+    concat(["; filename=\"a.csv\"\r\n\r\n"]),
+    concat(["; filename=\"\"\r\n\r\n"]),
+  ]
+}
+
+// Posts `full_form` with more fields, in order, before its part at this position.
+fn post_with_extras(client: TestClient, site: Str, at: Size, extras: [(Text, List<u8>)]) -> Reply {
+  form = multipart.encode(full_form()) catch _ { panic("it's a good form") }
+  text = form.body.utf8_lossy()
+  boundary = text.cut('\r').0
+  cut = text.split_text(boundary).map(piece => piece.size)[..at + 1].sum() + at * boundary.size
+
+  var body = copy form.body[..cut]
+  for (name, rest) in extras {
+    head = "{boundary}\r\ncontent-disposition: form-data; name=\"{name}\""
+    body.extend(concat([head, rest, "\r\n"]))
+  }
+
+  body.extend(form.body[cut..])
+  client.with_header("content-type", form.content_type)
+    .call_with_bytes("POST", "{site}/tests", body)
+}
+
+test "the first field that the form doesn't have is named, however and wherever it's sent"
+    with scenarios {
+  with_server(() => {
+    (ann, _, site) = staffed_site()
+    for at in 0..=full_form().size {
+      for first in ways_to_send() {
+        for second in ways_to_send() {
+          expect_bad_field(post_with_extras(ann, site, at, [("z", first), ("a", second)]), "z")
+        }
+      }
+    }
+
+    expect listed(ann.get("{site}/tests")) == []
+    expect post_with_extras(ann, site, 0, []).status() == 201
+  })
+}
+
+test "no name but a field's own is taken for it, and none is sent twice" with scenarios {
+  with_server(() => {
+    (ann, _, site) = staffed_site()
+    for at, part in full_form() {
+      name = name_of(part)
+      for wrong in [name.upper_ascii(), "{name}s", "{name} ", Text(name[1..]), "\"{name}\"\r\n"] {
+        var form = full_form()
+        form[at] = match part {
+          :field(_, value) => :field(wrong, value)
+          :file(_, file_name, kind, bytes) => :file(wrong, file_name, kind, bytes)
+        }
+
+        expect_bad_field(post_form(ann, site, form), wrong)
+      }
+
+      expect_bad_field(post_form(ann, site, full_form() + [:field(name, each("", "1"))]), name)
+    }
+
+    expect listed(ann.get("{site}/tests")) == []
+  })
+}
+
+test "the browser's form has just the fields that an upload may have" with scenarios {
+  with_server(() => {
+    (ann, _, site) = staffed_site()
+    form = ann.get("{site}/upload").body.cut_text("<form").1 else panic("it has a form")
+    names = form.split_text(" name=\"").map(rest => Text(rest.cut('"').0))[1..]
+    expect names.sorted() == full_form().map(part => name_of(part)).sorted()
+    expect post_form(in_browser(ann), site, full_form()).status() == 303
+
+    refused = post_form(in_browser(ann), site, full_form() + [:field("<b>", "")])
+    expect refused.status() == 400 and refused.body.contains("<p>&lt;b&gt;: ")
+  })
+}
+
 // A recording that starts on this day, and in which J2 falls below 1.75 V at this minute.
 fn run_on(day_number: Int, last: Size) -> Text {
   sampled_at(List.filled_by(last + 1, minute => 86_400 * day_number + 60 * minute))

@@ -65,6 +65,13 @@ data Declared { string: Name, setup: Setup, jars: JarCount?, ignored: List<Text>
 
 // Copies the form's recording into `spool`, and returns its other fields.
 fn read_form(request: Request, edit out: http.Stream, edit spool: Spool) -> Declared {
+  // No field that was sent is left unread.
+  claim if succeeds {
+    any multipart.Reader.finish returned sent {
+      every (name, _) in sent.all { multipart.Fields.get(_, name) called }
+    }
+  }
+
   var form = multipart.form(request.header("content-type"), max_files: 1)
   if form.next_file(() => out.next_chunk(request))?.field_name != "recording" {
     fail error.with_field(error.bad_request("must be a file"), "recording")
