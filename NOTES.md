@@ -36,6 +36,7 @@ They apply to a recording's times as they're read, which is to the microsecond.
 12. Withdrawing a test changes no other test.
 13. No new test starts with every jar over twice its end voltage, or with its first two counted
     temperatures over 10 °C apart. Older ones may do either, and stay as they are.
+14. No upload is graded with one of its fields left unread.
 
 ## Other rules
 - A site's owner may upload too, and its technicians see all of its history. Anyone else gets 404.
@@ -78,6 +79,9 @@ They apply to a recording's times as they're read, which is to the microsecond.
 - Every column after `temperature_c` needs a name of its own, even if it isn't a jar. Then come
   `no_such_column`, `bad_header` if no jar is left, and `wrong_jar_count`, all before any sample's
   refusal. `no_such_column` gives the first name that's missing, starting with the load's.
+- A field that the form doesn't have is refused as it arrives, even if it's a file or a file input that
+  was left empty. So it comes before any bad or missing value. A `recording` that's text is refused even
+  if there's a file too.
 - An optional field of only spaces is a bad field. A column whose name has a comma can't be ignored.
 - The load and the ignored columns are among a form's settings, but the order of ignored names isn't.
 - `jars` isn't saved, and isn't one of the settings that make a form a repeat. It's checked even so.

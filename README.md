@@ -129,6 +129,9 @@ jar,** so a test's JSON, its row in the sheet and its report page show all three
 checked,** so an extra column that the form doesn't name, such as `load_on`, is read as a jar and can
 condemn a sound string.
 
+An upload with any field that the form doesn't have, even an empty one, gets 400, and the reply names
+the first such field. Upper and lower case differ. It isn't graded, saved or treated as a repeat.
+
 The test ends at the first sample in which any jar is below `end_volts`. The recording is refused if
 two samples up to and including that one are more than `interval_seconds` apart.
 
@@ -229,10 +232,12 @@ longer, so:
 - Each of a sample's readings comes from its own column, and no row that the CSV parser gives is
   skipped.
 - What an upload hands over to be saved is the result of grading, and the settings that it was graded by.
+- A form is only accepted if each of its text fields was looked up.
 
-Taking those settings from the form is only tested. So is reading the file's text: which lines are
-accepted, skipped as blank or taken to be cut off, and the values, times and column names in them. Line
-numbers, a refusal's reason and message, and the order of jars that tie are only tested too.
+Taking those settings from the fields is only tested, as are refusing a file that isn't the recording,
+and which field a refusal names. So is reading the file's text: which lines are accepted, skipped as
+blank or taken to be cut off, and the values, times and column names in them. Line numbers, a refusal's
+reason and message, and the order of jars that tie are only tested too.
 
 **Proved of saved data,** for every route:
 - A test's grade follows from its corrected capacity. Both capacities follow from the times,

@@ -1529,7 +1529,9 @@ test "no name but a field's own is taken for it, and none is sent twice" with sc
         expect_bad_field(post_form(ann, site, form), wrong)
       }
 
-      expect_bad_field(post_form(ann, site, full_form() + [:field(name, each("", "1"))]), name)
+      for value in ["", "1"] {
+        expect_bad_field(post_form(ann, site, full_form() + [:field(name, value)]), name)
+      }
     }
 
     expect listed(ann.get("{site}/tests")) == []

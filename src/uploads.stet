@@ -11,6 +11,7 @@ import server/verbs { Verbs }
 import ./access
 import ./capacity { RateMinutes }
 import ./discharge { EndVolts, IntervalSeconds, Seconds, Setup, Volts }
+import ./field_names { Watcher }
 import ./load { Amps, Load, LoadAmps }
 import ./names
 import ./pages
@@ -72,14 +73,20 @@ fn read_form(request: Request, edit out: http.Stream, edit spool: Spool) -> Decl
     }
   }
 
-  var form = multipart.form(request.header("content-type"), max_files: 1)
-  if form.next_file(() => out.next_chunk(request))?.field_name != "recording" {
+  content_type = request.header("content-type") else ""
+  var form = multipart.form(content_type, max_files: 1), watcher = Watcher(content_type)
+  if form.next_file(() => next_of_form(request, edit out, edit watcher))?.field_name
+      != "recording" {
     fail error.with_field(error.bad_request("must be a file"), "recording")
   }
 
-  while form.next_chunk(() => out.next_chunk(request)) is some(chunk) { spool.add(chunk) }
+  while form.next_chunk(() => next_of_form(request, edit out, edit watcher)) is some(chunk) {
+    spool.add(chunk)
+  }
 
   fields = form.finish()
+  for (name, _) in fields.all { field_names.check_text_field(name) }
+
   string = field(fields, "string", "must be 1 to 100 bytes", text => Name.of(names.trim(text)))
   setup = Setup {
     rate_minutes: field(
@@ -118,6 +125,12 @@ fn read_form(request: Request, edit out: http.Stream, edit spool: Spool) -> Decl
   )
 
   Declared { string, setup, jars, ignored: ignored else [] }
+}
+
+fn next_of_form(request: Request, edit out: http.Stream, edit watcher: Watcher) -> List<u8>? {
+  chunk = try out.next_chunk(request)
+  watcher.check(chunk)
+  chunk
 }
 
 fn read_load(fields: multipart.Fields) -> Load? {
