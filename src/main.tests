@@ -1551,6 +1551,37 @@ test "the browser's form has just the fields that an upload may have" with scena
   })
 }
 
+// Uploads a test whose string and load's column have this name, and one whose ignored column does.
+// Returns those three cells of the sheet.
+fn cells_for(client: TestClient, name: Str) -> List<Text> {
+  site = new_site(client, "Depot")
+  form = fields(name) + file(one_sample.replace("amps", name))
+  loaded = post_form(client, site, form + at_load("100", name))
+  ignored = post_form(client, site, form + ignoring(name))
+  expect loaded.text_at("string") == name and loaded.text_at("load_column") == name
+  expect ignored.text_at("ignore_columns.0") == name
+
+  query = "?string={name.percent_encode()}"
+  expect_history(client, site, [loaded, ignored], query)
+  rows = csv.rows(client.get("{site}/history.csv{query}").body, ',')
+  [rows[1][0], rows[1][17], rows[2][18]]
+}
+
+test "a name that a spreadsheet would take for a date is marked in the sheet" with scenarios {
+  with_server(() => {
+    ann = sign_up("ann")
+    for name in [
+      "MAR12", "dec1", "SEP-2", "Sept 2", "1-Mar-27", "January 2027", "3-4", "DEC2", "MAR1",
+    ] {
+      expect cells_for(ann, name) == List.filled(3, "'{name}")
+    }
+
+    for name in ["Mar", "MA12", "Marina 2", "MAR12B", "Bank 1", "UPS-1", "12"] {
+      expect cells_for(ann, name) == List.filled(3, Text(name))
+    }
+  })
+}
+
 // A recording that starts on this day, and in which J2 falls below 1.75 V at this minute.
 fn run_on(day_number: Int, last: Size) -> Text {
   sampled_at(List.filled_by(last + 1, minute => 86_400 * day_number + 60 * minute))
