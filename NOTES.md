@@ -89,7 +89,9 @@ They apply to a recording's times as they're read, which is to the microsecond.
   `jars_below_end` counts all that were below the end voltage, which may be more than the three.
 - A long sheet is read a page at a time, so it may or may not have a test that's saved or withdrawn
   meanwhile.
-- In the sheet, a name that a spreadsheet would run or convert has a ' before it.
+- In the sheet, a name that a spreadsheet would run or read as a number has a ' before it. In README.md's
+  rule for months, a digit is 0 to 9, a letter may be of any alphabet, and the ignored columns' names are
+  taken together, as one cell.
 - A form may have 256 MiB, and take two hours to send, with no pause of over a minute. A recording
   may have 1,000 columns after `temperature_c` and 256 KiB in a line with its ending, and a name 100
   bytes. The rate is 1 to 100,000 whole minutes, the end voltage is at most 100 V, and the interval is

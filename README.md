@@ -67,6 +67,12 @@ Two sites may have the same name, so the home page and the upload form show each
 
 A JSON list comes in pages. Pass its `next` as `?from=`, and a `limit` of up to 200.
 
+In the sheet, a cell under `string`, `load_column` or `ignore_columns` has one `'` before it if a
+spreadsheet would take it for a formula, a number that it changes, or a date such as `3-4` or `MAR12`.
+A date with a month is a cell that has a digit, and whose only run of letters is a month's English name
+or its first three or more letters, in any case. **Other languages' months aren't marked,** so a
+spreadsheet in German may turn `OKT3` into a date. The JSON has each name as it was sent.
+
 ## Withdrawing a mistaken test
 A site's owner, and nobody else, can take any test out of its history:
 
