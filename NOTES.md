@@ -1,13 +1,7 @@
 # Notes
 
 ## Open questions about the spec
-Each has the answer that the program uses today.
-
-1. **Is a withdrawn test erased?** No, since rule 5 says that no grade or recording is ever lost. It
-   leaves the history, but the site's people can still get its JSON, its report and its recording by
-   its id. Its report says that it was withdrawn, and its JSON is as it was. It still counts toward
-   the site's quotas. The alternative is to erase it and free its room, which needs an exception to
-   rule 5.
+None.
 
 ## Rules that must always hold
 They apply to a recording's times as they're read, which is to the microsecond.
