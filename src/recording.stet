@@ -344,6 +344,8 @@ fn Report.new(
 ) -> Report {
   require columns.jars.size == end.volts.size
   claim result.outcome == outcome and has_jars_of(result, setup, columns, end)
+  claim result.weakest.size > 0
+    and (result.weakest[0].volts < setup.end_volts) == has_low_jar(end, setup)
 
   names = columns.jar_names()
   at_end = List.filled_by(names.size, i => Jar { name: names[i], volts: end.volts[i] })
