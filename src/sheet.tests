@@ -39,9 +39,10 @@ fn as_words(name: Str) -> Text {
 
 // A date has just one ' before it, even if it could also run. No other cell gains one.
 fn expect_row(name: Str, is_date: Bool) {
-  usual = as_words(name)
   row = row_for(name)
-  cell = if is_date and not usual.starts_with("'") { "'{usual}" } else { usual }
+
+  // Behind a letter, as behind a ', a name only has the marks that follow a separator in it.
+  cell = if is_date { "'{as_words("x{name}")[1..]}" } else { as_words(name) }
   expect [row[0], row[17], row[18]] == List.filled(3, cell)
   expect row[1..12] == row_for("A")[1..12] and row[13..17] == ["/1", "1dec0", "false", "-100"]
   expect row[12] == as_words("{name} (1.7 V)")
@@ -62,6 +63,11 @@ test "every start of a month's name is a date from three letters on, in any case
       }
     }
   }
+}
+
+test "a date that could also run has just one mark" {
+  name = each("=Sep0", "-Sep0", "'Sep0", "\"=Sep0")
+  expect row_for(name)[0] == "'{name}"
 }
 
 type Filler = Int where 0 <= it < fillers.size
