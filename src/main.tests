@@ -1,7 +1,6 @@
 // These tests run the real server on a simulated network, disk and clock.
 import codec
 import csv
-import json
 import multipart
 import sha256
 import tasks
@@ -11,12 +10,12 @@ import server/scenarios {
   Reply, TestClient, anonymous, as_user, power_loss, set_disk_fault, start, wait, write_bytes,
 }
 import server/two_worlds
+import ./helpers/forms { at_load, fields, file, ignoring, jars, post_form }
+import ./helpers/people { add_technician, in_browser, new_site, sign_up, staffed_site }
+import ./helpers/recordings { cold_and_worn, one_sample, passing, run_in }
+import ./helpers/replies { expect_bad_field, expect_history, listed, path_of, report_page, verdict }
 
 fn with_server(scenario: fn()) { scenarios.run(main, scenario) }
-
-fn sign_up(name: Str) -> TestClient {
-  as_user(name).with_login(anonymous().post("/join", "name={name}&password={name}+password", :form))
-}
 
 test "a session lasts from logging in to logging out" with scenarios {
   with_server(() => {
@@ -36,15 +35,6 @@ test "a member creates a site, which needs a name" with scenarios {
     expect ann.post("/sites", `{"name":" "}`).status() == 400
     expect anonymous().post("/sites", `{"name":"Depot"}`).status() == 401
   })
-}
-
-// Creates a site, and returns its path.
-fn new_site(owner: TestClient, name: Str) -> Text {
-  "/sites/{owner.post("/sites", json.object().put("name", name).finish()).text_at("id")}"
-}
-
-fn add_technician(owner: TestClient, site: Str, name: Str) -> Reply {
-  owner.post("{site}/technicians", json.object().put("name", name).finish())
 }
 
 test "a technician sees a site from when its owner adds them until they're removed" with scenarios {
@@ -77,41 +67,6 @@ test "only the owner chooses technicians, from members who aren't there yet" wit
     expect add_technician(ann, site, each("ann", "bo")).status() == 409
     expect ann.get(site).int_at("technicians.size") == 1
   })
-}
-
-// The last sample is 162 s in, which is 90% of 3 minutes.
-const passing = """
-  time,temperature_c,J1,J2,J3,J4
-  2027-01-05T09:00:00Z,25,2.10,2.10,2.10,2.10
-  2027-01-05T09:01:00Z,25,2.00,1.95,2.00,1.98
-  2027-01-05T09:02:00Z,25,1.95,1.85,1.96,1.90
-  2027-01-05T09:02:40Z,25,1.91,1.76,1.92,1.81
-  2027-01-05T09:02:42Z,25,1.90,1.74,1.91,1.80
-
-  """
-
-fn fields(
-  string: Str,
-  rate_minutes: Str = "3",
-  end_volts: Str = "1.75",
-  interval_seconds: Str = "60",
-) -> List<multipart.Part> {
-  [
-    :field("string", string),
-    :field("rate_minutes", rate_minutes),
-    :field("end_volts", end_volts),
-    :field("interval_seconds", interval_seconds),
-  ]
-}
-
-fn file(recording: [u8]) -> List<multipart.Part> {
-  [:file("recording", "log.csv", "text/csv", recording)]
-}
-
-fn post_form(client: TestClient, site: Str, parts: [multipart.Part]) -> Reply {
-  form = multipart.encode(parts) catch _ { panic("the test wrote a bad form") }
-  client.with_header("content-type", form.content_type)
-    .call_with_bytes("POST", "{site}/tests", form.body)
 }
 
 fn upload(client: TestClient, site: Str, string: Str, recording: [u8] = passing) -> Reply {
@@ -157,15 +112,6 @@ fn sampled_at(seconds: [Int], degrees: Int = 25) -> Text {
 
 fn each_minute_to(last: Size) -> Text {
   sampled_at(List.filled_by(last + 1, minute => 60 * minute))
-}
-
-// An upload's reply in short, such as "201 pass 90.0" or "422 gap, line 4".
-fn verdict(reply: Reply) -> Text {
-  if reply.status() >= 400 {
-    return "{reply.status()} {reply.text_at("error")}, {reply.text_at("message").cut(':').0}"
-  }
-
-  "{reply.status()} {reply.text_at("grade")} {reply.json_at("corrected_percent")}"
 }
 
 test "a rate that's typed in hours doesn't pass a failed string" with scenarios {
@@ -235,8 +181,6 @@ test "a last step of over 2% is refused only if the grade depends on it" with sc
     }
   })
 }
-
-fn jars(count: Str) -> List<multipart.Part> { [:field("jars", count)] }
 
 test "a column that isn't a jar doesn't condemn a sound string" with scenarios {
   with_server(() => {
@@ -446,8 +390,6 @@ test "a large upload to a full disk saves nothing, and works once there's room" 
   })
 }
 
-fn run_in(year: Int) -> Text { passing.replace("2027", "{year}") }
-
 expect uploads.max_bytes_per_site == 17_179_869_184  // 16 GiB
 
 fn serve_with_room_for_two() -> u8 {
@@ -484,13 +426,6 @@ test "uploads that race for a site's last room don't go over its quota" with sce
     statuses = simulate(only: [], () => tasks.map_index(2, i => upload(ann, site, "S{i}").status()))
     expect statuses.sorted() == [201, 403]
     expect ann.get("{site}/tests").int_at("tests.size") == 2
-  })
-}
-
-// The string and year of each test in a list.
-fn listed(reply: Reply) -> List<Text> {
-  List.filled_by(reply.int_at("tests.size"), i => {
-    "{reply.text_at("tests.{i}.string")} {reply.text_at("tests.{i}.started_at").first_bytes(4)}"
   })
 }
 
@@ -734,10 +669,6 @@ test "a string's or a jar's name can't run as a formula in the sheet" with scena
   })
 }
 
-fn in_browser(client: TestClient) -> TestClient {
-  client.with_header("accept", "text/html,*/*;q=0.8")
-}
-
 test "a technician logs in, uploads and reads the grade in a browser" with scenarios {
   with_server(() => {
     (ann, guest) = (sign_up("ann"), in_browser(anonymous()))
@@ -864,19 +795,6 @@ test "wherever a member picks a site, it has its true owner, whatever it's calle
   })
 }
 
-// No two of this test's figures are equal, so none can be shown in another's place. It ends with
-// four jars below the end voltage, and J1 exactly at it.
-const cold_and_worn = """
-  time,temperature_c,J1,J2,J3,J4,J5,J6
-  2027-01-05T09:00:00Z,14.5,2.10,2.01,2.02,2.10,2.10,2.03
-  2027-01-05T09:01:00Z,16,2.00,1.95,2.00,1.98,1.97,1.96
-  2027-01-05T09:02:00Z,17,1.80,1.85,1.81,1.90,1.88,1.89
-  2027-01-05T09:02:18Z,18,1.76,1.77,1.89,1.78,1.79,1.80
-  2027-01-05T09:02:20Z,18,1.75,1.74,1.90,1.62,1.73,1.70
-  2027-01-05T09:02:30Z,19,1.10,1.20,1.30,1.40,1.50,1.60
-
-  """
-
 test "a test's JSON has each of its figures, in the upload's reply, alone and in a list"
     with scenarios {
   with_server(() => {
@@ -937,8 +855,6 @@ test "a test's report page has each of its figures, and links to what backs them
   })
 }
 
-fn ignoring(columns: Str) -> List<multipart.Part> { [:field("ignore_columns", columns)] }
-
 // A form for two jars at the 3-hour rate.
 fn two_jars() -> List<multipart.Part> { fields("A", rate_minutes: "180") + jars("2") }
 
@@ -954,11 +870,6 @@ fn with_note_and_total() -> Text {
 fn sheet_endings(client: TestClient, site: Str, count: Size) -> List<Text> {
   csv.rows(client.get("{site}/history.csv").body, ',')[1..]
     .map(row => row.last_items(count).join("|"))
-}
-
-// A test's report page, on one line.
-fn report_page(client: TestClient, site: Str, test: Reply) -> Text {
-  client.get("{site}/tests/{test.text_at("id")}/report").body.words().list().join(" ")
 }
 
 test "ignored columns aren't jars, and an owner sees them in the header's order" with scenarios {
@@ -1039,10 +950,6 @@ test "a header may have 1,000 columns, of which all but one are ignored" with sc
     expect verdict(post_form(ann, site, fields("A") + ignoring(names) + file(recording)))
       == expected
   })
-}
-
-fn at_load(amps: Str = "100", column: Str = "amps") -> List<multipart.Part> {
-  [:field("load_amps", amps), :field("load_column", column)]
 }
 
 // A logger's file, with minute m on line m + 2. `cells` gives each minute's line after its time.
@@ -1427,11 +1334,6 @@ test "no other jump in temperature is refused" with scenarios {
   })
 }
 
-fn expect_bad_field(reply: Reply, name: Str) {
-  expect reply.status() == 400 and reply.text_at("field") == name
-  expect reply.text_at("message").starts_with("{name}: ")
-}
-
 test "a misspelled field doesn't change the grade in silence" with scenarios {
   with_server(() => {
     (ann, _, site) = staffed_site()
@@ -1453,8 +1355,6 @@ test "a misspelled field doesn't change the grade in silence" with scenarios {
     expect verdict(post_form(ann, site, right)) == "200 watch 84.4"
   })
 }
-
-const one_sample = "time,temperature_c,amps,J1,J2\n2027-01-05T09:00:00Z,25,100,2.00,1.70\n"
 
 // Every field of the upload form, each with a value that's accepted.
 fn full_form() -> List<multipart.Part> {
@@ -1589,24 +1489,6 @@ fn run_on(day_number: Int, last: Size) -> Text {
 
 fn upload_run(client: TestClient, site: Str, recording: Str, string: Str = "A") -> Reply {
   post_form(client, site, fields(string, rate_minutes: "180") + file(recording))
-}
-
-// Returns Ann, her technician Tom, and her site.
-fn staffed_site() -> (TestClient, TestClient, Text) {
-  (ann, tom) = (sign_up("ann"), sign_up("tom"))
-  site = new_site(ann, "Depot")
-  _ = add_technician(ann, site, "tom")
-  (ann, tom, site)
-}
-
-fn path_of(site: Str, test: Reply) -> Text { "{site}/tests/{test.text_at("id")}" }
-
-// Expects the list and the sheet to have just these uploads' tests, in this order.
-fn expect_history(client: TestClient, site: Str, tests: [Reply], query: Str = "") {
-  expect client.get("{site}/tests{query}").json_at("tests")
-    == "[{tests.map(test => test.body).join(",")}]"
-  expect csv.rows(client.get("{site}/history.csv{query}").body, ',').map(row => row[13])
-    == [Text("recording_url")] + tests.map(test => test.text_at("recording.url"))
 }
 
 test "a withdrawn test is gone from the history for good" with scenarios {
