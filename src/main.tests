@@ -11,8 +11,11 @@ import server/scenarios {
 }
 import server/two_worlds
 import ./helpers/forms { at_load, fields, file, ignoring, jars, post_form }
+import ./helpers/logs { each_minute_to, sampled_at, Log }
 import ./helpers/people { add_technician, in_browser, new_site, sign_up, staffed_site }
-import ./helpers/recordings { cold_and_worn, one_sample, passing, run_in }
+import ./helpers/recordings {
+  after_float, cold_and_worn, one_sample, passing, run_in, stopped_on_time, with_note_and_total,
+}
 import ./helpers/replies { expect_bad_field, expect_history, listed, path_of, report_page, verdict }
 
 fn with_server(scenario: fn()) { scenarios.run(main, scenario) }
@@ -99,31 +102,17 @@ test "a recording with a gap is refused, and says where" with scenarios {
   })
 }
 
-// A recording with samples at these seconds, in which J2 falls below 1.75 V at the last.
-fn sampled_at(seconds: [Int], degrees: Int = 25) -> Text {
-  var text = "time,temperature_c,J1,J2\n"
-  for i, second in seconds {
-    j2 = if i == seconds.size - 1 { "1.70" } else { "2.00" }
-    text.add("{Moment.epoch() + Duration.from_seconds(second)},{degrees},2.00,{j2}\n")
-  }
-
-  text
-}
-
-fn each_minute_to(last: Size) -> Text {
-  sampled_at(List.filled_by(last + 1, minute => 60 * minute))
-}
-
 test "a rate that's typed in hours doesn't pass a failed string" with scenarios {
   with_server(() => {
     ann = sign_up("ann")
     site = new_site(ann, "Depot")
-    in_hours = post_form(ann, site, fields("A", rate_minutes: "3") + file(each_minute_to(30)))
+    in_hours = post_form(ann, site, fields("A", rate_minutes: "3") + file(each_minute_to(30).csv()))
     expect verdict(in_hours) == "422 implausible_capacity, line 32"
     expect in_hours.contains("1000.0%") and in_hours.contains("rate is in minutes")
     expect listed(ann.get("{site}/tests")) == []
 
-    in_minutes = post_form(ann, site, fields("A", rate_minutes: "180") + file(each_minute_to(30)))
+    in_minutes =
+      post_form(ann, site, fields("A", rate_minutes: "180") + file(each_minute_to(30).csv()))
     expect verdict(in_minutes) == "201 replace 16.6"
   })
 }
@@ -133,13 +122,13 @@ test "a capacity is graded up to 200.0%, once it's corrected and rounded" with s
     ann = sign_up("ann")
     site = new_site(ann, "Depot")
     form = fields("A", rate_minutes: "60", interval_seconds: "3600")
-    for (recording, expected) in [
+    for (log, expected) in [
       (sampled_at([0, 3600, 7200, 7203]), "201 pass 200.0"),
       (sampled_at([0, 3600, 7200, 7204]), "422 implausible_capacity, line 5"),
-      (sampled_at([0, 3600, 7020], degrees: 20), "422 implausible_capacity, line 4"),
-      (sampled_at([0, 3600, 7200, 7380], degrees: 30), "201 pass 199.0"),
+      (sampled_at([0, 3600, 7020]).at_degrees("20"), "422 implausible_capacity, line 4"),
+      (sampled_at([0, 3600, 7200, 7380]).at_degrees("30"), "201 pass 199.0"),
     ] {
-      expect verdict(post_form(ann, site, form + file(recording))) == expected
+      expect verdict(post_form(ann, site, form + file(log.csv()))) == expected
     }
   })
 }
@@ -148,7 +137,7 @@ test "two samples three hours apart don't pass the 3-hour rate" with scenarios {
   with_server(() => {
     ann = sign_up("ann")
     site = new_site(ann, "Depot")
-    sparse = file(sampled_at([0, 10_800]).replace("1.70", each("1.70", "0.10")))
+    sparse = file(sampled_at([0, 10_800]).with_cell(1, "J2", each("1.70", "0.10")).csv())
     refused = post_form(ann, site, fields("A", "180", interval_seconds: "10800") + sparse)
     expect verdict(refused) == "422 too_coarse, line 3"
     expect refused.contains("samples near the end must be closer together")
@@ -167,17 +156,17 @@ test "a last step of over 2% is refused only if the grade depends on it" with sc
     ann = sign_up("ann")
     site = new_site(ann, "Depot")
     form = fields("A", rate_minutes: "180", interval_seconds: "3600")
-    for (recording, expected) in [
+    for (log, expected) in [
       (sampled_at([0, 3600, 7200, 9504, 9720]), "201 pass 90.0"),
       (sampled_at([0, 3600, 7200, 9503, 9720]), "422 too_coarse, line 6"),
       (sampled_at([0, 3600, 7200, 8640]), "422 too_coarse, line 5"),
       (sampled_at([0, 3600, 7200]), "201 replace 66.6"),
       (sampled_at([0, 3600, 7200, 8640, 9719]), "201 watch 89.9"),
       (sampled_at([0, 3600, 7200, 9900, 10_800]), "201 pass 100.0"),
-      (sampled_at([0, 3600, 7200, 9900, 10_800], degrees: 30), "422 too_coarse, line 6"),
+      (sampled_at([0, 3600, 7200, 9900, 10_800]).at_degrees("30"), "422 too_coarse, line 6"),
       (sampled_at([0]), "201 replace 0.0"),
     ] {
-      expect verdict(post_form(ann, site, form + file(recording))) == expected
+      expect verdict(post_form(ann, site, form + file(log.csv()))) == expected
     }
   })
 }
@@ -186,8 +175,8 @@ test "a column that isn't a jar doesn't condemn a sound string" with scenarios {
   with_server(() => {
     ann = sign_up("ann")
     site = new_site(ann, "Depot")
-    (form, sound) = (fields("A", rate_minutes: "180"), each_minute_to(170))
-    with_load_on = sound.replace("J2\n", "J2,load_on\n").replace("0\n", "0,1\n")
+    (form, sound) = (fields("A", rate_minutes: "180"), each_minute_to(170).csv())
+    with_load_on = each_minute_to(170).with_column("load_on", "1").csv()
     expect verdict(post_form(ann, site, form + jars("2") + file(with_load_on)))
       == "422 wrong_jar_count, line 1"
     expect verdict(post_form(ann, site, form + jars("3") + file(sound)))
@@ -297,7 +286,7 @@ test "a form's fields are taken up to their limits, and refused past them" with 
       expect post_form(ann, site, form + file(recording)).json_at("corrected_percent") == percent
     }
 
-    longest = file(sampled_at([0, 86_400], degrees: -40))
+    longest = file(sampled_at([0, 86_400]).at_degrees("-40").csv())
     expect post_form(ann, site, fields("C", "1", "1.75", "86400") + longest).contains("236065.5%")
 
     saved = ann.get("{site}/tests")
@@ -858,14 +847,6 @@ test "a test's report page has each of its figures, and links to what backs them
 // A form for two jars at the 3-hour rate.
 fn two_jars() -> List<multipart.Part> { fields("A", rate_minutes: "180") + jars("2") }
 
-// `each_minute_to(170)`, with a note before the jars and an empty total after them.
-fn with_note_and_total() -> Text {
-  each_minute_to(170)
-    .replace("J1,J2\n", "note,J1,J2,total\n")
-    .replace(",25,", ",25,ok,")
-    .replace("0\n", "0,\n")
-}
-
 // The last cells of each test's row in the sheet.
 fn sheet_endings(client: TestClient, site: Str, count: Size) -> List<Text> {
   csv.rows(client.get("{site}/history.csv").body, ',')[1..]
@@ -876,7 +857,7 @@ test "ignored columns aren't jars, and an owner sees them in the header's order"
   with_server(() => {
     ann = sign_up("ann")
     site = new_site(ann, "Depot")
-    form = two_jars() + file(with_note_and_total())
+    form = two_jars() + file(with_note_and_total().csv())
     first = post_form(ann, site, form + ignoring("total, note"))
     expect verdict(first) == "201 pass 94.4" and first.int_at("jar_count") == 2
     expect first.json_at("ignore_columns") == `["note","total"]`
@@ -912,7 +893,7 @@ test "ignored columns have to be in the header, and leave a jar" with scenarios 
   with_server(() => {
     ann = sign_up("ann")
     site = new_site(ann, "Depot")
-    form = two_jars() + file(with_note_and_total())
+    form = two_jars() + file(with_note_and_total().csv())
     for (columns, expected) in [
       ("note,total,J1,J2", "422 bad_header, line 1"),
       ("note,total,J1,J2,J3", "422 no_such_column, line 1"),
@@ -952,22 +933,6 @@ test "a header may have 1,000 columns, of which all but one are ignored" with sc
   })
 }
 
-// A logger's file, with minute m on line m + 2. `cells` gives each minute's line after its time.
-fn logged(last: Size, cells: fn(Int) -> Text) -> Text {
-  var text = "time,temperature_c,amps,J1,J2\n"
-  for minute in 0..=last { text.add("{Moment.epoch() + 1m * minute},{cells(minute)}\n") }
-  text
-}
-
-// The same at 25 °C, where J2 falls below 1.75 V in the last minute.
-fn ending_at(last: Size, amps: fn(Int) -> Text) -> Text {
-  logged(last, minute => "25,{amps(minute)},2.00,{if minute == last { "1.70" } else { "2.00" }}")
-}
-
-fn after_float() -> Text {
-  ending_at(167, minute => if minute < 15 { "0" } else { "100" }).replace(",25,0,", ",30,0,")
-}
-
 fn upload_at_load(client: TestClient, site: Str, recording: Str, amps: Str = "100") -> Reply {
   post_form(client, site, two_jars() + at_load(amps) + file(recording))
 }
@@ -976,16 +941,16 @@ test "the float before the load earns nothing" with scenarios {
   with_server(() => {
     ann = sign_up("ann")
     site = new_site(ann, "Depot")
-    reply = upload_at_load(ann, site, after_float())
+    reply = upload_at_load(ann, site, after_float().csv())
     expect verdict(reply) == "201 watch 84.4" and reply.json_at("stopped") == "false"
-    expect reply.text_at("started_at") == "1970-01-01T00:15:00.000Z"
+    expect reply.text_at("started_at") == "2027-01-05T09:15:00.000Z"
     expect reply.json_at("temperature_c") == "25.000000"
     expect reply.int_at("recording.end_line") == 169 and reply.int_at("jar_count") == 2
 
-    unloaded = post_form(ann, site, two_jars() + ignoring("amps") + file(after_float()))
+    unloaded = post_form(ann, site, two_jars() + ignoring("amps") + file(after_float().csv()))
     expect verdict(unloaded) == "201 pass 90.0" and unloaded.json_at("load_amps") == "null"
 
-    part_load = after_float().replace(",30,0,", ",30,97,")
+    part_load = after_float().with_cells("amps", "97", until: 15).csv()
     expect verdict(upload_at_load(ann, site, part_load)) == "201 watch 84.4"
   })
 }
@@ -994,23 +959,22 @@ test "lines before the start are checked like any other" with scenarios {
   with_server(() => {
     ann = sign_up("ann")
     site = new_site(ann, "Depot")
-    minute_3 = "1970-01-01T00:03:00.000Z,30,0,2.00,2.00\n"
-    for (before, after, expected) in [
-      (minute_3, minute_3.replace(",0,2.00", ",0,0.00"), "422 no_load, line 5"),
-      (minute_3, Text(), "422 gap, line 5"),
-      (minute_3, minute_3.replace(",0,", ",,"), "422 bad_current, line 5"),
-      (minute_3, minute_3.replace(",0,2.00", ",,"), "422 bad_voltage, line 5"),
-      (minute_3, minute_3.replace("00:03", "00:02"), "422 out_of_order, line 5"),
-      (minute_3.replace("00:03", "00:14"), Text(), "422 gap, line 16"),
+    idle = each_minute_to(9).with_no_low_jar().with_amps("0")
+    for (log, expected) in [
+      (after_float().with_cell(3, "J1", "0.00"), "422 no_load, line 5"),
+      (after_float().without_sample(3), "422 gap, line 5"),
+      (after_float().with_cell(3, "amps", ""), "422 bad_current, line 5"),
+      (after_float().with_cell(3, "amps", "").with_cell(3, "J1", ""), "422 bad_voltage, line 5"),
+      (after_float().with_cell(3, "time", "2027-01-05T09:02:00Z"), "422 out_of_order, line 5"),
+      (after_float().without_sample(14), "422 gap, line 16"),
+      (idle, "422 no_load, line 11"),
+      (each_minute_to(1).with_amps("100").with_cell(0, "amps", "0"), "201 replace 0.0"),
     ] {
-      expect verdict(upload_at_load(ann, site, after_float().replace(before, after))) == expected
+      expect verdict(upload_at_load(ann, site, log.csv())) == expected
     }
 
-    expect verdict(upload_at_load(ann, site, logged(9, _ => "25,0,2,2"))) == "422 no_load, line 11"
     expect verdict(upload_at_load(ann, site, "time,temperature_c,amps,J1,J2\n"))
       == "422 no_load, line 1"
-    expect verdict(upload_at_load(ann, site, ending_at(1, minute => "{100 * minute}")))
-      == "201 replace 0.0"
   })
 }
 
@@ -1026,11 +990,10 @@ test "the load may wander by 2%, and needn't be held in the sample with the low 
       (100, "102.000001", "422 load_not_held, line 102"),
     )
 
-    recording = ending_at(170, minute => {
-      if minute == odd_minute { amps } else if minute % 2 == 0 { "98" } else { "102" }
-    })
+    var wandering = each_minute_to(170).with_amps("98")
+    for minute in 1..170 by 2 { wandering = wandering.with_cell(minute, "amps", "102") }
 
-    reply = upload_at_load(ann, site, recording)
+    reply = upload_at_load(ann, site, wandering.with_cell(odd_minute, "amps", amps).csv())
     expect verdict(reply) == expected
     if reply.status() == 422 {
       expect reply.text_at("message").ends_with(" {amps} A")
@@ -1044,7 +1007,7 @@ test "a load's sign tells a discharge from a charge" with scenarios {
   with_server(() => {
     ann = sign_up("ann")
     site = new_site(ann, "Depot")
-    recording = ending_at(180, minute => if minute < 10 { "100" } else { "-100" })
+    recording = each_minute_to(180).with_amps("-100").with_cells("amps", "100", until: 10).csv()
     expect verdict(upload_at_load(ann, site, recording, "-100")) == "201 pass 94.4"
     expect verdict(upload_at_load(ann, site, recording, "100")) == "422 load_not_held, line 12"
     expect upload_at_load(ann, site, recording, "100").contains("is -100.000000 A")
@@ -1056,7 +1019,7 @@ test "the load's column may be anywhere, and the load tells one form from anothe
   with_server(() => {
     ann = sign_up("ann")
     site = new_site(ann, "Depot")
-    recording = with_note_and_total().replace("J1,", "J1,amps,").replace("ok,2.00,", "ok,2.00,100,")
+    recording = with_note_and_total().with_column("amps", "100", before: "J2").csv()
     form = two_jars() + file(recording)
     first = post_form(ann, site, form + at_load() + ignoring("total, note"))
     expect verdict(first) == "201 pass 94.4"
@@ -1119,12 +1082,13 @@ test "a load's fields come together, and are taken up to their limits" with scen
       ("ignore_columns", at_load() + ignoring("note,note")),
       ("ignore_columns", at_load() + ignoring("amps")),
     ] {
-      refused = post_form(ann, site, two_jars() + settings + file(after_float()))
+      refused = post_form(ann, site, two_jars() + settings + file(after_float().csv()))
       expect refused.status() == 400 and refused.text_at("field") == name
     }
 
     for amps in ["100000", "-100000", "0.000001"] {
-      expect upload_at_load(ann, site, ending_at(1, _ => amps), amps).status() == 201
+      expect upload_at_load(ann, site, each_minute_to(1).with_amps(amps).csv(), amps).status()
+        == 201
     }
 
     // A browser sends the fields that were left empty.
@@ -1139,7 +1103,7 @@ test "an owner sees a test's load in its JSON, its row and its page" with scenar
     ann = sign_up("ann")
     site = new_site(ann, "Depot")
     (column, in_sheet, on_page) = each(("3-4", "'3-4", "3-4"), ("=<b>", "'=<b>", "=&lt;b&gt;"))
-    recording = ending_at(170, _ => "-12.5").replace("amps", column)
+    recording = each_minute_to(170).with_column(column, "-12.5", before: "J1").csv()
     reply = post_form(ann, site, two_jars() + at_load("-12.50", column) + file(recording))
     expect reply.json_at("load_amps") == "-12.500000" and reply.text_at("load_column") == column
 
@@ -1152,24 +1116,13 @@ test "an owner sees a test's load in its JSON, its row and its page" with scenar
   })
 }
 
-// The load is taken off at minute 163, and no jar is ever low.
-fn stopped_on_time(amps_at_162: Str = "100") -> Text {
-  samples = logged(163, minute => match minute {
-    162 => "25,{amps_at_162},2.00,1.80"
-    163 => "25,0,1.76,2.00"
-    else => "25,100,2.00,2.00"
-  })
-
-  samples + "unhooked\n"
-}
-
 test "a test that's stopped from 90% passes, and says so wherever it's shown" with scenarios {
   with_server(() => {
     ann = sign_up("ann")
     site = new_site(ann, "Depot")
     reply = upload_at_load(ann, site, stopped_on_time())
     expect verdict(reply) == "201 pass 90.0" and reply.json_at("stopped") == "true"
-    expect reply.text_at("ended_at") == "1970-01-01T02:42:00.000Z"
+    expect reply.text_at("ended_at") == "2027-01-05T11:42:00.000Z"
     expect reply.int_at("recording.end_line") == 164 and reply.int_at("jars_below_end") == 0
     expect reply.json_at("weakest_jars")
       == `[{"name":"J2","volts":1.800000},{"name":"J1","volts":2.000000}]`
@@ -1182,12 +1135,12 @@ test "a test that's stopped from 90% passes, and says so wherever it's shown" wi
     expect sheet_endings(ann, site, 4) == ["true|100|amps|"]
     for passage in [
       "corrected capacity is <b>at least 90.0%</b>. It delivered at least 90.0% of",
-      "was stopped at 1970-01-01T02:42:00.000Z with 0 of 2 jars below 1.75 V.",
+      "was stopped at 2027-01-05T11:42:00.000Z with 0 of 2 jars below 1.75 V.",
     ] {
       expect report_page(ann, site, reply).contains(passage)
     }
 
-    ended = report_page(ann, site, upload_at_load(ann, site, after_float()))
+    ended = report_page(ann, site, upload_at_load(ann, site, after_float().csv()))
     expect not ended.contains("at least") and not ended.contains("stopped")
   })
 }
@@ -1201,8 +1154,8 @@ test "a stop is refused if it's early or implausible, or its own sample is bad" 
     for (recording, expected) in [
       (stopped_on_time(amps_at_162: "0"), "422 load_not_held, line 164"),
       (stopped_on_time().replace(",25,", ",25.000001,"), "422 load_not_held, line 165"),
-      (stopped_on_time().replace("02:43:00", "02:43:01"), "422 gap, line 165"),
-      (stopped_on_time().replace("02:43:00", "02:42:00"), "422 out_of_order, line 165"),
+      (stopped_on_time().replace("11:43:00", "11:43:01"), "422 gap, line 165"),
+      (stopped_on_time().replace("11:43:00", "11:42:00"), "422 out_of_order, line 165"),
       (stopped_on_time().replace("1.76", ""), "422 bad_voltage, line 165"),
     ] {
       expect verdict(upload_at_load(ann, site, recording)) == expected
@@ -1216,14 +1169,15 @@ test "a file that runs out at load is a stop, however far apart its samples are"
   with_server(() => {
     ann = sign_up("ann")
     site = new_site(ann, "Depot")
-    reply = upload_at_load(ann, site, logged(162, _ => "25,100,2.00,2.00") + each("", "\n\n"))
+    held = each_minute_to(162).with_no_low_jar().with_amps("100")
+    reply = upload_at_load(ann, site, held.csv() + each("", "\n\n"))
     expect verdict(reply) == "201 pass 90.0" and reply.json_at("stopped") == "true"
     expect reply.int_at("recording.end_line") == 164
-    expect verdict(upload_at_load(ann, site, logged(161, _ => "25,100,2.00,2.00")))
+    expect verdict(upload_at_load(ann, site, held.without_sample(162).csv()))
       == "422 no_end, line 163"
 
     sparse = fields("A", "180", interval_seconds: "10800")
-      + file(logged(1, _ => "25,100,2.00,2.00").replace("T00:01", "T03:00"))
+      + file(sampled_at([0, 10_800]).with_no_low_jar().with_amps("100").csv())
     coarse = post_form(ann, site, sparse + at_load())
     expect verdict(coarse) == "201 pass 100.0" and coarse.json_at("stopped") == "true"
     expect verdict(post_form(ann, site, sparse + ignoring("amps"))) == "422 no_end, line 3"
@@ -1234,20 +1188,28 @@ test "a file that runs out at load is a stop, however far apart its samples are"
 fn with_or_without_load() -> List<multipart.Part> { each(at_load(), ignoring("amps")) }
 
 // Two 12 V jars, of which J2 falls to 6 V at minute 30.
-fn failed_12_volt_jar(load_from: Int = 0) -> Text {
-  logged(180, minute => {
-    "25,{if minute < load_from { 0 } else { 100 }},12.00,{if minute < 30 { 12 } else { 6 }}.00"
-  })
+fn failed_12_volt_jar(load_from: Int = 0) -> Log {
+  each_minute_to(180)
+    .with_amps("100")
+    .with_cells("amps", "0", until: load_from)
+    .with_cells("J1", "12.00")
+    .with_cells("J2", "12.00")
+    .with_cells("J2", "6.00", from: 30)
+}
+
+// After 15 minutes on float, this passes the 3-hour rate at 94.4%.
+fn sound_after_float() -> Log {
+  each_minute_to(185).with_amps("100").with_cells("amps", "0", until: 15)
 }
 
 test "an end voltage per cell doesn't pass a failed string" with scenarios {
   with_server(() => {
     (ann, _, site) = staffed_site()
-    rest = with_or_without_load() + file(failed_12_volt_jar())
+    rest = with_or_without_load() + file(failed_12_volt_jar().csv())
     per_cell = post_form(ann, site, two_jars() + rest)
     expect verdict(per_cell) == "422 implausible_end_volts, line 2"
     expect per_cell.contains("the end voltage is per jar, not per cell")
-    expect verdict(upload_at_load(ann, site, failed_12_volt_jar(load_from: 15)))
+    expect verdict(upload_at_load(ann, site, failed_12_volt_jar(load_from: 15).csv()))
       == "422 implausible_end_volts, line 17"
     expect listed(ann.get("{site}/tests")) == []
 
@@ -1256,41 +1218,36 @@ test "an end voltage per cell doesn't pass a failed string" with scenarios {
   })
 }
 
-// Gives one minute of a logger's file other cells after its time, or leaves it out.
-fn with_minute(recording: Str, minute: Size, cells: Str?) -> Text {
-  line = "{recording.lines()[minute + 1]}\n"
-  recording.replace(line, if cells is some(new) { "{line.cut(',').0},{new}\n" } else { "" })
-}
-
 test "an end voltage is refused only if every jar starts at over twice it" with scenarios {
   with_server(() => {
     (ann, _, site) = staffed_site()
-    sound = ending_at(170, _ => "100")
-    over = with_minute(sound, 0, "25,100,12.00,3.500001")
-    on_float = ending_at(185, minute => if minute < 15 { "0" } else { "100" })
-    for (recording, expected) in [
-      (with_minute(sound, 0, "25,100,12.00,3.50"), "201 pass 94.4"),
+    high = each_minute_to(170).with_amps("100").with_cell(0, "J1", "12.00")
+    over = high.with_cell(0, "J2", "3.500001")
+    high_float =
+      sound_after_float().with_cells("J1", "4.00", until: 15).with_cells("J2", "4.00", until: 15)
+    for (log, expected) in [
+      (high.with_cell(0, "J2", "3.50"), "201 pass 94.4"),
       (over, "422 implausible_end_volts, line 2"),
-      (with_minute(over, 1, none), "422 implausible_end_volts, line 2"),
-      (with_minute(sound, 0, ",100,12.00,3.500001"), "422 bad_temperature, line 2"),
-      (with_minute(failed_12_volt_jar(load_from: 15), 14, none), "422 gap, line 16"),
-      (on_float.replace(",0,2.00,2.00", ",0,4.00,4.00"), "201 pass 94.4"),
+      (over.without_sample(1), "422 implausible_end_volts, line 2"),
+      (over.with_cell(0, "temperature_c", ""), "422 bad_temperature, line 2"),
+      (failed_12_volt_jar(load_from: 15).without_sample(14), "422 gap, line 16"),
+      (high_float, "201 pass 94.4"),
     ] {
-      expect verdict(upload_at_load(ann, site, recording)) == expected
+      expect verdict(upload_at_load(ann, site, log.csv())) == expected
     }
   })
 }
 
 // A string that's replace at 77.7%, with another temperature in one minute.
-fn worn_with_reading(degrees: Str, minute: Size = 0) -> Text {
-  with_minute(ending_at(140, _ => "100"), minute, "{degrees},100,2.00,2.00")
+fn worn_with_reading(degrees: Str, minute: Size = 0) -> Log {
+  each_minute_to(140).with_amps("100").with_cell(minute, "temperature_c", degrees)
 }
 
 test "one bad temperature doesn't pass a worn string" with scenarios {
   with_server(() => {
     (ann, _, site) = staffed_site()
     form = fields("A", rate_minutes: each("180", "3")) + jars("2") + with_or_without_load()
-    refused = post_form(ann, site, form + file(worn_with_reading("0")))
+    refused = post_form(ann, site, form + file(worn_with_reading("0").csv()))
     expect verdict(refused) == "422 temperature_jump, line 3"
     expect refused.text_at("message").ends_with("from 0.000000 °C to 25.000000 °C")
     expect listed(ann.get("{site}/tests")) == []
@@ -1301,19 +1258,25 @@ test "the first two temperatures that count may be 10 °C apart, and no more" wi
   with_server(() => {
     (ann, _, site) = staffed_site()
     cold_start = worn_with_reading("0")
-    for (recording, expected) in [
+    for (log, expected) in [
       (worn_with_reading("15"), "201 watch 82.7"),
       (worn_with_reading("35"), "201 replace 73.3"),
       (worn_with_reading("14.999999"), "422 temperature_jump, line 3"),
       (worn_with_reading("35.000001"), "422 temperature_jump, line 3"),
-      (with_minute(cold_start, 1, none), "422 gap, line 3"),
-      (with_minute(cold_start, 1, "25,100,2.00,"), "422 bad_voltage, line 3"),
-      (with_minute(cold_start, 2, none), "422 temperature_jump, line 3"),
-      (with_minute(cold_start, 1, "25,0,2.00,1.70"), "422 temperature_jump, line 3"),
-      (with_minute(cold_start, 0, "0,100,12,12"), "422 implausible_end_volts, line 2"),
-      (with_minute(after_float(), 15, "0,100,2.00,2.00"), "422 temperature_jump, line 18"),
+      (cold_start.without_sample(1), "422 gap, line 3"),
+      (cold_start.with_cell(1, "J2", ""), "422 bad_voltage, line 3"),
+      (cold_start.without_sample(2), "422 temperature_jump, line 3"),
+      (
+        cold_start.with_cell(1, "amps", "0").with_cell(1, "J2", "1.70"),
+        "422 temperature_jump, line 3",
+      ),
+      (
+        cold_start.with_cell(0, "J1", "12").with_cell(0, "J2", "12"),
+        "422 implausible_end_volts, line 2",
+      ),
+      (after_float().with_cell(15, "temperature_c", "0"), "422 temperature_jump, line 18"),
     ] {
-      expect verdict(upload_at_load(ann, site, recording)) == expected
+      expect verdict(upload_at_load(ann, site, log.csv())) == expected
     }
   })
 }
@@ -1321,15 +1284,14 @@ test "the first two temperatures that count may be 10 °C apart, and no more" wi
 test "no other jump in temperature is refused" with scenarios {
   with_server(() => {
     (ann, _, site) = staffed_site()
-    on_float = ending_at(185, minute => if minute < 15 { "0" } else { "100" })
     cold_second = worn_with_reading("0", minute: 1)
-    for (recording, expected) in [
+    for (log, expected) in [
       (worn_with_reading("0", minute: 2), "201 replace 77.7"),
-      (on_float.replace(",25,0,", ",0,0,"), "201 pass 94.4"),
-      (with_minute(cold_second, 0, "25,100,2.00,1.70"), "201 replace 0.0"),
-      (with_minute(cold_second, 1, "0,0,2.00,2.00"), "422 load_not_held, line 3"),
+      (sound_after_float().with_cells("temperature_c", "0", until: 15), "201 pass 94.4"),
+      (cold_second.with_cell(0, "J2", "1.70"), "201 replace 0.0"),
+      (cold_second.with_cell(1, "amps", "0"), "422 load_not_held, line 3"),
     ] {
-      expect verdict(upload_at_load(ann, site, recording)) == expected
+      expect verdict(upload_at_load(ann, site, log.csv())) == expected
     }
   })
 }
@@ -1337,7 +1299,7 @@ test "no other jump in temperature is refused" with scenarios {
 test "a misspelled field doesn't change the grade in silence" with scenarios {
   with_server(() => {
     (ann, _, site) = staffed_site()
-    recording = file(ending_at(167, minute => if minute < 15 { "2" } else { "100" }))
+    recording = file(each_minute_to(167).with_amps("100").with_cells("amps", "2", until: 15).csv())
     form = fields("A", rate_minutes: "180")
     misspelled = form + [:field("load_amp", "100"), :field("load_col", "amps")] + recording
     expect_bad_field(post_form(ann, site, misspelled), "load_amp")
@@ -1482,11 +1444,6 @@ test "a name that a spreadsheet would take for a date is marked in the sheet" wi
   })
 }
 
-// A recording that starts on this day, and in which J2 falls below 1.75 V at this minute.
-fn run_on(day_number: Int, last: Size) -> Text {
-  sampled_at(List.filled_by(last + 1, minute => 86_400 * day_number + 60 * minute))
-}
-
 fn upload_run(client: TestClient, site: Str, recording: Str, string: Str = "A") -> Reply {
   post_form(client, site, fields(string, rate_minutes: "180") + file(recording))
 }
@@ -1494,8 +1451,8 @@ fn upload_run(client: TestClient, site: Str, recording: Str, string: Str = "A") 
 test "a withdrawn test is gone from the history for good" with scenarios {
   with_server(() => {
     (ann, tom, site) = staffed_site()
-    mistake = upload_run(tom, site, run_on(0, 30))
-    sound = upload_run(tom, site, run_on(1, 170))
+    mistake = upload_run(tom, site, each_minute_to(30).csv())
+    sound = upload_run(tom, site, each_minute_to(170, days_later: 1).csv())
     expect verdict(mistake) == "201 replace 16.6" and verdict(sound) == "201 pass 94.4"
 
     (reader, query) = (each(ann, tom), each("", "?string=A"))
@@ -1516,7 +1473,7 @@ test "only its site's owner withdraws a test" with scenarios {
     (ann, tom, site) = staffed_site()
     eve = sign_up("eve")
     (eves_site, anns_yard) = (new_site(eve, "Depot"), new_site(ann, "Yard"))
-    test = upload_run(tom, site, run_on(0, 170))
+    test = upload_run(tom, site, each_minute_to(170).csv())
     is_withdrawn = each(false, true)
     if is_withdrawn { expect ann.delete(path_of(site, test)).status() == 204 }
 
@@ -1559,7 +1516,7 @@ test "a test that's withdrawn from the wrong string leaves the right one's as it
     with scenarios {
   with_server(() => {
     (ann, tom, site) = staffed_site()
-    recording = run_on(0, 150)
+    recording = each_minute_to(150).csv()
     (wrong, right) = (upload_run(tom, site, recording, "B"), upload_run(tom, site, recording, "A"))
     expect verdict(wrong) == "201 watch 83.3" and verdict(right) == "201 watch 83.3"
 
@@ -1575,7 +1532,7 @@ test "a test that's withdrawn from the wrong string leaves the right one's as it
 test "a withdrawn test's form makes a new test, which later repeats get" with scenarios {
   with_server(() => {
     (ann, tom, site) = staffed_site()
-    recording = run_on(0, 170)
+    recording = each_minute_to(170).csv()
     first = upload_run(tom, site, recording)
     expect ann.delete(path_of(site, first)).status() == 204
     second = upload_run(tom, site, recording)
@@ -1606,7 +1563,10 @@ fn ids_in(list: Reply) -> List<Text> {
 test "withdrawals leave a list's pages full, and an earlier `next` working" with scenarios {
   with_server(() => {
     (ann, tom, site) = staffed_site()
-    ids = List.filled_by(5, i => upload_run(tom, site, run_on(i, 170)).text_at("id"))
+    ids = List.filled_by(
+      5,
+      i => upload_run(tom, site, each_minute_to(170, days_later: i).csv()).text_at("id"),
+    )
     list = "{site}/tests?limit=2{each("", "&string=A")}"
     earlier = ann.get(list)
     expect ids_in(earlier) == [ids[0], ids[1]]
@@ -1726,7 +1686,7 @@ fn form_action(page: Reply, method: Str) -> Text {
 test "an owner withdraws a test from its report page, once she has confirmed" with scenarios {
   with_server(() => {
     (ann, tom, site) = staffed_site()
-    test = upload_run(tom, site, run_on(0, 30))
+    test = upload_run(tom, site, each_minute_to(30).csv())
     expect not report_page(tom, site, test).lower_ascii().contains("withdraw")
 
     var browser = in_browser(anonymous()).with_cookies()

@@ -1,4 +1,5 @@
 // The recordings that scenes upload.
+import ./logs { each_minute_to, Log }
 
 // The last sample is 162 s in, which is 90% of 3 minutes.
 pub const passing = """
@@ -27,3 +28,31 @@ pub const cold_and_worn = """
   """
 
 pub const one_sample = "time,temperature_c,amps,J1,J2\n2027-01-05T09:00:00Z,25,100,2.00,1.70\n"
+
+// At the 3-hour rate, this passes at 94.4%. It has a note before the jars, and an empty total
+// after.
+pub fn with_note_and_total() -> Log {
+  each_minute_to(170).with_column("note", "ok", before: "J1").with_column("total", "")
+}
+
+// The string is on float at 30 °C until minute 15, and then carries 100 A until minute 167.
+pub fn after_float() -> Log {
+  each_minute_to(167)
+    .with_amps("100")
+    .with_cells("amps", "0", until: 15)
+    .with_cells("temperature_c", "30", until: 15)
+}
+
+// The load of 100 A is taken off at minute 163, and no jar is ever low. The last line isn't a
+// sample.
+pub fn stopped_on_time(amps_at_162: Str = "100") -> Text {
+  log = each_minute_to(163)
+    .with_no_low_jar()
+    .with_amps("100")
+    .with_cell(162, "amps", amps_at_162)
+    .with_cell(162, "J2", "1.80")
+    .with_cell(163, "amps", "0")
+    .with_cell(163, "J1", "1.76")
+
+  log.csv() + "unhooked\n"
+}
