@@ -10,7 +10,7 @@ import server/scenarios {
   Reply, TestClient, anonymous, as_user, power_loss, set_disk_fault, start, wait, write_bytes,
 }
 import server/two_worlds
-import ./helpers/forms { at_load, fields, file, ignoring, jars, post_form }
+import ./helpers/forms { at_load, fields, file, ignoring, jars, passing_form, upload }
 import ./helpers/logs { each_minute_to, sampled_at, Log }
 import ./helpers/people { add_technician, in_browser, new_site, sign_up, staffed_site }
 import ./helpers/recordings {
@@ -72,22 +72,18 @@ test "only the owner chooses technicians, from members who aren't there yet" wit
   })
 }
 
-fn upload(client: TestClient, site: Str, string: Str, recording: [u8] = passing) -> Reply {
-  post_form(client, site, fields(string) + file(recording))
-}
-
 test "an upload is graded, wherever its file is in the form" with scenarios {
   with_server(() => {
     (ann, bo) = (sign_up("ann"), sign_up("bo"))
     site = new_site(ann, "Depot")
     _ = add_technician(ann, site, "bo")
-    reply = post_form(bo, site, each(fields(" A ") + file(passing), file(passing) + fields("A")))
+    reply = upload(bo, site, each(passing_form(" A "), file(passing) + fields("A", rate: "3")))
     expect reply.status() == 201
     expect reply.text_at("string") == "A" and reply.text_at("grade") == "pass"
     expect reply.json_at("corrected_percent") == "90.0"
     expect reply.text_at("ended_at") == "2027-01-05T09:02:42.000Z"
     expect [0, 1, 2].map(i => reply.text_at("weakest_jars.{i}.name")) == ["J2", "J4", "J1"]
-    expect upload(sign_up("cy"), site, "A").status() == 404
+    expect upload(sign_up("cy"), site, passing_form("A")).status() == 404
   })
 }
 
@@ -95,7 +91,8 @@ test "a recording with a gap is refused, and says where" with scenarios {
   with_server(() => {
     ann = sign_up("ann")
     site = new_site(ann, "Depot")
-    reply = upload(ann, site, "A", passing.replace("09:02:00", "09:02:01"))
+    reply =
+      upload(ann, site, fields("A", rate: "3") + file(passing.replace("09:02:00", "09:02:01")))
     expect reply.status() == 422 and reply.text_at("error") == "gap"
     expect reply.text_at("message").starts_with("line 4: ")
     expect ann.get("{site}/tests").int_at("tests.size") == 0
@@ -106,13 +103,12 @@ test "a rate that's typed in hours doesn't pass a failed string" with scenarios 
   with_server(() => {
     ann = sign_up("ann")
     site = new_site(ann, "Depot")
-    in_hours = post_form(ann, site, fields("A", rate_minutes: "3") + file(each_minute_to(30).csv()))
+    in_hours = upload(ann, site, fields("A", rate: "3") + file(each_minute_to(30).csv()))
     expect verdict(in_hours) == "422 implausible_capacity, line 32"
     expect in_hours.contains("1000.0%") and in_hours.contains("rate is in minutes")
     expect listed(ann.get("{site}/tests")) == []
 
-    in_minutes =
-      post_form(ann, site, fields("A", rate_minutes: "180") + file(each_minute_to(30).csv()))
+    in_minutes = upload(ann, site, fields("A", rate: "180") + file(each_minute_to(30).csv()))
     expect verdict(in_minutes) == "201 replace 16.6"
   })
 }
@@ -121,14 +117,14 @@ test "a capacity is graded up to 200.0%, once it's corrected and rounded" with s
   with_server(() => {
     ann = sign_up("ann")
     site = new_site(ann, "Depot")
-    form = fields("A", rate_minutes: "60", interval_seconds: "3600")
+    form = fields("A", rate: "60", interval_seconds: "3600")
     for (log, expected) in [
       (sampled_at([0, 3600, 7200, 7203]), "201 pass 200.0"),
       (sampled_at([0, 3600, 7200, 7204]), "422 implausible_capacity, line 5"),
       (sampled_at([0, 3600, 7020]).at_degrees("20"), "422 implausible_capacity, line 4"),
       (sampled_at([0, 3600, 7200, 7380]).at_degrees("30"), "201 pass 199.0"),
     ] {
-      expect verdict(post_form(ann, site, form + file(log.csv()))) == expected
+      expect verdict(upload(ann, site, form + file(log.csv()))) == expected
     }
   })
 }
@@ -138,15 +134,15 @@ test "two samples three hours apart don't pass the 3-hour rate" with scenarios {
     ann = sign_up("ann")
     site = new_site(ann, "Depot")
     sparse = file(sampled_at([0, 10_800]).with_cell(1, "J2", each("1.70", "0.10")).csv())
-    refused = post_form(ann, site, fields("A", "180", interval_seconds: "10800") + sparse)
+    refused = upload(ann, site, fields("A", rate: "180", interval_seconds: "10800") + sparse)
     expect verdict(refused) == "422 too_coarse, line 3"
     expect refused.contains("samples near the end must be closer together")
 
     // The other refusals come first.
-    expect verdict(post_form(ann, site, fields("A", "3", interval_seconds: "10800") + sparse))
+    expect verdict(upload(ann, site, fields("A", rate: "3", interval_seconds: "10800") + sparse))
       == "422 implausible_capacity, line 3"
-    expect verdict(post_form(ann, site, fields("A", "180") + sparse)) == "422 gap, line 3"
-    expect verdict(post_form(ann, site, fields("A", "3") + sparse)) == "422 gap, line 3"
+    expect verdict(upload(ann, site, fields("A", rate: "180") + sparse)) == "422 gap, line 3"
+    expect verdict(upload(ann, site, fields("A", rate: "3") + sparse)) == "422 gap, line 3"
     expect listed(ann.get("{site}/tests")) == []
   })
 }
@@ -155,7 +151,7 @@ test "a last step of over 2% is refused only if the grade depends on it" with sc
   with_server(() => {
     ann = sign_up("ann")
     site = new_site(ann, "Depot")
-    form = fields("A", rate_minutes: "180", interval_seconds: "3600")
+    form = fields("A", rate: "180", interval_seconds: "3600")
     for (log, expected) in [
       (sampled_at([0, 3600, 7200, 9504, 9720]), "201 pass 90.0"),
       (sampled_at([0, 3600, 7200, 9503, 9720]), "422 too_coarse, line 6"),
@@ -166,7 +162,7 @@ test "a last step of over 2% is refused only if the grade depends on it" with sc
       (sampled_at([0, 3600, 7200, 9900, 10_800]).at_degrees("30"), "422 too_coarse, line 6"),
       (sampled_at([0]), "201 replace 0.0"),
     ] {
-      expect verdict(post_form(ann, site, form + file(log.csv()))) == expected
+      expect verdict(upload(ann, site, form + file(log.csv()))) == expected
     }
   })
 }
@@ -175,20 +171,20 @@ test "a column that isn't a jar doesn't condemn a sound string" with scenarios {
   with_server(() => {
     ann = sign_up("ann")
     site = new_site(ann, "Depot")
-    (form, sound) = (fields("A", rate_minutes: "180"), each_minute_to(170).csv())
+    (form, sound) = (fields("A", rate: "180"), each_minute_to(170).csv())
     with_load_on = each_minute_to(170).with_column("load_on", "1").csv()
-    expect verdict(post_form(ann, site, form + jars("2") + file(with_load_on)))
+    expect verdict(upload(ann, site, form + jars("2") + file(with_load_on)))
       == "422 wrong_jar_count, line 1"
-    expect verdict(post_form(ann, site, form + jars("3") + file(sound)))
+    expect verdict(upload(ann, site, form + jars("3") + file(sound)))
       == "422 wrong_jar_count, line 1"
 
-    first = post_form(ann, site, form + jars("2") + file(sound))
+    first = upload(ann, site, form + jars("2") + file(sound))
     expect verdict(first) == "201 pass 94.4"
 
     // The field doesn't tell one form from another, but it's checked in a repeat too.
-    repeat = post_form(ann, site, form + each(List<multipart.Part>(), jars("")) + file(sound))
+    repeat = upload(ann, site, form + each(List<multipart.Part>(), jars("")) + file(sound))
     expect repeat.status() == 200 and repeat.body == first.body
-    expect verdict(post_form(ann, site, form + jars("3") + file(sound)))
+    expect verdict(upload(ann, site, form + jars("3") + file(sound)))
       == "422 wrong_jar_count, line 1"
     expect ann.get("{site}/tests").int_at("tests.size") == 1
   })
@@ -203,7 +199,7 @@ test "a string is graded on just as many jars as its form declares, or not at al
       names = List.filled_by(columns, i => ",C{i}").join("")
       recording = "\ntime,temperature_c{names}\n2027-01-05T09:00:00Z,25{",1".repeat(columns)}\n"
       for declared in counts {
-        reply = post_form(ann, site, fields("A") + file(recording) + jars("{declared}"))
+        reply = upload(ann, site, fields("A", rate: "3") + file(recording) + jars("{declared}"))
         if declared == columns {
           expect reply.status() == 201 and reply.int_at("jar_count") == declared
         } else {
@@ -221,15 +217,15 @@ test "times that are finer than a microsecond are graded" with scenarios {
   with_server(() => {
     ann = sign_up("ann")
     site = new_site(ann, "Depot")
-    form = fields("A", rate_minutes: "1")
+    form = fields("A", rate: "1")
     first = "time,temperature_c,J1,J2\n2027-01-05T09:00:00.0000001Z,25,2.00,2.00\n"
     minute = first
       + "2027-01-05T09:00:59Z,25,2.00,2.00\n"
       + "2027-01-05T09:01:00.000000999Z,25,2.00,1.70\n"
-    expect verdict(post_form(ann, site, form + file(minute))) == "201 pass 100.0"
+    expect verdict(upload(ann, site, form + file(minute))) == "201 pass 100.0"
 
     instant = first + "2027-01-05T09:00:00.0000009Z,25,2.00,1.70\n"
-    expect verdict(post_form(ann, site, form + file(instant))) == "422 out_of_order, line 3"
+    expect verdict(upload(ann, site, form + file(instant))) == "422 out_of_order, line 3"
   })
 }
 
@@ -237,14 +233,14 @@ test "a form with a missing or bad field is refused" with scenarios {
   with_server(() => {
     ann = sign_up("ann")
     site = new_site(ann, "Depot")
-    expect post_form(ann, site, fields("A")).text_at("field") == "recording"
+    expect upload(ann, site, fields("A", rate: "3")).text_at("field") == "recording"
     expect ann.post("{site}/tests", "string=A", :form).status() == 415
     for at, name in ["string", "rate_minutes", "end_volts", "interval_seconds"] {
-      var parts = fields("A") + file(passing)
+      var parts = passing_form("A")
       parts[at] = :field(name, if at == 0 { " " } else { "0" })
-      expect post_form(ann, site, parts).text_at("field") == name
+      expect upload(ann, site, parts).text_at("field") == name
       _ = parts.remove(at)
-      expect post_form(ann, site, parts).text_at("field") == name
+      expect upload(ann, site, parts).text_at("field") == name
     }
   })
 }
@@ -254,40 +250,62 @@ test "a form's fields are taken up to their limits, and refused past them" with 
     ann = sign_up("ann")
     site = new_site(ann, "Depot")
     for (name, form) in [
-      ("string", fields("é".repeat(50) + "A")),
-      ("rate_minutes", fields("A", rate_minutes: "100001")),
-      ("rate_minutes", fields("A", rate_minutes: "2.5")),
-      ("end_volts", fields("A", end_volts: "100.000001")),
-      ("end_volts", fields("A", end_volts: "1.7500001")),
-      ("end_volts", fields("A") + [:field("end_volts", "1.5")]),
-      ("interval_seconds", fields("A", interval_seconds: "86400.001")),
-      ("interval_seconds", fields("A", interval_seconds: "59.9999")),
-      ("jars", fields("A") + jars("0")),
-      ("jars", fields("A") + jars("-4")),
-      ("jars", fields("A") + jars("1001")),
-      ("jars", fields("A") + jars("4.5")),
-      ("jars", fields("A") + jars("four")),
-      ("jars", fields("A") + jars(" ")),
-      ("jars", fields("A") + jars("") + jars("4")),
+      ("string", fields("é".repeat(50) + "A", rate: "3")),
+      ("rate_minutes", fields("A", rate: "100001")),
+      ("rate_minutes", fields("A", rate: "2.5")),
+      ("end_volts", fields("A", rate: "3", end_volts: "100.000001")),
+      ("end_volts", fields("A", rate: "3", end_volts: "1.7500001")),
+      ("end_volts", fields("A", rate: "3") + [:field("end_volts", "1.5")]),
+      ("interval_seconds", fields("A", rate: "3", interval_seconds: "86400.001")),
+      ("interval_seconds", fields("A", rate: "3", interval_seconds: "59.9999")),
+      ("jars", fields("A", rate: "3") + jars("0")),
+      ("jars", fields("A", rate: "3") + jars("-4")),
+      ("jars", fields("A", rate: "3") + jars("1001")),
+      ("jars", fields("A", rate: "3") + jars("4.5")),
+      ("jars", fields("A", rate: "3") + jars("four")),
+      ("jars", fields("A", rate: "3") + jars(" ")),
+      ("jars", fields("A", rate: "3") + jars("") + jars("4")),
     ] {
-      refused = post_form(ann, site, form + file(passing))
+      refused = upload(ann, site, form + file(passing))
       expect refused.status() == 400 and refused.text_at("field") == name
     }
 
     // The store works a capacity out again as it reads it, so these also have to outlast a restart.
     for (form, degrees, volts, end, percent) in [
-      (fields("A", "1", "0.000001", "0.001"), 25, "0.000002", "05T09:00:00.001", "0.0"),
-      (fields("B", "100000", "1.75", "86400"), -40, "3.5", "06T09:00:00", "2.3"),
-      (fields("é".repeat(50), "100000", "100", "86400"), 60, "100", "06T09:00:00", "1.1"),
+      (
+        fields("A", rate: "1", end_volts: "0.000001", interval_seconds: "0.001"),
+        25,
+        "0.000002",
+        "05T09:00:00.001",
+        "0.0",
+      ),
+      (
+        fields("B", rate: "100000", end_volts: "1.75", interval_seconds: "86400"),
+        -40,
+        "3.5",
+        "06T09:00:00",
+        "2.3",
+      ),
+      (
+        fields("é".repeat(50), rate: "100000", end_volts: "100", interval_seconds: "86400"),
+        60,
+        "100",
+        "06T09:00:00",
+        "1.1",
+      ),
     ] {
       recording = "time,temperature_c,J1\n"
         + "2027-01-05T09:00:00Z,{degrees},{volts}\n"
         + "2027-01-{end}Z,{degrees},0\n"
-      expect post_form(ann, site, form + file(recording)).json_at("corrected_percent") == percent
+      expect upload(ann, site, form + file(recording)).json_at("corrected_percent") == percent
     }
 
     longest = file(sampled_at([0, 86_400]).at_degrees("-40").csv())
-    expect post_form(ann, site, fields("C", "1", "1.75", "86400") + longest).contains("236065.5%")
+    expect upload(
+      ann,
+      site,
+      fields("C", rate: "1", end_volts: "1.75", interval_seconds: "86400") + longest,
+    ).contains("236065.5%")
 
     saved = ann.get("{site}/tests")
     power_loss()
@@ -303,7 +321,10 @@ test "a technician who's removed or leaves during an upload adds nothing" with s
     bo_id = add_technician(ann, site, "bo").text_at("id")
     remover = each(ann, bo)
     statuses = tasks.map_index(2, i => {
-      if i == 0 { return upload(bo.with_slow_body(10s), site, "A").status() }
+      if i == 0 {
+        return upload(bo.with_slow_body(10s), site, passing_form("A")).status()
+      }
+
       wait(5s)
       remover.delete("{site}/technicians/{bo_id}").status()
     })
@@ -316,7 +337,7 @@ test "a technician who's removed or leaves during an upload adds nothing" with s
 // Sends a form's last bytes half a minute apart, and returns the reply. `with_slow_body` would
 // pause for so long that the server took the client to be gone.
 fn trickle_upload(client: TestClient, site: Str, minutes: Size) -> Text {
-  form = multipart.encode(fields("A") + file(passing)) catch _ { panic("it's a good form") }
+  form = multipart.encode(passing_form("A")) catch _ { panic("it's a good form") }
   var head =
     "POST {site}/tests HTTP/1.1\r\nhost: 127.0.0.1\r\ncontent-type: {form.content_type}\r\n"
   for (name, value) in client.headers { head.add("{name}: {value}\r\n") }
@@ -345,9 +366,10 @@ test "one member has at most eight uploads under way" with scenarios {
   with_server(() => {
     ann = sign_up("ann")
     site = new_site(ann, "Depot")
-    statuses = tasks.map_index(9, i => upload(ann.with_slow_body(10s), site, "S{i}").status())
+    statuses =
+      tasks.map_index(9, i => upload(ann.with_slow_body(10s), site, passing_form("S{i}")).status())
     expect statuses.sorted() == List.filled(8, 201) + [429]
-    expect upload(ann, site, "A").status() == 201
+    expect upload(ann, site, passing_form("A")).status() == 201
   })
 }
 
@@ -358,7 +380,7 @@ test "a grade and its whole recording outlast a power failure" with scenarios {
 
     // This is too large to wait in memory, and isn't CSV after the test's end.
     recording = concat([passing, List.filled(400_000, u8(0xff))])
-    graded = upload(ann, site, "A", recording)
+    graded = upload(ann, site, fields("A", rate: "3") + file(recording))
     power_loss()
     start([])
     expect ann.get("{site}/tests/{graded.text_at("id")}").body == graded.body
@@ -373,9 +395,9 @@ test "a large upload to a full disk saves nothing, and works once there's room" 
     site = new_site(ann, "Depot")
     recording = passing + "\n".repeat(400_000)
     set_disk_fault(:full)
-    expect upload(ann, site, "A", recording).status() == 507
+    expect upload(ann, site, fields("A", rate: "3") + file(recording)).status() == 507
     set_disk_fault(:ok)
-    expect upload(ann, site, "A", recording).status() == 201
+    expect upload(ann, site, fields("A", rate: "3") + file(recording)).status() == 201
   })
 }
 
@@ -393,17 +415,20 @@ test "a site's recordings share one quota, whoever sends them" with scenarios {
     _ = add_technician(ann, site, "bo")
 
     // Neither a repeat nor a refused recording takes any room.
-    expect upload(ann, site, "A").status() == 201
-    expect upload(ann, site, "A").status() == 200
-    expect upload(ann, site, "A", passing.replace("1.74", "1.75")).status() == 422
-    expect upload(bo, site, "B", passing + "\n").text_at("error") == "over_quota"
-    expect upload(bo, site, "B").status() == 201
+    expect upload(ann, site, passing_form("A")).status() == 201
+    expect upload(ann, site, passing_form("A")).status() == 200
+    expect upload(ann, site, fields("A", rate: "3") + file(passing.replace("1.74", "1.75")))
+        .status()
+      == 422
+    expect upload(bo, site, fields("B", rate: "3") + file(passing + "\n")).text_at("error")
+      == "over_quota"
+    expect upload(bo, site, passing_form("B")).status() == 201
 
-    refused = upload(ann, site, "C")
+    refused = upload(ann, site, passing_form("C"))
     expect refused.status() == 403 and refused.text_at("error") == "over_quota"
-    expect upload(bo, site, "B").status() == 200
+    expect upload(bo, site, passing_form("B")).status() == 200
     expect listed(ann.get("{site}/tests")) == ["A 2027", "B 2027"]
-    expect upload(ann, new_site(ann, "Yard"), "C").status() == 201
+    expect upload(ann, new_site(ann, "Yard"), passing_form("C")).status() == 201
   })
 }
 
@@ -411,8 +436,11 @@ test "uploads that race for a site's last room don't go over its quota" with sce
   scenarios.run(serve_with_room_for_two, () => {
     ann = sign_up("ann")
     site = new_site(ann, "Depot")
-    _ = upload(ann, site, "A")
-    statuses = simulate(only: [], () => tasks.map_index(2, i => upload(ann, site, "S{i}").status()))
+    _ = upload(ann, site, passing_form("A"))
+    statuses = simulate(
+      only: [],
+      () => tasks.map_index(2, i => upload(ann, site, passing_form("S{i}")).status()),
+    )
     expect statuses.sorted() == [201, 403]
     expect ann.get("{site}/tests").int_at("tests.size") == 2
   })
@@ -422,9 +450,9 @@ test "a history is in order of string and test date, whatever the order of uploa
   with_server(() => {
     ann = sign_up("ann")
     site = new_site(ann, "Depot")
-    _ = upload(ann, new_site(ann, "Yard"), "A")
+    _ = upload(ann, new_site(ann, "Yard"), passing_form("A"))
     for (string, year) in [("A1", 2024), ("A", 2026), ("A", 2025)] {
-      expect upload(ann, site, string, run_in(year)).status() == 201
+      expect upload(ann, site, fields(string, rate: "3") + file(run_in(year))).status() == 201
     }
 
     expect listed(ann.get("{site}/tests")) == ["A 2025", "A 2026", "A1 2024"]
@@ -441,8 +469,8 @@ test "a name that's pasted with a space doesn't hide a test from its string's hi
   with_server(() => {
     ann = sign_up("ann")
     site = new_site(ann, "Depot")
-    _ = upload(ann, site, "A ", run_in(2025))
-    _ = upload(ann, site, "A\u{a0}", run_in(2026))
+    _ = upload(ann, site, fields("A ", rate: "3") + file(run_in(2025)))
+    _ = upload(ann, site, fields("A\u{a0}", rate: "3") + file(run_in(2026)))
     expect listed(ann.get("{site}/tests?string={each("A", "A%20")}")) == ["A 2025", "A 2026"]
   })
 }
@@ -457,11 +485,11 @@ test "whatever blanks are around a string's name, it's the same string everywher
   with_server(() => {
     ann = sign_up("ann")
     site = new_site(ann, "Depot")
-    first = upload(ann, site, "A 1")
+    first = upload(ann, site, passing_form("A 1"))
     sheet = ann.get("{site}/history.csv").body
     for blank in blanks() {
       name = "{blank}A 1 {blank}"
-      expect upload(ann, site, name).body == first.body
+      expect upload(ann, site, passing_form(name)).body == first.body
       expect listed(ann.get("{site}/tests?string={name.percent_encode()}")) == ["A 1 2027"]
       expect ann.get("{site}/history.csv?string={name.percent_encode()}").body == sheet
     }
@@ -475,7 +503,11 @@ test "nobody outside a site can tell that it has a test" with scenarios {
   two_worlds.run(with_server, worlds => {
     (ann, bo) = (sign_up("ann"), set_up_customer("bo").people[0])
     site = new_site(ann, "Depot")
-    _ = worlds.secretly(owner: ann, outsiders: [bo, anonymous()], () => upload(ann, site, "A"))
+    _ = worlds.secretly(
+      owner: ann,
+      outsiders: [bo, anonymous()],
+      () => upload(ann, site, passing_form("A")),
+    )
   })
 }
 
@@ -485,7 +517,7 @@ test "nobody outside a site can tell that it exists" with scenarios {
     (ann, bo) = (sign_up("ann"), sign_up("bo"))
     site =
       worlds.secretly(owner: ann, outsiders: [bo], () => ann.post("/sites", `{"name":"Depot"}`))
-    expect upload(bo, "/sites/{site.text_at("id")}", "A").status() == 404
+    expect upload(bo, "/sites/{site.text_at("id")}", passing_form("A")).status() == 404
   })
 }
 
@@ -494,7 +526,9 @@ test "a cursor from another site's history shows nothing of that site" with scen
     people = [sign_up("ann"), sign_up("bo")]
     sites = people.map(owner => new_site(owner, "Depot"))
     for i in 0..2 {
-      for year in [2025, 2026] { _ = upload(people[i], sites[i], "S{i}", run_in(year)) }
+      for year in [2025, 2026] {
+        _ = upload(people[i], sites[i], fields("S{i}", rate: "3") + file(run_in(year)))
+      }
     }
 
     // The store ignores a cursor from another range, and starts at the first page.
@@ -509,10 +543,10 @@ test "a repeated form adds nothing, but one with other settings is graded anew" 
   with_server(() => {
     ann = sign_up("ann")
     site = new_site(ann, "Depot")
-    (first, repeat) = (upload(ann, site, "A"), upload(ann, site, "A"))
+    (first, repeat) = (upload(ann, site, passing_form("A")), upload(ann, site, passing_form("A")))
     expect repeat.status() == 200 and repeat.body == first.body
 
-    regraded = post_form(ann, site, fields("A", rate_minutes: "4") + file(passing))
+    regraded = upload(ann, site, fields("A", rate: "4") + file(passing))
     expect regraded.status() == 201 and regraded.text_at("grade") == "replace"
     history = ann.get("{site}/tests")
     expect [0, 1].map(i => history.text_at("tests.{i}.grade")) == ["pass", "replace"]
@@ -524,10 +558,10 @@ test "a recording that's sent again with the right end voltage gets its new grad
   with_server(() => {
     ann = sign_up("ann")
     site = new_site(ann, "Depot")
-    mistaken = post_form(ann, site, fields("A", end_volts: "1.86") + file(passing))
+    mistaken = upload(ann, site, fields("A", rate: "3", end_volts: "1.86") + file(passing))
     expect mistaken.text_at("grade") == "replace"
 
-    corrected = upload(ann, site, "A")
+    corrected = upload(ann, site, passing_form("A"))
     expect corrected.status() == 201 and corrected.text_at("grade") == "pass"
   })
 }
@@ -537,25 +571,30 @@ test "a form is a repeat only if its site, string, settings and recording all ma
   with_server(() => {
     ann = sign_up("ann")
     site = new_site(ann, "Depot")
-    first = upload(ann, site, "A")
+    first = upload(ann, site, passing_form("A"))
     for form in [
-      fields("a") + file(passing),
-      fields("A", rate_minutes: "2") + file(passing),
-      fields("A", end_volts: "1.750001") + file(passing),
-      fields("A", interval_seconds: "60.001") + file(passing),
-      fields("A") + file(passing + "unhooked"),
+      fields("a", rate: "3") + file(passing),
+      fields("A", rate: "2") + file(passing),
+      fields("A", rate: "3", end_volts: "1.750001") + file(passing),
+      fields("A", rate: "3", interval_seconds: "60.001") + file(passing),
+      fields("A", rate: "3") + file(passing + "unhooked"),
     ] {
-      (new, repeat) = (post_form(ann, site, form), post_form(ann, site, form))
+      (new, repeat) = (upload(ann, site, form), upload(ann, site, form))
       expect new.status() == 201 and repeat.status() == 200 and repeat.body == new.body
     }
 
-    expect upload(ann, new_site(ann, "Yard"), "A").status() == 201
+    expect upload(ann, new_site(ann, "Yard"), passing_form("A")).status() == 201
 
     // A shorter interval makes this recording's pauses into gaps, though it was graded before.
-    too_short = post_form(ann, site, fields("A", interval_seconds: "59.999") + file(passing))
+    too_short =
+      upload(ann, site, fields("A", rate: "3", interval_seconds: "59.999") + file(passing))
     expect too_short.text_at("error") == "gap"
 
-    respelled = post_form(ann, site, fields(" A", "03", "1.750", "60.0") + file(passing))
+    respelled = upload(
+      ann,
+      site,
+      fields(" A", rate: "03", end_volts: "1.750", interval_seconds: "60.0") + file(passing),
+    )
     expect respelled.status() == 200 and respelled.body == first.body
     expect ann.get("{site}/tests").int_at("tests.size") == 6
   })
@@ -566,7 +605,8 @@ test "when two people send the same form at once, one test is saved" with scenar
     people = [sign_up("ann"), sign_up("bo")]
     site = new_site(people[0], "Depot")
     _ = add_technician(people[0], site, "bo")
-    replies = simulate(only: [], () => tasks.map_index(2, i => upload(people[i], site, "A")))
+    replies =
+      simulate(only: [], () => tasks.map_index(2, i => upload(people[i], site, passing_form("A"))))
     expect replies.map(reply => reply.status()).sorted() == [200, 201]
     expect replies[0].body == replies[1].body
   })
@@ -578,7 +618,12 @@ test "whatever fails, every grade has its recording, and a retry doesn't add a t
   with_server(() => {
     ann = sign_up("ann")
     site = new_site(ann, "Depot")
-    replies = simulate(() => tasks.map_index(2, i => upload(ann, site, "A", run_in(2025 + i))))
+    replies = simulate(
+      () => tasks.map_index(
+        2,
+        i => upload(ann, site, fields("A", rate: "3") + file(run_in(2025 + i))),
+      )
+    )
 
     kept = ann.get("{site}/tests")
     for reply in replies {
@@ -586,7 +631,7 @@ test "whatever fails, every grade has its recording, and a retry doesn't add a t
     }
 
     for i in 0..2 {
-      retry = upload(ann, site, "A", run_in(2025 + i))
+      retry = upload(ann, site, fields("A", rate: "3") + file(run_in(2025 + i)))
       expect ann.get(retry.text_at("recording.url")).body == run_in(2025 + i)
     }
 
@@ -598,9 +643,9 @@ test "a string's history downloads as a sheet that names each recording" with sc
   with_server(() => {
     ann = sign_up("ann")
     site = new_site(ann, "Depot")
-    cold = upload(ann, site, "A", passing.replace(",25,", ",15,"))
-    _ = upload(ann, site, "A", run_in(2026))
-    _ = upload(ann, site, "B")
+    cold = upload(ann, site, fields("A", rate: "3") + file(passing.replace(",25,", ",15,")))
+    _ = upload(ann, site, fields("A", rate: "3") + file(run_in(2026)))
+    _ = upload(ann, site, passing_form("B"))
     expect csv.rows(ann.get("{site}/history.csv").body, ',').size == 4
 
     reply = ann.get("{site}/history.csv?string=A")
@@ -636,7 +681,7 @@ test "a sheet has each test once and in order, however many pages they take" wit
     ann = sign_up("ann")
     site = new_site(ann, "Depot")
     strings = List.filled_by(each(0, 200, 201, 401), i => "S{i.zero_pad(3)}")
-    for string in reverse strings { _ = upload(ann, site, string) }
+    for string in reverse strings { _ = upload(ann, site, passing_form(string)) }
 
     reply = ann.get("{site}/history.csv")
     expect reply.header("content-type") == "text/csv; charset=utf-8"
@@ -652,7 +697,7 @@ test "a string's or a jar's name can't run as a formula in the sheet" with scena
   with_server(() => {
     ann = sign_up("ann")
     site = new_site(ann, "Depot")
-    _ = upload(ann, site, "=1+1", passing.replace("J2", "=2+2"))
+    _ = upload(ann, site, fields("=1+1", rate: "3") + file(passing.replace("J2", "=2+2")))
     row = csv.rows(ann.get("{site}/history.csv").body, ',')[1]
     expect row[0] == "'=1+1" and row[12].starts_with("'=2+2")
   })
@@ -684,11 +729,12 @@ test "a technician logs in, uploads and reads the grade in a browser" with scena
     }
 
     expect form.contains(`<input name="jars" type="number" min="1" max="1000" required>`)
-    report = bo.get(upload(bo, site, "<A>").header("location")).body
+    report = bo.get(upload(bo, site, passing_form("<A>")).header("location")).body
     expect report.contains("String &lt;A&gt;: pass") and report.contains("90.0%")
     expect report.contains("J2, at 1.74 V")
 
-    refused = upload(bo, site, "A", passing.replace("09:02:00", "09:02:01"))
+    refused =
+      upload(bo, site, fields("A", rate: "3") + file(passing.replace("09:02:00", "09:02:01")))
     expect refused.status() == 422 and refused.body.contains("<p>line 4: ")
     expect bo.post("/logout", "", :form).header("location") == "/"
   })
@@ -718,7 +764,7 @@ test "a technician can leave a stranger's site, and their tests stay" with scena
     bob_id = add_technician(ann, real, "bob").text_at("id")
     cy_id = add_technician(ann, real, "cy").text_at("id")
     _ = add_technician(mal, fake, "bob")
-    uploaded = upload(bob, fake, "A")
+    uploaded = upload(bob, fake, passing_form("A"))
 
     expect bob.delete("{fake}/technicians/{bob_id}").status() == 204
     if each(false, true) {
@@ -726,7 +772,7 @@ test "a technician can leave a stranger's site, and their tests stay" with scena
       start([])
     }
 
-    expect bob.get(fake).status() == 404 and upload(bob, fake, "B").status() == 404
+    expect bob.get(fake).status() == 404 and upload(bob, fake, passing_form("B")).status() == 404
     expect bob.delete("{fake}/technicians/{bob_id}").status() == 404
     expect bob.get("/sites").int_at("sites.size") == 1 and not bob.get("/").contains(fake)
     expect mal.get("{fake}/tests").json_at("tests.0") == uploaded.body
@@ -790,7 +836,7 @@ test "a test's JSON has each of its figures, in the upload's reply, alone and in
     (ann, bo) = (sign_up("ann"), sign_up("bo"))
     site = new_site(ann, "Depot")
     bo_id = add_technician(ann, site, "bo").text_at("id")
-    reply = upload(bo, site, "A", cold_and_worn)
+    reply = upload(bo, site, fields("A", rate: "3") + file(cold_and_worn))
     (id, uploaded_at) = (reply.text_at("id"), reply.text_at("uploaded_at"))
     expect uploaded_at.starts_with("2027-03-01T09:00:")
 
@@ -817,7 +863,7 @@ test "a test's row in the sheet has each of its figures" with scenarios {
   with_server(() => {
     ann = sign_up("ann")
     site = new_site(ann, "Depot")
-    _ = upload(ann, site, "A", cold_and_worn)
+    _ = upload(ann, site, fields("A", rate: "3") + file(cold_and_worn))
     expect csv.rows(ann.get("{site}/history.csv").body, ',')[1][3..13].join(",")
       == "watch,83.0,77.7,14.5,3,1.75,60,6,4,J4 (1.62 V); J6 (1.7 V); J5 (1.73 V)"
   })
@@ -827,7 +873,7 @@ test "a test's report page has each of its figures, and links to what backs them
   with_server(() => {
     ann = sign_up("ann")
     site = new_site(ann, "Depot")
-    test_path = "{site}/tests/{upload(ann, site, "A&B", cold_and_worn).text_at("id")}"
+    test_path = "{site}/tests/{upload(ann, site, fields("A&B", rate: "3") + file(cold_and_worn)).text_at("id")}"
     page = ann.get("{test_path}/report").body.words().list().join(" ")
     for passage in [
       "<h1>String A&amp;B: watch</h1>",
@@ -844,9 +890,6 @@ test "a test's report page has each of its figures, and links to what backs them
   })
 }
 
-// A form for two jars at the 3-hour rate.
-fn two_jars() -> List<multipart.Part> { fields("A", rate_minutes: "180") + jars("2") }
-
 // The last cells of each test's row in the sheet.
 fn sheet_endings(client: TestClient, site: Str, count: Size) -> List<Text> {
   csv.rows(client.get("{site}/history.csv").body, ',')[1..]
@@ -857,8 +900,8 @@ test "ignored columns aren't jars, and an owner sees them in the header's order"
   with_server(() => {
     ann = sign_up("ann")
     site = new_site(ann, "Depot")
-    form = two_jars() + file(with_note_and_total().csv())
-    first = post_form(ann, site, form + ignoring("total, note"))
+    form = fields("A", rate: "180") + jars("2") + file(with_note_and_total().csv())
+    first = upload(ann, site, form + ignoring("total, note"))
     expect verdict(first) == "201 pass 94.4" and first.int_at("jar_count") == 2
     expect first.json_at("ignore_columns") == `["note","total"]`
 
@@ -868,7 +911,7 @@ test "ignored columns aren't jars, and an owner sees them in the header's order"
     expect report_page(ann, site, first)
       .contains("ignored:</p><ul><li>note</li><li>total</li></ul>")
 
-    repeat = post_form(ann, site, form + ignoring(each("note,total", "\u{a0}total,note\u{200b}")))
+    repeat = upload(ann, site, form + ignoring(each("note,total", "\u{a0}total,note\u{200b}")))
     expect repeat.status() == 200 and repeat.body == first.body
   })
 }
@@ -877,14 +920,14 @@ test "a form that ignores a bad jar is another test, and says what it ignored" w
   with_server(() => {
     ann = sign_up("ann")
     site = new_site(ann, "Depot")
-    form = fields("A") + file(cold_and_worn.replace("J5,J6", "3-4,=<b>"))
+    form = fields("A", rate: "3") + file(cold_and_worn.replace("J5,J6", "3-4,=<b>"))
     for columns in ["", "3-4", "=<b>", "3-4,=<b>"] {
-      expect post_form(ann, site, form + ignoring(columns)).status() == 201
+      expect upload(ann, site, form + ignoring(columns)).status() == 201
     }
 
     expect sheet_endings(ann, site, 1) == ["", "'3-4", "'=<b>", "3-4; =<b>"]
-    expect report_page(ann, site, post_form(ann, site, form)).contains("No column was ignored.")
-    expect report_page(ann, site, post_form(ann, site, form + ignoring("=<b>")))
+    expect report_page(ann, site, upload(ann, site, form)).contains("No column was ignored.")
+    expect report_page(ann, site, upload(ann, site, form + ignoring("=<b>")))
       .contains("<li>=&lt;b&gt;</li>")
   })
 }
@@ -893,27 +936,27 @@ test "ignored columns have to be in the header, and leave a jar" with scenarios 
   with_server(() => {
     ann = sign_up("ann")
     site = new_site(ann, "Depot")
-    form = two_jars() + file(with_note_and_total().csv())
+    form = fields("A", rate: "180") + jars("2") + file(with_note_and_total().csv())
     for (columns, expected) in [
       ("note,total,J1,J2", "422 bad_header, line 1"),
       ("note,total,J1,J2,J3", "422 no_such_column, line 1"),
       ("note,total,J1", "422 wrong_jar_count, line 1"),
       ("note", "422 wrong_jar_count, line 1"),
     ] {
-      expect verdict(post_form(ann, site, form + ignoring(columns))) == expected
+      expect verdict(upload(ann, site, form + ignoring(columns))) == expected
     }
 
     for name in ["Total", "time", "temperature_c", `"\{column}`, "x".repeat(101)] {
-      refused = post_form(ann, site, form + ignoring("note,{name},other"))
+      refused = upload(ann, site, form + ignoring("note,{name},other"))
       expect verdict(refused) == "422 no_such_column, line 1"
       expect refused.text_at("message").ends_with("with this name: {name}")
     }
 
-    page = post_form(in_browser(ann), site, form + ignoring("<b>"))
+    page = upload(in_browser(ann), site, form + ignoring("<b>"))
     expect page.status() == 422 and page.body.contains("with this name: &lt;b&gt;</p>")
 
     for columns in ["note,,total", "note,note", "note, note\u{a0}", "note,", " "] {
-      refused = post_form(ann, site, form + ignoring(columns))
+      refused = upload(ann, site, form + ignoring(columns))
       expect refused.status() == 400 and refused.text_at("field") == "ignore_columns"
     }
 
@@ -928,30 +971,31 @@ test "a header may have 1,000 columns, of which all but one are ignored" with sc
     (count, expected) = each((999, "201 replace 0.0"), (1_000, "422 too_long, line 1"))
     names = List.filled_by(count, i => i.zero_pad(100)).join(",")
     recording = "time,temperature_c,{names},J1\n2027-01-05T09:00:00Z,25,{",".repeat(count)}1.7\n"
-    expect verdict(post_form(ann, site, fields("A") + ignoring(names) + file(recording)))
+    expect verdict(upload(ann, site, fields("A", rate: "3") + ignoring(names) + file(recording)))
       == expected
   })
-}
-
-fn upload_at_load(client: TestClient, site: Str, recording: Str, amps: Str = "100") -> Reply {
-  post_form(client, site, two_jars() + at_load(amps) + file(recording))
 }
 
 test "the float before the load earns nothing" with scenarios {
   with_server(() => {
     ann = sign_up("ann")
     site = new_site(ann, "Depot")
-    reply = upload_at_load(ann, site, after_float().csv())
+    form = fields("A", rate: "180") + jars("2") + at_load()
+    reply = upload(ann, site, form + file(after_float().csv()))
     expect verdict(reply) == "201 watch 84.4" and reply.json_at("stopped") == "false"
     expect reply.text_at("started_at") == "2027-01-05T09:15:00.000Z"
     expect reply.json_at("temperature_c") == "25.000000"
     expect reply.int_at("recording.end_line") == 169 and reply.int_at("jar_count") == 2
 
-    unloaded = post_form(ann, site, two_jars() + ignoring("amps") + file(after_float().csv()))
+    unloaded = upload(
+      ann,
+      site,
+      fields("A", rate: "180") + jars("2") + ignoring("amps") + file(after_float().csv()),
+    )
     expect verdict(unloaded) == "201 pass 90.0" and unloaded.json_at("load_amps") == "null"
 
     part_load = after_float().with_cells("amps", "97", until: 15).csv()
-    expect verdict(upload_at_load(ann, site, part_load)) == "201 watch 84.4"
+    expect verdict(upload(ann, site, form + file(part_load))) == "201 watch 84.4"
   })
 }
 
@@ -959,6 +1003,7 @@ test "lines before the start are checked like any other" with scenarios {
   with_server(() => {
     ann = sign_up("ann")
     site = new_site(ann, "Depot")
+    form = fields("A", rate: "180") + jars("2") + at_load()
     idle = each_minute_to(9).with_no_low_jar().with_amps("0")
     for (log, expected) in [
       (after_float().with_cell(3, "J1", "0.00"), "422 no_load, line 5"),
@@ -970,10 +1015,10 @@ test "lines before the start are checked like any other" with scenarios {
       (idle, "422 no_load, line 11"),
       (each_minute_to(1).with_amps("100").with_cell(0, "amps", "0"), "201 replace 0.0"),
     ] {
-      expect verdict(upload_at_load(ann, site, log.csv())) == expected
+      expect verdict(upload(ann, site, form + file(log.csv()))) == expected
     }
 
-    expect verdict(upload_at_load(ann, site, "time,temperature_c,amps,J1,J2\n"))
+    expect verdict(upload(ann, site, form + file("time,temperature_c,amps,J1,J2\n")))
       == "422 no_load, line 1"
   })
 }
@@ -983,6 +1028,7 @@ test "the load may wander by 2%, and needn't be held in the sample with the low 
   with_server(() => {
     ann = sign_up("ann")
     site = new_site(ann, "Depot")
+    form = fields("A", rate: "180") + jars("2") + at_load()
     (odd_minute, amps, expected) = each(
       (100, "98", "201 pass 94.4"),
       (170, "0", "201 pass 94.4"),
@@ -993,7 +1039,7 @@ test "the load may wander by 2%, and needn't be held in the sample with the low 
     var wandering = each_minute_to(170).with_amps("98")
     for minute in 1..170 by 2 { wandering = wandering.with_cell(minute, "amps", "102") }
 
-    reply = upload_at_load(ann, site, wandering.with_cell(odd_minute, "amps", amps).csv())
+    reply = upload(ann, site, form + file(wandering.with_cell(odd_minute, "amps", amps).csv()))
     expect verdict(reply) == expected
     if reply.status() == 422 {
       expect reply.text_at("message").ends_with(" {amps} A")
@@ -1007,11 +1053,14 @@ test "a load's sign tells a discharge from a charge" with scenarios {
   with_server(() => {
     ann = sign_up("ann")
     site = new_site(ann, "Depot")
+    form = fields("A", rate: "180") + jars("2")
     recording = each_minute_to(180).with_amps("-100").with_cells("amps", "100", until: 10).csv()
-    expect verdict(upload_at_load(ann, site, recording, "-100")) == "201 pass 94.4"
-    expect verdict(upload_at_load(ann, site, recording, "100")) == "422 load_not_held, line 12"
-    expect upload_at_load(ann, site, recording, "100").contains("is -100.000000 A")
-    expect verdict(upload_at_load(ann, site, recording, "-50")) == "422 no_load, line 182"
+    expect verdict(upload(ann, site, form + at_load("-100") + file(recording))) == "201 pass 94.4"
+    expect verdict(upload(ann, site, form + at_load("100") + file(recording)))
+      == "422 load_not_held, line 12"
+    expect upload(ann, site, form + at_load("100") + file(recording)).contains("is -100.000000 A")
+    expect verdict(upload(ann, site, form + at_load("-50") + file(recording)))
+      == "422 no_load, line 182"
   })
 }
 
@@ -1020,15 +1069,15 @@ test "the load's column may be anywhere, and the load tells one form from anothe
     ann = sign_up("ann")
     site = new_site(ann, "Depot")
     recording = with_note_and_total().with_column("amps", "100", before: "J2").csv()
-    form = two_jars() + file(recording)
-    first = post_form(ann, site, form + at_load() + ignoring("total, note"))
+    form = fields("A", rate: "180") + jars("2") + file(recording)
+    first = upload(ann, site, form + at_load() + ignoring("total, note"))
     expect verdict(first) == "201 pass 94.4"
       and first.json_at("ignore_columns") == `["note","total"]`
 
     power_loss()
     start([])
     expect sheet_endings(ann, site, 1) == ["note; total"]
-    repeat = post_form(ann, site, form + at_load("100.0", " amps\u{a0}") + ignoring("note,total"))
+    repeat = upload(ann, site, form + at_load("100.0", " amps\u{a0}") + ignoring("note,total"))
     expect repeat.status() == 200 and repeat.body == first.body
 
     for (settings, expected) in [
@@ -1036,10 +1085,10 @@ test "the load's column may be anywhere, and the load tells one form from anothe
       (at_load() + ignoring("note,Total"), "422 no_such_column, line 1"),
       (at_load() + ignoring("note,total,J1,J2"), "422 bad_header, line 1"),
     ] {
-      expect verdict(post_form(ann, site, form + settings)) == expected
+      expect verdict(upload(ann, site, form + settings)) == expected
     }
 
-    expect post_form(ann, site, form + at_load("100", "Amps") + ignoring("Total"))
+    expect upload(ann, site, form + at_load("100", "Amps") + ignoring("Total"))
       .text_at("message")
       .ends_with("with this name: Amps")
     expect ann.get("{site}/tests").int_at("tests.size") == 2
@@ -1050,15 +1099,16 @@ test "a current in the last column can look cut off" with scenarios {
   with_server(() => {
     ann = sign_up("ann")
     site = new_site(ann, "Depot")
+    form = fields("A", rate: "180") + jars("2") + at_load()
     cut = """
       time,temperature_c,J1,J2,amps
       2027-01-05T09:00:00Z,25,2,2,0.00
       2027-01-05T09:01:00Z,25,2,1.7,100.0
       """
 
-    refused = upload_at_load(ann, site, cut)
+    refused = upload(ann, site, form + file(cut))
     expect verdict(refused) == "422 cut_off, line 3" and refused.contains("its current looks")
-    expect verdict(upload_at_load(ann, site, cut + each("0", "\n"))) == "201 replace 0.0"
+    expect verdict(upload(ann, site, form + file(cut + each("0", "\n")))) == "201 replace 0.0"
   })
 }
 
@@ -1066,6 +1116,7 @@ test "a load's fields come together, and are taken up to their limits" with scen
   with_server(() => {
     ann = sign_up("ann")
     site = new_site(ann, "Depot")
+    form = fields("A", rate: "180") + jars("2")
     for (name, settings) in [
       ("load_column", copy at_load()[..1]),
       ("load_column", at_load("100", "")),
@@ -1082,19 +1133,23 @@ test "a load's fields come together, and are taken up to their limits" with scen
       ("ignore_columns", at_load() + ignoring("note,note")),
       ("ignore_columns", at_load() + ignoring("amps")),
     ] {
-      refused = post_form(ann, site, two_jars() + settings + file(after_float().csv()))
+      refused = upload(ann, site, form + settings + file(after_float().csv()))
       expect refused.status() == 400 and refused.text_at("field") == name
     }
 
     for amps in ["100000", "-100000", "0.000001"] {
-      expect upload_at_load(ann, site, each_minute_to(1).with_amps(amps).csv(), amps).status()
+      expect upload(ann, site, form + at_load(amps) + file(each_minute_to(1).with_amps(amps).csv()))
+          .status()
         == 201
     }
 
     // A browser sends the fields that were left empty.
-    first = upload(ann, site, "A")
-    expect post_form(ann, site, fields("A") + at_load("", "") + ignoring("") + file(passing)).body
-      == first.body
+    first = upload(ann, site, passing_form("A"))
+    expect upload(
+      ann,
+      site,
+      fields("A", rate: "3") + at_load("", "") + ignoring("") + file(passing),
+    ).body == first.body
   })
 }
 
@@ -1104,7 +1159,11 @@ test "an owner sees a test's load in its JSON, its row and its page" with scenar
     site = new_site(ann, "Depot")
     (column, in_sheet, on_page) = each(("3-4", "'3-4", "3-4"), ("=<b>", "'=<b>", "=&lt;b&gt;"))
     recording = each_minute_to(170).with_column(column, "-12.5", before: "J1").csv()
-    reply = post_form(ann, site, two_jars() + at_load("-12.50", column) + file(recording))
+    reply = upload(
+      ann,
+      site,
+      fields("A", rate: "180") + jars("2") + at_load("-12.50", column) + file(recording),
+    )
     expect reply.json_at("load_amps") == "-12.500000" and reply.text_at("load_column") == column
 
     power_loss()
@@ -1120,7 +1179,8 @@ test "a test that's stopped from 90% passes, and says so wherever it's shown" wi
   with_server(() => {
     ann = sign_up("ann")
     site = new_site(ann, "Depot")
-    reply = upload_at_load(ann, site, stopped_on_time())
+    form = fields("A", rate: "180") + jars("2") + at_load()
+    reply = upload(ann, site, form + file(stopped_on_time()))
     expect verdict(reply) == "201 pass 90.0" and reply.json_at("stopped") == "true"
     expect reply.text_at("ended_at") == "2027-01-05T11:42:00.000Z"
     expect reply.int_at("recording.end_line") == 164 and reply.int_at("jars_below_end") == 0
@@ -1131,7 +1191,7 @@ test "a test that's stopped from 90% passes, and says so wherever it's shown" wi
     start([])
     expect ann.get("{site}/tests/{reply.text_at("id")}").body == reply.body
     expect ann.get("{site}/tests").json_at("tests.0") == reply.body
-    expect upload_at_load(ann, site, stopped_on_time()).body == reply.body
+    expect upload(ann, site, form + file(stopped_on_time())).body == reply.body
     expect sheet_endings(ann, site, 4) == ["true|100|amps|"]
     for passage in [
       "corrected capacity is <b>at least 90.0%</b>. It delivered at least 90.0% of",
@@ -1140,7 +1200,7 @@ test "a test that's stopped from 90% passes, and says so wherever it's shown" wi
       expect report_page(ann, site, reply).contains(passage)
     }
 
-    ended = report_page(ann, site, upload_at_load(ann, site, after_float().csv()))
+    ended = report_page(ann, site, upload(ann, site, form + file(after_float().csv())))
     expect not ended.contains("at least") and not ended.contains("stopped")
   })
 }
@@ -1149,8 +1209,9 @@ test "a stop is refused if it's early or implausible, or its own sample is bad" 
   with_server(() => {
     ann = sign_up("ann")
     site = new_site(ann, "Depot")
-    in_hours = fields("A", rate_minutes: "3") + at_load() + file(stopped_on_time())
-    expect verdict(post_form(ann, site, in_hours)) == "422 implausible_capacity, line 164"
+    form = fields("A", rate: "180") + jars("2") + at_load()
+    in_hours = fields("A", rate: "3") + at_load() + file(stopped_on_time())
+    expect verdict(upload(ann, site, in_hours)) == "422 implausible_capacity, line 164"
     for (recording, expected) in [
       (stopped_on_time(amps_at_162: "0"), "422 load_not_held, line 164"),
       (stopped_on_time().replace(",25,", ",25.000001,"), "422 load_not_held, line 165"),
@@ -1158,7 +1219,7 @@ test "a stop is refused if it's early or implausible, or its own sample is bad" 
       (stopped_on_time().replace("11:43:00", "11:42:00"), "422 out_of_order, line 165"),
       (stopped_on_time().replace("1.76", ""), "422 bad_voltage, line 165"),
     ] {
-      expect verdict(upload_at_load(ann, site, recording)) == expected
+      expect verdict(upload(ann, site, form + file(recording))) == expected
     }
 
     expect listed(ann.get("{site}/tests")) == []
@@ -1169,18 +1230,19 @@ test "a file that runs out at load is a stop, however far apart its samples are"
   with_server(() => {
     ann = sign_up("ann")
     site = new_site(ann, "Depot")
+    form = fields("A", rate: "180") + jars("2") + at_load()
     held = each_minute_to(162).with_no_low_jar().with_amps("100")
-    reply = upload_at_load(ann, site, held.csv() + each("", "\n\n"))
+    reply = upload(ann, site, form + file(held.csv() + each("", "\n\n")))
     expect verdict(reply) == "201 pass 90.0" and reply.json_at("stopped") == "true"
     expect reply.int_at("recording.end_line") == 164
-    expect verdict(upload_at_load(ann, site, held.without_sample(162).csv()))
+    expect verdict(upload(ann, site, form + file(held.without_sample(162).csv())))
       == "422 no_end, line 163"
 
-    sparse = fields("A", "180", interval_seconds: "10800")
+    sparse = fields("A", rate: "180", interval_seconds: "10800")
       + file(sampled_at([0, 10_800]).with_no_low_jar().with_amps("100").csv())
-    coarse = post_form(ann, site, sparse + at_load())
+    coarse = upload(ann, site, sparse + at_load())
     expect verdict(coarse) == "201 pass 100.0" and coarse.json_at("stopped") == "true"
-    expect verdict(post_form(ann, site, sparse + ignoring("amps"))) == "422 no_end, line 3"
+    expect verdict(upload(ann, site, sparse + ignoring("amps"))) == "422 no_end, line 3"
   })
 }
 
@@ -1205,15 +1267,16 @@ fn sound_after_float() -> Log {
 test "an end voltage per cell doesn't pass a failed string" with scenarios {
   with_server(() => {
     (ann, _, site) = staffed_site()
+    form = fields("A", rate: "180") + jars("2") + at_load()
     rest = with_or_without_load() + file(failed_12_volt_jar().csv())
-    per_cell = post_form(ann, site, two_jars() + rest)
+    per_cell = upload(ann, site, fields("A", rate: "180") + jars("2") + rest)
     expect verdict(per_cell) == "422 implausible_end_volts, line 2"
     expect per_cell.contains("the end voltage is per jar, not per cell")
-    expect verdict(upload_at_load(ann, site, failed_12_volt_jar(load_from: 15).csv()))
+    expect verdict(upload(ann, site, form + file(failed_12_volt_jar(load_from: 15).csv())))
       == "422 implausible_end_volts, line 17"
     expect listed(ann.get("{site}/tests")) == []
 
-    per_jar = post_form(ann, site, fields("A", "180", end_volts: "10.5") + jars("2") + rest)
+    per_jar = upload(ann, site, fields("A", rate: "180", end_volts: "10.5") + jars("2") + rest)
     expect verdict(per_jar) == "201 replace 16.6"
   })
 }
@@ -1221,6 +1284,7 @@ test "an end voltage per cell doesn't pass a failed string" with scenarios {
 test "an end voltage is refused only if every jar starts at over twice it" with scenarios {
   with_server(() => {
     (ann, _, site) = staffed_site()
+    form = fields("A", rate: "180") + jars("2") + at_load()
     high = each_minute_to(170).with_amps("100").with_cell(0, "J1", "12.00")
     over = high.with_cell(0, "J2", "3.500001")
     high_float =
@@ -1233,7 +1297,7 @@ test "an end voltage is refused only if every jar starts at over twice it" with 
       (failed_12_volt_jar(load_from: 15).without_sample(14), "422 gap, line 16"),
       (high_float, "201 pass 94.4"),
     ] {
-      expect verdict(upload_at_load(ann, site, log.csv())) == expected
+      expect verdict(upload(ann, site, form + file(log.csv()))) == expected
     }
   })
 }
@@ -1246,8 +1310,8 @@ fn worn_with_reading(degrees: Str, minute: Size = 0) -> Log {
 test "one bad temperature doesn't pass a worn string" with scenarios {
   with_server(() => {
     (ann, _, site) = staffed_site()
-    form = fields("A", rate_minutes: each("180", "3")) + jars("2") + with_or_without_load()
-    refused = post_form(ann, site, form + file(worn_with_reading("0").csv()))
+    form = fields("A", rate: each("180", "3")) + jars("2") + with_or_without_load()
+    refused = upload(ann, site, form + file(worn_with_reading("0").csv()))
     expect verdict(refused) == "422 temperature_jump, line 3"
     expect refused.text_at("message").ends_with("from 0.000000 °C to 25.000000 °C")
     expect listed(ann.get("{site}/tests")) == []
@@ -1257,6 +1321,7 @@ test "one bad temperature doesn't pass a worn string" with scenarios {
 test "the first two temperatures that count may be 10 °C apart, and no more" with scenarios {
   with_server(() => {
     (ann, _, site) = staffed_site()
+    form = fields("A", rate: "180") + jars("2") + at_load()
     cold_start = worn_with_reading("0")
     for (log, expected) in [
       (worn_with_reading("15"), "201 watch 82.7"),
@@ -1276,7 +1341,7 @@ test "the first two temperatures that count may be 10 °C apart, and no more" wi
       ),
       (after_float().with_cell(15, "temperature_c", "0"), "422 temperature_jump, line 18"),
     ] {
-      expect verdict(upload_at_load(ann, site, log.csv())) == expected
+      expect verdict(upload(ann, site, form + file(log.csv()))) == expected
     }
   })
 }
@@ -1284,6 +1349,7 @@ test "the first two temperatures that count may be 10 °C apart, and no more" wi
 test "no other jump in temperature is refused" with scenarios {
   with_server(() => {
     (ann, _, site) = staffed_site()
+    form = fields("A", rate: "180") + jars("2") + at_load()
     cold_second = worn_with_reading("0", minute: 1)
     for (log, expected) in [
       (worn_with_reading("0", minute: 2), "201 replace 77.7"),
@@ -1291,7 +1357,7 @@ test "no other jump in temperature is refused" with scenarios {
       (cold_second.with_cell(0, "J2", "1.70"), "201 replace 0.0"),
       (cold_second.with_cell(1, "amps", "0"), "422 load_not_held, line 3"),
     ] {
-      expect verdict(upload_at_load(ann, site, log.csv())) == expected
+      expect verdict(upload(ann, site, form + file(log.csv()))) == expected
     }
   })
 }
@@ -1300,27 +1366,27 @@ test "a misspelled field doesn't change the grade in silence" with scenarios {
   with_server(() => {
     (ann, _, site) = staffed_site()
     recording = file(each_minute_to(167).with_amps("100").with_cells("amps", "2", until: 15).csv())
-    form = fields("A", rate_minutes: "180")
+    form = fields("A", rate: "180")
     misspelled = form + [:field("load_amp", "100"), :field("load_col", "amps")] + recording
-    expect_bad_field(post_form(ann, site, misspelled), "load_amp")
+    expect_bad_field(upload(ann, site, misspelled), "load_amp")
     expect listed(ann.get("{site}/tests")) == []
 
     right = form + jars("2") + at_load() + recording
-    expect verdict(post_form(ann, site, right)) == "201 watch 84.4"
+    expect verdict(upload(ann, site, right)) == "201 watch 84.4"
 
     comment: List<multipart.Part> = [:field("comment", "")]
-    expect_bad_field(post_form(ann, site, each(comment + right, right + comment)), "comment")
+    expect_bad_field(upload(ann, site, each(comment + right, right + comment)), "comment")
     expect_bad_field(
-      post_form(ann, site, form + [:field("Jars", "2")] + at_load() + recording),
+      upload(ann, site, form + [:field("Jars", "2")] + at_load() + recording),
       "Jars",
     )
-    expect verdict(post_form(ann, site, right)) == "200 watch 84.4"
+    expect verdict(upload(ann, site, right)) == "200 watch 84.4"
   })
 }
 
 // Every field of the upload form, each with a value that's accepted.
 fn full_form() -> List<multipart.Part> {
-  fields("A") + jars("1") + file(one_sample) + at_load() + ignoring("J1")
+  fields("A", rate: "3") + jars("1") + file(one_sample) + at_load() + ignoring("J1")
 }
 
 fn name_of(part: multipart.Part) -> Text {
@@ -1388,11 +1454,11 @@ test "no name but a field's own is taken for it, and none is sent twice" with sc
           :file(_, file_name, kind, bytes) => :file(wrong, file_name, kind, bytes)
         }
 
-        expect_bad_field(post_form(ann, site, form), wrong)
+        expect_bad_field(upload(ann, site, form), wrong)
       }
 
       for value in ["", "1"] {
-        expect_bad_field(post_form(ann, site, full_form() + [:field(name, value)]), name)
+        expect_bad_field(upload(ann, site, full_form() + [:field(name, value)]), name)
       }
     }
 
@@ -1406,9 +1472,9 @@ test "the browser's form has just the fields that an upload may have" with scena
     form = ann.get("{site}/upload").body.cut_text("<form").1 else panic("it has a form")
     names = form.split_text(" name=\"").map(rest => Text(rest.cut('"').0))[1..]
     expect names.sorted() == full_form().map(part => name_of(part)).sorted()
-    expect post_form(in_browser(ann), site, full_form()).status() == 303
+    expect upload(in_browser(ann), site, full_form()).status() == 303
 
-    refused = post_form(in_browser(ann), site, full_form() + [:field("<b>", "")])
+    refused = upload(in_browser(ann), site, full_form() + [:field("<b>", "")])
     expect refused.status() == 400 and refused.body.contains("<p>&lt;b&gt;: ")
   })
 }
@@ -1417,9 +1483,9 @@ test "the browser's form has just the fields that an upload may have" with scena
 // Returns those three cells of the sheet.
 fn cells_for(client: TestClient, name: Str) -> List<Text> {
   site = new_site(client, "Depot")
-  form = fields(name) + file(one_sample.replace("amps", name))
-  loaded = post_form(client, site, form + at_load("100", name))
-  ignored = post_form(client, site, form + ignoring(name))
+  form = fields(name, rate: "3") + file(one_sample.replace("amps", name))
+  loaded = upload(client, site, form + at_load("100", name))
+  ignored = upload(client, site, form + ignoring(name))
   expect loaded.text_at("string") == name and loaded.text_at("load_column") == name
   expect ignored.text_at("ignore_columns.0") == name
 
@@ -1444,15 +1510,12 @@ test "a name that a spreadsheet would take for a date is marked in the sheet" wi
   })
 }
 
-fn upload_run(client: TestClient, site: Str, recording: Str, string: Str = "A") -> Reply {
-  post_form(client, site, fields(string, rate_minutes: "180") + file(recording))
-}
-
 test "a withdrawn test is gone from the history for good" with scenarios {
   with_server(() => {
     (ann, tom, site) = staffed_site()
-    mistake = upload_run(tom, site, each_minute_to(30).csv())
-    sound = upload_run(tom, site, each_minute_to(170, days_later: 1).csv())
+    mistake = upload(tom, site, fields("A", rate: "180") + file(each_minute_to(30).csv()))
+    sound =
+      upload(tom, site, fields("A", rate: "180") + file(each_minute_to(170, days_later: 1).csv()))
     expect verdict(mistake) == "201 replace 16.6" and verdict(sound) == "201 pass 94.4"
 
     (reader, query) = (each(ann, tom), each("", "?string=A"))
@@ -1473,7 +1536,7 @@ test "only its site's owner withdraws a test" with scenarios {
     (ann, tom, site) = staffed_site()
     eve = sign_up("eve")
     (eves_site, anns_yard) = (new_site(eve, "Depot"), new_site(ann, "Yard"))
-    test = upload_run(tom, site, each_minute_to(170).csv())
+    test = upload(tom, site, fields("A", rate: "180") + file(each_minute_to(170).csv()))
     is_withdrawn = each(false, true)
     if is_withdrawn { expect ann.delete(path_of(site, test)).status() == 204 }
 
@@ -1493,7 +1556,7 @@ test "only its site's owner withdraws a test" with scenarios {
 test "a withdrawn test and its recording are kept, for the site's people alone" with scenarios {
   with_server(() => {
     (ann, tom, site) = staffed_site()
-    test = upload(tom, site, "A")
+    test = upload(tom, site, passing_form("A"))
     expect ann.delete(path_of(site, test)).status() == 204
 
     // By now the store would have erased a file that no row holds.
@@ -1517,14 +1580,17 @@ test "a test that's withdrawn from the wrong string leaves the right one's as it
   with_server(() => {
     (ann, tom, site) = staffed_site()
     recording = each_minute_to(150).csv()
-    (wrong, right) = (upload_run(tom, site, recording, "B"), upload_run(tom, site, recording, "A"))
+    (wrong, right) = (
+      upload(tom, site, fields("B", rate: "180") + file(recording)),
+      upload(tom, site, fields("A", rate: "180") + file(recording)),
+    )
     expect verdict(wrong) == "201 watch 83.3" and verdict(right) == "201 watch 83.3"
 
     expect ann.delete(path_of(site, wrong)).status() == 204
     expect_history(ann, site, [], "?string=B")
     expect_history(ann, site, [right])
     expect ann.get(right.text_at("recording.url")).body == recording
-    repeat = upload_run(tom, site, recording, "A")
+    repeat = upload(tom, site, fields("A", rate: "180") + file(recording))
     expect repeat.status() == 200 and repeat.body == right.body
   })
 }
@@ -1533,9 +1599,9 @@ test "a withdrawn test's form makes a new test, which later repeats get" with sc
   with_server(() => {
     (ann, tom, site) = staffed_site()
     recording = each_minute_to(170).csv()
-    first = upload_run(tom, site, recording)
+    first = upload(tom, site, fields("A", rate: "180") + file(recording))
     expect ann.delete(path_of(site, first)).status() == 204
-    second = upload_run(tom, site, recording)
+    second = upload(tom, site, fields("A", rate: "180") + file(recording))
     expect verdict(second) == "201 pass 94.4"
 
     if each(false, true) {
@@ -1543,13 +1609,13 @@ test "a withdrawn test's form makes a new test, which later repeats get" with sc
       start([])
     }
 
-    repeat = upload_run(tom, site, recording)
+    repeat = upload(tom, site, fields("A", rate: "180") + file(recording))
     expect repeat.status() == 200 and repeat.body == second.body
     expect ann.delete(path_of(site, first)).status() == 204
     expect_history(ann, site, [second])
 
     expect ann.delete(path_of(site, second)).status() == 204
-    third = upload_run(tom, site, recording)
+    third = upload(tom, site, fields("A", rate: "180") + file(recording))
     expect third.status() == 201
     expect Set.of([first, second, third].map(test => test.text_at("id"))).size == 3
     expect_history(ann, site, [third])
@@ -1565,7 +1631,11 @@ test "withdrawals leave a list's pages full, and an earlier `next` working" with
     (ann, tom, site) = staffed_site()
     ids = List.filled_by(
       5,
-      i => upload_run(tom, site, each_minute_to(170, days_later: i).csv()).text_at("id"),
+      i => upload(
+        tom,
+        site,
+        fields("A", rate: "180") + file(each_minute_to(170, days_later: i).csv()),
+      ).text_at("id"),
     )
     list = "{site}/tests?limit=2{each("", "&string=A")}"
     earlier = ann.get(list)
@@ -1585,20 +1655,20 @@ test "a withdrawn test's recording still takes room" with scenarios {
   scenarios.run(serve_with_room_for_two, () => {
     (ann, tom, site) = staffed_site()
     for _ in 0..2 {
-      expect ann.delete(path_of(site, upload(tom, site, "A"))).status() == 204
+      expect ann.delete(path_of(site, upload(tom, site, passing_form("A")))).status() == 204
     }
 
-    expect upload(tom, site, "A").text_at("error") == "over_quota"
+    expect upload(tom, site, passing_form("A")).text_at("error") == "over_quota"
   })
 }
 
 test "a form that's sent again as its test is withdrawn twice never brings it back" with scenarios {
   with_server(() => {
     (ann, tom, site) = staffed_site()
-    first = upload(tom, site, "A")
+    first = upload(tom, site, passing_form("A"))
     head_start = each(0ms, 10ms, 1s)  // With none, the withdrawals always win.
     replies = simulate(only: [], () => tasks.map_index(3, i => {
-      if i == 0 { return upload(tom, site, "A") }
+      if i == 0 { return upload(tom, site, passing_form("A")) }
       wait(head_start)
       ann.delete(path_of(site, first))
     }))
@@ -1619,7 +1689,7 @@ test "whatever fails, a withdrawal that got 204 holds, and no test is lost" with
   set_time_limit(5m)
   with_server(() => {
     (ann, tom, site) = staffed_site()
-    (mistake, sound) = (upload(tom, site, "B"), upload(tom, site, "A"))
+    (mistake, sound) = (upload(tom, site, passing_form("B")), upload(tom, site, passing_form("A")))
     reply = simulate(() => ann.delete(path_of(site, mistake)))
     if reply.end is :status(204) { expect_history(ann, site, [sound]) }
 
@@ -1647,7 +1717,7 @@ test "a history agrees with a plain list of uploads" (steps: HistorySteps) with 
       match step {
         :send(form) => {
           (string, year) = (if form < 4 { "A" } else { "B" }, 2025 + form % 2)
-          reply = upload(tom, site, string, run_in(year) + "form {form}")
+          reply = upload(tom, site, fields(string, rate: "3") + file(run_in(year) + "form {form}"))
           if model.first_where(test => test.form == form and not test.is_withdrawn) is some(first) {
             expect reply.status() == 200 and reply.body == first.reply.body
           } else {
@@ -1686,7 +1756,7 @@ fn form_action(page: Reply, method: Str) -> Text {
 test "an owner withdraws a test from its report page, once she has confirmed" with scenarios {
   with_server(() => {
     (ann, tom, site) = staffed_site()
-    test = upload_run(tom, site, each_minute_to(30).csv())
+    test = upload(tom, site, fields("A", rate: "180") + file(each_minute_to(30).csv()))
     expect not report_page(tom, site, test).lower_ascii().contains("withdraw")
 
     var browser = in_browser(anonymous()).with_cookies()
@@ -1719,7 +1789,7 @@ test "an owner withdraws a test from its report page, once she has confirmed" wi
 test "a withdrawn test's report says so, and has no button" with scenarios {
   with_server(() => {
     (ann, tom, site) = staffed_site()
-    (test, other) = (upload(tom, site, "A"), upload(tom, site, "B"))
+    (test, other) = (upload(tom, site, passing_form("A")), upload(tom, site, passing_form("B")))
     expect in_browser(ann).delete(path_of(site, test)).status() == 204
 
     reader = each(ann, tom)
@@ -1735,8 +1805,8 @@ test "a withdrawn test's report says so, and has no button" with scenarios {
 test "an owner who's asked to confirm sees a test's stop, load and ignored columns" with scenarios {
   with_server(() => {
     (ann, tom, site) = staffed_site()
-    form = fields("<A>", rate_minutes: "180") + at_load() + ignoring("J1") + file(stopped_on_time())
-    page = ann.get("{path_of(site, post_form(tom, site, form))}/withdraw").body
+    form = fields("<A>", rate: "180") + at_load() + ignoring("J1") + file(stopped_on_time())
+    page = ann.get("{path_of(site, upload(tom, site, form))}/withdraw").body
     for passage in [
       "String &lt;A&gt;: pass",
       "at least 90.0%",
@@ -1755,7 +1825,7 @@ fn set_up_customer(name: Str) -> Customer {
   site = new_site(owner, "{name} depot")
   _ = add_technician(owner, site, "{name}-tech")
   spare_id = add_technician(owner, site, "{name}-spare").text_at("id")
-  _ = upload(technician, site, "{name} string")
+  _ = upload(technician, site, passing_form("{name} string"))
   Customer {
     people: [owner, technician],
     refused: [

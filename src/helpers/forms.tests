@@ -1,16 +1,18 @@
 // Builds the upload form out of its parts, which are joined with `+`, and sends it.
 import multipart
 import server/scenarios { Reply, TestClient }
+import ./recordings { passing }
 
+// The text fields that every form needs. `rate` is in minutes.
 pub fn fields(
   string: Str,
-  rate_minutes: Str = "3",
+  rate: Str,
   end_volts: Str = "1.75",
   interval_seconds: Str = "60",
 ) -> List<multipart.Part> {
   [
     :field("string", string),
-    :field("rate_minutes", rate_minutes),
+    :field("rate_minutes", rate),
     :field("end_volts", end_volts),
     :field("interval_seconds", interval_seconds),
   ]
@@ -28,7 +30,12 @@ pub fn file(recording: [u8]) -> List<multipart.Part> {
   [:file("recording", "log.csv", "text/csv", recording)]
 }
 
-pub fn post_form(client: TestClient, site: Str, parts: [multipart.Part]) -> Reply {
+// A whole form, for a scene that just needs some test to be saved.
+pub fn passing_form(string: Str) -> List<multipart.Part> {
+  fields(string, rate: "3") + file(passing)
+}
+
+pub fn upload(client: TestClient, site: Str, parts: [multipart.Part]) -> Reply {
   form = multipart.encode(parts) catch _ { panic("the test wrote a bad form") }
   client.with_header("content-type", form.content_type)
     .call_with_bytes("POST", "{site}/tests", form.body)
