@@ -59,25 +59,22 @@ test "a technician sees a site from when its owner adds them until they're remov
 
 test "only the owner chooses technicians, from members who aren't there yet" with scenarios {
   with_server(() => {
-    (ann, bo, _) = (sign_up("ann"), sign_up("bo"), sign_up("cy"))
-    site = new_site(ann, "Depot")
-    _ = add_technician(ann, site, "bo")
+    (ann, tom, site) = staffed_site()
+    _ = sign_up("cy")
     ann_id = ann.get(site).text_at("owner.id")
-    expect add_technician(bo, site, each("cy", "bo")).status() == 403
-    expect bo.delete("{site}/technicians/{each(ann_id, "nobody")}").status() == 403
+    expect add_technician(tom, site, each("cy", "tom")).status() == 403
+    expect tom.delete("{site}/technicians/{each(ann_id, "nobody")}").status() == 403
     expect ann.delete("{site}/technicians/{ann_id}").status() == 404
     expect add_technician(ann, site, "nobody").status() == 422
-    expect add_technician(ann, site, each("ann", "bo")).status() == 409
+    expect add_technician(ann, site, each("ann", "tom")).status() == 409
     expect ann.get(site).int_at("technicians.size") == 1
   })
 }
 
 test "an upload is graded, wherever its file is in the form" with scenarios {
   with_server(() => {
-    (ann, bo) = (sign_up("ann"), sign_up("bo"))
-    site = new_site(ann, "Depot")
-    _ = add_technician(ann, site, "bo")
-    reply = upload(bo, site, each(passing_form(" A "), file(passing) + fields("A", rate: "3")))
+    (_, tom, site) = staffed_site()
+    reply = upload(tom, site, each(passing_form(" A "), file(passing) + fields("A", rate: "3")))
     expect reply.status() == 201
     expect reply.text_at("string") == "A" and reply.text_at("grade") == "pass"
     expect reply.json_at("corrected_percent") == "90.0"
@@ -89,8 +86,7 @@ test "an upload is graded, wherever its file is in the form" with scenarios {
 
 test "a recording with a gap is refused, and says where" with scenarios {
   with_server(() => {
-    ann = sign_up("ann")
-    site = new_site(ann, "Depot")
+    (ann, _, site) = staffed_site()
     reply =
       upload(ann, site, fields("A", rate: "3") + file(passing.replace("09:02:00", "09:02:01")))
     expect reply.status() == 422 and reply.text_at("error") == "gap"
@@ -101,8 +97,7 @@ test "a recording with a gap is refused, and says where" with scenarios {
 
 test "a rate that's typed in hours doesn't pass a failed string" with scenarios {
   with_server(() => {
-    ann = sign_up("ann")
-    site = new_site(ann, "Depot")
+    (ann, _, site) = staffed_site()
     in_hours = upload(ann, site, fields("A", rate: "3") + file(each_minute_to(30).csv()))
     expect verdict(in_hours) == "422 implausible_capacity, line 32"
     expect in_hours.contains("1000.0%") and in_hours.contains("rate is in minutes")
@@ -115,8 +110,7 @@ test "a rate that's typed in hours doesn't pass a failed string" with scenarios 
 
 test "a capacity is graded up to 200.0%, once it's corrected and rounded" with scenarios {
   with_server(() => {
-    ann = sign_up("ann")
-    site = new_site(ann, "Depot")
+    (ann, _, site) = staffed_site()
     form = fields("A", rate: "60", interval_seconds: "3600")
     for (log, expected) in [
       (sampled_at([0, 3600, 7200, 7203]), "201 pass 200.0"),
@@ -131,8 +125,7 @@ test "a capacity is graded up to 200.0%, once it's corrected and rounded" with s
 
 test "two samples three hours apart don't pass the 3-hour rate" with scenarios {
   with_server(() => {
-    ann = sign_up("ann")
-    site = new_site(ann, "Depot")
+    (ann, _, site) = staffed_site()
     sparse = file(sampled_at([0, 10_800]).with_cell(1, "J2", each("1.70", "0.10")).csv())
     refused = upload(ann, site, fields("A", rate: "180", interval_seconds: "10800") + sparse)
     expect verdict(refused) == "422 too_coarse, line 3"
@@ -149,8 +142,7 @@ test "two samples three hours apart don't pass the 3-hour rate" with scenarios {
 
 test "a last step of over 2% is refused only if the grade depends on it" with scenarios {
   with_server(() => {
-    ann = sign_up("ann")
-    site = new_site(ann, "Depot")
+    (ann, _, site) = staffed_site()
     form = fields("A", rate: "180", interval_seconds: "3600")
     for (log, expected) in [
       (sampled_at([0, 3600, 7200, 9504, 9720]), "201 pass 90.0"),
@@ -169,8 +161,7 @@ test "a last step of over 2% is refused only if the grade depends on it" with sc
 
 test "a column that isn't a jar doesn't condemn a sound string" with scenarios {
   with_server(() => {
-    ann = sign_up("ann")
-    site = new_site(ann, "Depot")
+    (ann, _, site) = staffed_site()
     (form, sound) = (fields("A", rate: "180"), each_minute_to(170).csv())
     with_load_on = each_minute_to(170).with_column("load_on", "1").csv()
     expect verdict(upload(ann, site, form + jars("2") + file(with_load_on)))
@@ -192,8 +183,7 @@ test "a column that isn't a jar doesn't condemn a sound string" with scenarios {
 
 test "a string is graded on just as many jars as its form declares, or not at all" with scenarios {
   with_server(() => {
-    ann = sign_up("ann")
-    site = new_site(ann, "Depot")
+    (ann, _, site) = staffed_site()
     counts = [1, 2, 3, 24, 999, 1_000]
     for columns in counts {
       names = List.filled_by(columns, i => ",C{i}").join("")
@@ -215,8 +205,7 @@ test "a string is graded on just as many jars as its form declares, or not at al
 
 test "times that are finer than a microsecond are graded" with scenarios {
   with_server(() => {
-    ann = sign_up("ann")
-    site = new_site(ann, "Depot")
+    (ann, _, site) = staffed_site()
     form = fields("A", rate: "1")
     first = "time,temperature_c,J1,J2\n2027-01-05T09:00:00.0000001Z,25,2.00,2.00\n"
     minute = first
@@ -231,24 +220,22 @@ test "times that are finer than a microsecond are graded" with scenarios {
 
 test "a form with a missing or bad field is refused" with scenarios {
   with_server(() => {
-    ann = sign_up("ann")
-    site = new_site(ann, "Depot")
-    expect upload(ann, site, fields("A", rate: "3")).text_at("field") == "recording"
+    (ann, _, site) = staffed_site()
+    expect_bad_field(upload(ann, site, fields("A", rate: "3")), "recording")
     expect ann.post("{site}/tests", "string=A", :form).status() == 415
     for at, name in ["string", "rate_minutes", "end_volts", "interval_seconds"] {
       var parts = passing_form("A")
       parts[at] = :field(name, if at == 0 { " " } else { "0" })
-      expect upload(ann, site, parts).text_at("field") == name
+      expect_bad_field(upload(ann, site, parts), name)
       _ = parts.remove(at)
-      expect upload(ann, site, parts).text_at("field") == name
+      expect_bad_field(upload(ann, site, parts), name)
     }
   })
 }
 
 test "a form's fields are taken up to their limits, and refused past them" with scenarios {
   with_server(() => {
-    ann = sign_up("ann")
-    site = new_site(ann, "Depot")
+    (ann, _, site) = staffed_site()
     for (name, form) in [
       ("string", fields("é".repeat(50) + "A", rate: "3")),
       ("rate_minutes", fields("A", rate: "100001")),
@@ -266,8 +253,7 @@ test "a form's fields are taken up to their limits, and refused past them" with 
       ("jars", fields("A", rate: "3") + jars(" ")),
       ("jars", fields("A", rate: "3") + jars("") + jars("4")),
     ] {
-      refused = upload(ann, site, form + file(passing))
-      expect refused.status() == 400 and refused.text_at("field") == name
+      expect_bad_field(upload(ann, site, form + file(passing)), name)
     }
 
     // The store works a capacity out again as it reads it, so these also have to outlast a restart.
@@ -316,17 +302,16 @@ test "a form's fields are taken up to their limits, and refused past them" with 
 
 test "a technician who's removed or leaves during an upload adds nothing" with scenarios {
   with_server(() => {
-    (ann, bo) = (sign_up("ann"), sign_up("bo"))
-    site = new_site(ann, "Depot")
-    bo_id = add_technician(ann, site, "bo").text_at("id")
-    remover = each(ann, bo)
+    (ann, tom, site) = staffed_site()
+    tom_id = ann.get(site).text_at("technicians.0.id")
+    remover = each(ann, tom)
     statuses = tasks.map_index(2, i => {
       if i == 0 {
-        return upload(bo.with_slow_body(10s), site, passing_form("A")).status()
+        return upload(tom.with_slow_body(10s), site, passing_form("A")).status()
       }
 
       wait(5s)
-      remover.delete("{site}/technicians/{bo_id}").status()
+      remover.delete("{site}/technicians/{tom_id}").status()
     })
 
     expect statuses == [404, 204]
@@ -354,8 +339,7 @@ fn trickle_upload(client: TestClient, site: Str, minutes: Size) -> Text {
 
 test "a form may take two hours to send, and no longer" with scenarios {
   with_server(() => {
-    ann = sign_up("ann")
-    site = new_site(ann, "Depot")
+    (ann, _, site) = staffed_site()
     (minutes, status, saved) = each((119, 201, 1), (121, 504, 0))
     expect trickle_upload(ann, site, minutes).starts_with("HTTP/1.1 {status} ")
     expect ann.get("{site}/tests").int_at("tests.size") == saved
@@ -364,8 +348,7 @@ test "a form may take two hours to send, and no longer" with scenarios {
 
 test "one member has at most eight uploads under way" with scenarios {
   with_server(() => {
-    ann = sign_up("ann")
-    site = new_site(ann, "Depot")
+    (ann, _, site) = staffed_site()
     statuses =
       tasks.map_index(9, i => upload(ann.with_slow_body(10s), site, passing_form("S{i}")).status())
     expect statuses.sorted() == List.filled(8, 201) + [429]
@@ -375,15 +358,14 @@ test "one member has at most eight uploads under way" with scenarios {
 
 test "a grade and its whole recording outlast a power failure" with scenarios {
   with_server(() => {
-    ann = sign_up("ann")
-    site = new_site(ann, "Depot")
+    (ann, _, site) = staffed_site()
 
     // This is too large to wait in memory, and isn't CSV after the test's end.
     recording = concat([passing, List.filled(400_000, u8(0xff))])
     graded = upload(ann, site, fields("A", rate: "3") + file(recording))
     power_loss()
     start([])
-    expect ann.get("{site}/tests/{graded.text_at("id")}").body == graded.body
+    expect ann.get(path_of(site, graded)).body == graded.body
     expect ann.get(graded.text_at("recording.url")).bytes() == recording
     expect graded.text_at("recording.sha256") == codec.hex(sha256.sha256(recording))
   })
@@ -391,8 +373,7 @@ test "a grade and its whole recording outlast a power failure" with scenarios {
 
 test "a large upload to a full disk saves nothing, and works once there's room" with scenarios {
   with_server(() => {
-    ann = sign_up("ann")
-    site = new_site(ann, "Depot")
+    (ann, _, site) = staffed_site()
     recording = passing + "\n".repeat(400_000)
     set_disk_fault(:full)
     expect upload(ann, site, fields("A", rate: "3") + file(recording)).status() == 507
@@ -410,9 +391,7 @@ fn serve_with_room_for_two() -> u8 {
 
 test "a site's recordings share one quota, whoever sends them" with scenarios {
   scenarios.run(serve_with_room_for_two, () => {
-    (ann, bo) = (sign_up("ann"), sign_up("bo"))
-    site = new_site(ann, "Depot")
-    _ = add_technician(ann, site, "bo")
+    (ann, tom, site) = staffed_site()
 
     // Neither a repeat nor a refused recording takes any room.
     expect upload(ann, site, passing_form("A")).status() == 201
@@ -420,13 +399,13 @@ test "a site's recordings share one quota, whoever sends them" with scenarios {
     expect upload(ann, site, fields("A", rate: "3") + file(passing.replace("1.74", "1.75")))
         .status()
       == 422
-    expect upload(bo, site, fields("B", rate: "3") + file(passing + "\n")).text_at("error")
+    expect upload(tom, site, fields("B", rate: "3") + file(passing + "\n")).text_at("error")
       == "over_quota"
-    expect upload(bo, site, passing_form("B")).status() == 201
+    expect upload(tom, site, passing_form("B")).status() == 201
 
     refused = upload(ann, site, passing_form("C"))
     expect refused.status() == 403 and refused.text_at("error") == "over_quota"
-    expect upload(bo, site, passing_form("B")).status() == 200
+    expect upload(tom, site, passing_form("B")).status() == 200
     expect listed(ann.get("{site}/tests")) == ["A 2027", "B 2027"]
     expect upload(ann, new_site(ann, "Yard"), passing_form("C")).status() == 201
   })
@@ -434,8 +413,7 @@ test "a site's recordings share one quota, whoever sends them" with scenarios {
 
 test "uploads that race for a site's last room don't go over its quota" with scenarios {
   scenarios.run(serve_with_room_for_two, () => {
-    ann = sign_up("ann")
-    site = new_site(ann, "Depot")
+    (ann, _, site) = staffed_site()
     _ = upload(ann, site, passing_form("A"))
     statuses = simulate(
       only: [],
@@ -448,8 +426,7 @@ test "uploads that race for a site's last room don't go over its quota" with sce
 
 test "a history is in order of string and test date, whatever the order of upload" with scenarios {
   with_server(() => {
-    ann = sign_up("ann")
-    site = new_site(ann, "Depot")
+    (ann, _, site) = staffed_site()
     _ = upload(ann, new_site(ann, "Yard"), passing_form("A"))
     for (string, year) in [("A1", 2024), ("A", 2026), ("A", 2025)] {
       expect upload(ann, site, fields(string, rate: "3") + file(run_in(year))).status() == 201
@@ -467,8 +444,7 @@ test "a history is in order of string and test date, whatever the order of uploa
 test "a name that's pasted with a space doesn't hide a test from its string's history"
     with scenarios {
   with_server(() => {
-    ann = sign_up("ann")
-    site = new_site(ann, "Depot")
+    (ann, _, site) = staffed_site()
     _ = upload(ann, site, fields("A ", rate: "3") + file(run_in(2025)))
     _ = upload(ann, site, fields("A\u{a0}", rate: "3") + file(run_in(2026)))
     expect listed(ann.get("{site}/tests?string={each("A", "A%20")}")) == ["A 2025", "A 2026"]
@@ -483,8 +459,7 @@ fn blanks() -> List<Text> {
 
 test "whatever blanks are around a string's name, it's the same string everywhere" with scenarios {
   with_server(() => {
-    ann = sign_up("ann")
-    site = new_site(ann, "Depot")
+    (ann, _, site) = staffed_site()
     first = upload(ann, site, passing_form("A 1"))
     sheet = ann.get("{site}/history.csv").body
     for blank in blanks() {
@@ -541,8 +516,7 @@ test "a cursor from another site's history shows nothing of that site" with scen
 
 test "a repeated form adds nothing, but one with other settings is graded anew" with scenarios {
   with_server(() => {
-    ann = sign_up("ann")
-    site = new_site(ann, "Depot")
+    (ann, _, site) = staffed_site()
     (first, repeat) = (upload(ann, site, passing_form("A")), upload(ann, site, passing_form("A")))
     expect repeat.status() == 200 and repeat.body == first.body
 
@@ -556,8 +530,7 @@ test "a repeated form adds nothing, but one with other settings is graded anew" 
 
 test "a recording that's sent again with the right end voltage gets its new grade" with scenarios {
   with_server(() => {
-    ann = sign_up("ann")
-    site = new_site(ann, "Depot")
+    (ann, _, site) = staffed_site()
     mistaken = upload(ann, site, fields("A", rate: "3", end_volts: "1.86") + file(passing))
     expect mistaken.text_at("grade") == "replace"
 
@@ -569,8 +542,7 @@ test "a recording that's sent again with the right end voltage gets its new grad
 test "a form is a repeat only if its site, string, settings and recording all match"
     with scenarios {
   with_server(() => {
-    ann = sign_up("ann")
-    site = new_site(ann, "Depot")
+    (ann, _, site) = staffed_site()
     first = upload(ann, site, passing_form("A"))
     for form in [
       fields("a", rate: "3") + file(passing),
@@ -602,9 +574,8 @@ test "a form is a repeat only if its site, string, settings and recording all ma
 
 test "when two people send the same form at once, one test is saved" with scenarios {
   with_server(() => {
-    people = [sign_up("ann"), sign_up("bo")]
-    site = new_site(people[0], "Depot")
-    _ = add_technician(people[0], site, "bo")
+    (ann, tom, site) = staffed_site()
+    people = [ann, tom]
     replies =
       simulate(only: [], () => tasks.map_index(2, i => upload(people[i], site, passing_form("A"))))
     expect replies.map(reply => reply.status()).sorted() == [200, 201]
@@ -616,8 +587,7 @@ test "whatever fails, every grade has its recording, and a retry doesn't add a t
     with scenarios {
   set_time_limit(5m)
   with_server(() => {
-    ann = sign_up("ann")
-    site = new_site(ann, "Depot")
+    (ann, _, site) = staffed_site()
     replies = simulate(
       () => tasks.map_index(
         2,
@@ -641,8 +611,7 @@ test "whatever fails, every grade has its recording, and a retry doesn't add a t
 
 test "a string's history downloads as a sheet that names each recording" with scenarios {
   with_server(() => {
-    ann = sign_up("ann")
-    site = new_site(ann, "Depot")
+    (ann, _, site) = staffed_site()
     cold = upload(ann, site, fields("A", rate: "3") + file(passing.replace(",25,", ",15,")))
     _ = upload(ann, site, fields("A", rate: "3") + file(run_in(2026)))
     _ = upload(ann, site, passing_form("B"))
@@ -678,8 +647,7 @@ test "a string's history downloads as a sheet that names each recording" with sc
 
 test "a sheet has each test once and in order, however many pages they take" with scenarios {
   with_server(() => {
-    ann = sign_up("ann")
-    site = new_site(ann, "Depot")
+    (ann, _, site) = staffed_site()
     strings = List.filled_by(each(0, 200, 201, 401), i => "S{i.zero_pad(3)}")
     for string in reverse strings { _ = upload(ann, site, passing_form(string)) }
 
@@ -695,8 +663,7 @@ test "a sheet has each test once and in order, however many pages they take" wit
 
 test "a string's or a jar's name can't run as a formula in the sheet" with scenarios {
   with_server(() => {
-    ann = sign_up("ann")
-    site = new_site(ann, "Depot")
+    (ann, _, site) = staffed_site()
     _ = upload(ann, site, fields("=1+1", rate: "3") + file(passing.replace("J2", "=2+2")))
     row = csv.rows(ann.get("{site}/history.csv").body, ',')[1]
     expect row[0] == "'=1+1" and row[12].starts_with("'=2+2")
@@ -833,10 +800,9 @@ test "wherever a member picks a site, it has its true owner, whatever it's calle
 test "a test's JSON has each of its figures, in the upload's reply, alone and in a list"
     with scenarios {
   with_server(() => {
-    (ann, bo) = (sign_up("ann"), sign_up("bo"))
-    site = new_site(ann, "Depot")
-    bo_id = add_technician(ann, site, "bo").text_at("id")
-    reply = upload(bo, site, fields("A", rate: "3") + file(cold_and_worn))
+    (ann, tom, site) = staffed_site()
+    tom_id = ann.get(site).text_at("technicians.0.id")
+    reply = upload(tom, site, fields("A", rate: "3") + file(cold_and_worn))
     (id, uploaded_at) = (reply.text_at("id"), reply.text_at("uploaded_at"))
     expect uploaded_at.starts_with("2027-03-01T09:00:")
 
@@ -847,22 +813,21 @@ test "a test's JSON has each of its figures, in the upload's reply, alone and in
       "rate_minutes":3,"end_volts":1.750000,"interval_seconds":60.000,
       "jar_count":6,"jars_below_end":4,"weakest_jars":[\{"name":"J4","volts":1.620000},
       \{"name":"J6","volts":1.700000},\{"name":"J5","volts":1.730000}],
-      "uploaded_by":"{bo_id}","uploaded_at":"{uploaded_at}",
+      "uploaded_by":"{tom_id}","uploaded_at":"{uploaded_at}",
       "recording":\{"url":"{site}/tests/{id}/recording","bytes":{cold_and_worn.size},
       "sha256":"{codec.hex(sha256.sha256(cold_and_worn))}","end_line":6},
       "stopped":false,"load_amps":null,"load_column":null,"ignore_columns":[]}
       """.replace("\n", "")
 
     expect reply.body == expected
-    expect ann.get("{site}/tests/{id}").body == expected
+    expect ann.get(path_of(site, reply)).body == expected
     expect ann.get("{site}/tests").json_at("tests.0") == expected
   })
 }
 
 test "a test's row in the sheet has each of its figures" with scenarios {
   with_server(() => {
-    ann = sign_up("ann")
-    site = new_site(ann, "Depot")
+    (ann, _, site) = staffed_site()
     _ = upload(ann, site, fields("A", rate: "3") + file(cold_and_worn))
     expect csv.rows(ann.get("{site}/history.csv").body, ',')[1][3..13].join(",")
       == "watch,83.0,77.7,14.5,3,1.75,60,6,4,J4 (1.62 V); J6 (1.7 V); J5 (1.73 V)"
@@ -871,10 +836,9 @@ test "a test's row in the sheet has each of its figures" with scenarios {
 
 test "a test's report page has each of its figures, and links to what backs them" with scenarios {
   with_server(() => {
-    ann = sign_up("ann")
-    site = new_site(ann, "Depot")
-    test_path = "{site}/tests/{upload(ann, site, fields("A&B", rate: "3") + file(cold_and_worn)).text_at("id")}"
-    page = ann.get("{test_path}/report").body.words().list().join(" ")
+    (ann, _, site) = staffed_site()
+    test = upload(ann, site, fields("A&B", rate: "3") + file(cold_and_worn))
+    page = report_page(ann, site, test)
     for passage in [
       "<h1>String A&amp;B: watch</h1>",
       "corrected capacity is <b>83.0%</b>. It delivered 77.7% of the 3-minute rate at 14.5 °C.",
@@ -882,7 +846,7 @@ test "a test's report page has each of its figures, and links to what backs them
       "with 4 of 6 jars below 1.75 V.",
       "<ol><li>J4, at 1.62 V</li><li>J6, at 1.7 V</li><li>J5, at 1.73 V</li></ol>",
       "No load was given",
-      "href=\"{test_path}/recording\"",
+      "href=\"{path_of(site, test)}/recording\"",
       "href=\"{site}/history.csv?string=A%26B\"",
     ] {
       expect page.contains(passage)
@@ -898,8 +862,7 @@ fn sheet_endings(client: TestClient, site: Str, count: Size) -> List<Text> {
 
 test "ignored columns aren't jars, and an owner sees them in the header's order" with scenarios {
   with_server(() => {
-    ann = sign_up("ann")
-    site = new_site(ann, "Depot")
+    (ann, _, site) = staffed_site()
     form = fields("A", rate: "180") + jars("2") + file(with_note_and_total().csv())
     first = upload(ann, site, form + ignoring("total, note"))
     expect verdict(first) == "201 pass 94.4" and first.int_at("jar_count") == 2
@@ -918,8 +881,7 @@ test "ignored columns aren't jars, and an owner sees them in the header's order"
 
 test "a form that ignores a bad jar is another test, and says what it ignored" with scenarios {
   with_server(() => {
-    ann = sign_up("ann")
-    site = new_site(ann, "Depot")
+    (ann, _, site) = staffed_site()
     form = fields("A", rate: "3") + file(cold_and_worn.replace("J5,J6", "3-4,=<b>"))
     for columns in ["", "3-4", "=<b>", "3-4,=<b>"] {
       expect upload(ann, site, form + ignoring(columns)).status() == 201
@@ -934,8 +896,7 @@ test "a form that ignores a bad jar is another test, and says what it ignored" w
 
 test "ignored columns have to be in the header, and leave a jar" with scenarios {
   with_server(() => {
-    ann = sign_up("ann")
-    site = new_site(ann, "Depot")
+    (ann, _, site) = staffed_site()
     form = fields("A", rate: "180") + jars("2") + file(with_note_and_total().csv())
     for (columns, expected) in [
       ("note,total,J1,J2", "422 bad_header, line 1"),
@@ -956,8 +917,7 @@ test "ignored columns have to be in the header, and leave a jar" with scenarios 
     expect page.status() == 422 and page.body.contains("with this name: &lt;b&gt;</p>")
 
     for columns in ["note,,total", "note,note", "note, note\u{a0}", "note,", " "] {
-      refused = upload(ann, site, form + ignoring(columns))
-      expect refused.status() == 400 and refused.text_at("field") == "ignore_columns"
+      expect_bad_field(upload(ann, site, form + ignoring(columns)), "ignore_columns")
     }
 
     expect listed(ann.get("{site}/tests")) == []
@@ -966,8 +926,7 @@ test "ignored columns have to be in the header, and leave a jar" with scenarios 
 
 test "a header may have 1,000 columns, of which all but one are ignored" with scenarios {
   with_server(() => {
-    ann = sign_up("ann")
-    site = new_site(ann, "Depot")
+    (ann, _, site) = staffed_site()
     (count, expected) = each((999, "201 replace 0.0"), (1_000, "422 too_long, line 1"))
     names = List.filled_by(count, i => i.zero_pad(100)).join(",")
     recording = "time,temperature_c,{names},J1\n2027-01-05T09:00:00Z,25,{",".repeat(count)}1.7\n"
@@ -978,8 +937,7 @@ test "a header may have 1,000 columns, of which all but one are ignored" with sc
 
 test "the float before the load earns nothing" with scenarios {
   with_server(() => {
-    ann = sign_up("ann")
-    site = new_site(ann, "Depot")
+    (ann, _, site) = staffed_site()
     form = fields("A", rate: "180") + jars("2") + at_load()
     reply = upload(ann, site, form + file(after_float().csv()))
     expect verdict(reply) == "201 watch 84.4" and reply.json_at("stopped") == "false"
@@ -1001,8 +959,7 @@ test "the float before the load earns nothing" with scenarios {
 
 test "lines before the start are checked like any other" with scenarios {
   with_server(() => {
-    ann = sign_up("ann")
-    site = new_site(ann, "Depot")
+    (ann, _, site) = staffed_site()
     form = fields("A", rate: "180") + jars("2") + at_load()
     idle = each_minute_to(9).with_no_low_jar().with_amps("0")
     for (log, expected) in [
@@ -1026,8 +983,7 @@ test "lines before the start are checked like any other" with scenarios {
 test "the load may wander by 2%, and needn't be held in the sample with the low jar"
     with scenarios {
   with_server(() => {
-    ann = sign_up("ann")
-    site = new_site(ann, "Depot")
+    (ann, _, site) = staffed_site()
     form = fields("A", rate: "180") + jars("2") + at_load()
     (odd_minute, amps, expected) = each(
       (100, "98", "201 pass 94.4"),
@@ -1051,8 +1007,7 @@ test "the load may wander by 2%, and needn't be held in the sample with the low 
 
 test "a load's sign tells a discharge from a charge" with scenarios {
   with_server(() => {
-    ann = sign_up("ann")
-    site = new_site(ann, "Depot")
+    (ann, _, site) = staffed_site()
     form = fields("A", rate: "180") + jars("2")
     recording = each_minute_to(180).with_amps("-100").with_cells("amps", "100", until: 10).csv()
     expect verdict(upload(ann, site, form + at_load("-100") + file(recording))) == "201 pass 94.4"
@@ -1066,8 +1021,7 @@ test "a load's sign tells a discharge from a charge" with scenarios {
 
 test "the load's column may be anywhere, and the load tells one form from another" with scenarios {
   with_server(() => {
-    ann = sign_up("ann")
-    site = new_site(ann, "Depot")
+    (ann, _, site) = staffed_site()
     recording = with_note_and_total().with_column("amps", "100", before: "J2").csv()
     form = fields("A", rate: "180") + jars("2") + file(recording)
     first = upload(ann, site, form + at_load() + ignoring("total, note"))
@@ -1097,8 +1051,7 @@ test "the load's column may be anywhere, and the load tells one form from anothe
 
 test "a current in the last column can look cut off" with scenarios {
   with_server(() => {
-    ann = sign_up("ann")
-    site = new_site(ann, "Depot")
+    (ann, _, site) = staffed_site()
     form = fields("A", rate: "180") + jars("2") + at_load()
     cut = """
       time,temperature_c,J1,J2,amps
@@ -1114,8 +1067,7 @@ test "a current in the last column can look cut off" with scenarios {
 
 test "a load's fields come together, and are taken up to their limits" with scenarios {
   with_server(() => {
-    ann = sign_up("ann")
-    site = new_site(ann, "Depot")
+    (ann, _, site) = staffed_site()
     form = fields("A", rate: "180") + jars("2")
     for (name, settings) in [
       ("load_column", copy at_load()[..1]),
@@ -1133,8 +1085,7 @@ test "a load's fields come together, and are taken up to their limits" with scen
       ("ignore_columns", at_load() + ignoring("note,note")),
       ("ignore_columns", at_load() + ignoring("amps")),
     ] {
-      refused = upload(ann, site, form + settings + file(after_float().csv()))
-      expect refused.status() == 400 and refused.text_at("field") == name
+      expect_bad_field(upload(ann, site, form + settings + file(after_float().csv())), name)
     }
 
     for amps in ["100000", "-100000", "0.000001"] {
@@ -1155,8 +1106,7 @@ test "a load's fields come together, and are taken up to their limits" with scen
 
 test "an owner sees a test's load in its JSON, its row and its page" with scenarios {
   with_server(() => {
-    ann = sign_up("ann")
-    site = new_site(ann, "Depot")
+    (ann, _, site) = staffed_site()
     (column, in_sheet, on_page) = each(("3-4", "'3-4", "3-4"), ("=<b>", "'=<b>", "=&lt;b&gt;"))
     recording = each_minute_to(170).with_column(column, "-12.5", before: "J1").csv()
     reply = upload(
@@ -1177,8 +1127,7 @@ test "an owner sees a test's load in its JSON, its row and its page" with scenar
 
 test "a test that's stopped from 90% passes, and says so wherever it's shown" with scenarios {
   with_server(() => {
-    ann = sign_up("ann")
-    site = new_site(ann, "Depot")
+    (ann, _, site) = staffed_site()
     form = fields("A", rate: "180") + jars("2") + at_load()
     reply = upload(ann, site, form + file(stopped_on_time()))
     expect verdict(reply) == "201 pass 90.0" and reply.json_at("stopped") == "true"
@@ -1189,7 +1138,7 @@ test "a test that's stopped from 90% passes, and says so wherever it's shown" wi
 
     power_loss()
     start([])
-    expect ann.get("{site}/tests/{reply.text_at("id")}").body == reply.body
+    expect ann.get(path_of(site, reply)).body == reply.body
     expect ann.get("{site}/tests").json_at("tests.0") == reply.body
     expect upload(ann, site, form + file(stopped_on_time())).body == reply.body
     expect sheet_endings(ann, site, 4) == ["true|100|amps|"]
@@ -1207,8 +1156,7 @@ test "a test that's stopped from 90% passes, and says so wherever it's shown" wi
 
 test "a stop is refused if it's early or implausible, or its own sample is bad" with scenarios {
   with_server(() => {
-    ann = sign_up("ann")
-    site = new_site(ann, "Depot")
+    (ann, _, site) = staffed_site()
     form = fields("A", rate: "180") + jars("2") + at_load()
     in_hours = fields("A", rate: "3") + at_load() + file(stopped_on_time())
     expect verdict(upload(ann, site, in_hours)) == "422 implausible_capacity, line 164"
@@ -1228,8 +1176,7 @@ test "a stop is refused if it's early or implausible, or its own sample is bad" 
 
 test "a file that runs out at load is a stop, however far apart its samples are" with scenarios {
   with_server(() => {
-    ann = sign_up("ann")
-    site = new_site(ann, "Depot")
+    (ann, _, site) = staffed_site()
     form = fields("A", rate: "180") + jars("2") + at_load()
     held = each_minute_to(162).with_no_low_jar().with_amps("100")
     reply = upload(ann, site, form + file(held.csv() + each("", "\n\n")))
