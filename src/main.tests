@@ -16,7 +16,9 @@ import ./helpers/people { add_technician, in_browser, new_site, sign_up, staffed
 import ./helpers/recordings {
   after_float, cold_and_worn, one_sample, passing, run_in, stopped_on_time, with_note_and_total,
 }
-import ./helpers/replies { expect_bad_field, expect_history, listed, path_of, report_page, verdict }
+import ./helpers/replies {
+  expect_bad_field, expect_history, in_sheet, listed, path_of, report_page, verdict,
+}
 
 fn with_server(scenario: fn()) { scenarios.run(main, scenario) }
 
@@ -615,12 +617,12 @@ test "a string's history downloads as a sheet that names each recording" with sc
     cold = upload(ann, site, fields("A", rate: "3") + file(passing.replace(",25,", ",15,")))
     _ = upload(ann, site, fields("A", rate: "3") + file(run_in(2026)))
     _ = upload(ann, site, passing_form("B"))
-    expect csv.rows(ann.get("{site}/history.csv").body, ',').size == 4
+    expect in_sheet(ann, site, ["string"]) == ["A", "A", "B"]
 
     reply = ann.get("{site}/history.csv?string=A")
     expect reply.header("content-disposition").contains("history.csv")
-    [headings, older, newer] = csv.rows(reply.body, ',') else panic("it should have two tests")
-    expect older[1].starts_with("2026")
+    expect in_sheet(ann, site, ["started_at"], "?string=A")[0].starts_with("2026")
+    [headings, _, newer] = csv.rows(reply.body, ',') else panic("it should have two tests")
     expect List.filled_by(headings.size, i => "{headings[i]}={newer[i]}") == [
       "string=A",
       "started_at=2027-01-05T09:00:00.000Z",
@@ -657,7 +659,7 @@ test "a sheet has each test once and in order, however many pages they take" wit
     expect reply.header("referrer-policy") == "no-referrer"
     expect reply.header("cache-control") == "private, no-store"
     expect reply.body.starts_with("\u{feff}string,")
-    expect csv.rows(reply.body, ',')[1..].map(row => row[0]) == strings
+    expect in_sheet(ann, site, ["string"]) == strings
   })
 }
 
@@ -665,8 +667,8 @@ test "a string's or a jar's name can't run as a formula in the sheet" with scena
   with_server(() => {
     (ann, _, site) = staffed_site()
     _ = upload(ann, site, fields("=1+1", rate: "3") + file(passing.replace("J2", "=2+2")))
-    row = csv.rows(ann.get("{site}/history.csv").body, ',')[1]
-    expect row[0] == "'=1+1" and row[12].starts_with("'=2+2")
+    expect in_sheet(ann, site, ["string"]) == ["'=1+1"]
+    expect in_sheet(ann, site, ["weakest_jars"])[0].starts_with("'=2+2")
   })
 }
 
@@ -829,8 +831,20 @@ test "a test's row in the sheet has each of its figures" with scenarios {
   with_server(() => {
     (ann, _, site) = staffed_site()
     _ = upload(ann, site, fields("A", rate: "3") + file(cold_and_worn))
-    expect csv.rows(ann.get("{site}/history.csv").body, ',')[1][3..13].join(",")
-      == "watch,83.0,77.7,14.5,3,1.75,60,6,4,J4 (1.62 V); J6 (1.7 V); J5 (1.73 V)"
+    for (heading, cell) in [
+      ("grade", "watch"),
+      ("corrected_percent", "83.0"),
+      ("delivered_percent", "77.7"),
+      ("temperature_c", "14.5"),
+      ("rate_minutes", "3"),
+      ("end_volts", "1.75"),
+      ("interval_seconds", "60"),
+      ("jar_count", "6"),
+      ("jars_below_end", "4"),
+      ("weakest_jars", "J4 (1.62 V); J6 (1.7 V); J5 (1.73 V)"),
+    ] {
+      expect in_sheet(ann, site, [heading]) == [cell]
+    }
   })
 }
 
@@ -854,12 +868,6 @@ test "a test's report page has each of its figures, and links to what backs them
   })
 }
 
-// The last cells of each test's row in the sheet.
-fn sheet_endings(client: TestClient, site: Str, count: Size) -> List<Text> {
-  csv.rows(client.get("{site}/history.csv").body, ',')[1..]
-    .map(row => row.last_items(count).join("|"))
-}
-
 test "ignored columns aren't jars, and an owner sees them in the header's order" with scenarios {
   with_server(() => {
     (ann, _, site) = staffed_site()
@@ -870,7 +878,7 @@ test "ignored columns aren't jars, and an owner sees them in the header's order"
 
     power_loss()
     start([])
-    expect sheet_endings(ann, site, 1) == ["note; total"]
+    expect in_sheet(ann, site, ["ignore_columns"]) == ["note; total"]
     expect report_page(ann, site, first)
       .contains("ignored:</p><ul><li>note</li><li>total</li></ul>")
 
@@ -887,7 +895,7 @@ test "a form that ignores a bad jar is another test, and says what it ignored" w
       expect upload(ann, site, form + ignoring(columns)).status() == 201
     }
 
-    expect sheet_endings(ann, site, 1) == ["", "'3-4", "'=<b>", "3-4; =<b>"]
+    expect in_sheet(ann, site, ["ignore_columns"]) == ["", "'3-4", "'=<b>", "3-4; =<b>"]
     expect report_page(ann, site, upload(ann, site, form)).contains("No column was ignored.")
     expect report_page(ann, site, upload(ann, site, form + ignoring("=<b>")))
       .contains("<li>=&lt;b&gt;</li>")
@@ -1030,7 +1038,7 @@ test "the load's column may be anywhere, and the load tells one form from anothe
 
     power_loss()
     start([])
-    expect sheet_endings(ann, site, 1) == ["note; total"]
+    expect in_sheet(ann, site, ["ignore_columns"]) == ["note; total"]
     repeat = upload(ann, site, form + at_load("100.0", " amps\u{a0}") + ignoring("note,total"))
     expect repeat.status() == 200 and repeat.body == first.body
 
@@ -1107,7 +1115,7 @@ test "a load's fields come together, and are taken up to their limits" with scen
 test "an owner sees a test's load in its JSON, its row and its page" with scenarios {
   with_server(() => {
     (ann, _, site) = staffed_site()
-    (column, in_sheet, on_page) = each(("3-4", "'3-4", "3-4"), ("=<b>", "'=<b>", "=&lt;b&gt;"))
+    (column, marked, on_page) = each(("3-4", "'3-4", "3-4"), ("=<b>", "'=<b>", "=&lt;b&gt;"))
     recording = each_minute_to(170).with_column(column, "-12.5", before: "J1").csv()
     reply = upload(
       ann,
@@ -1119,7 +1127,8 @@ test "an owner sees a test's load in its JSON, its row and its page" with scenar
     power_loss()
     start([])
     expect ann.get("{site}/tests").json_at("tests.0") == reply.body
-    expect sheet_endings(ann, site, 3) == ["-12.5|{in_sheet}|"]
+    expect in_sheet(ann, site, ["load_amps", "load_column", "ignore_columns"])
+      == ["-12.5|{marked}|"]
     expect report_page(ann, site, reply)
       .contains("The load was -12.5 A, in the column <bdi>{on_page}</bdi>.")
   })
@@ -1141,7 +1150,8 @@ test "a test that's stopped from 90% passes, and says so wherever it's shown" wi
     expect ann.get(path_of(site, reply)).body == reply.body
     expect ann.get("{site}/tests").json_at("tests.0") == reply.body
     expect upload(ann, site, form + file(stopped_on_time())).body == reply.body
-    expect sheet_endings(ann, site, 4) == ["true|100|amps|"]
+    expect in_sheet(ann, site, ["stopped", "load_amps", "load_column", "ignore_columns"])
+      == ["true|100|amps|"]
     for passage in [
       "corrected capacity is <b>at least 90.0%</b>. It delivered at least 90.0% of",
       "was stopped at 2027-01-05T11:42:00.000Z with 0 of 2 jars below 1.75 V.",
@@ -1438,8 +1448,11 @@ fn cells_for(client: TestClient, name: Str) -> List<Text> {
 
   query = "?string={name.percent_encode()}"
   expect_history(client, site, [loaded, ignored], query)
-  rows = csv.rows(client.get("{site}/history.csv{query}").body, ',')
-  [rows[1][0], rows[1][17], rows[2][18]]
+  [
+    in_sheet(client, site, ["string"], query)[0],
+    in_sheet(client, site, ["load_column"], query)[0],
+    in_sheet(client, site, ["ignore_columns"], query)[1],
+  ]
 }
 
 test "a name that a spreadsheet would take for a date is marked in the sheet" with scenarios {

@@ -1,7 +1,7 @@
 import ./views { JarView, RecordingView }
 
-// Returns the row of a test whose string, columns and jar all have this name.
-fn row_for(name: Str) -> List<Text> {
+// Returns the row of a test whose string, columns and jar all have this name, by heading.
+fn row_for(name: Str) -> Map<Text, Text> {
   var sheet = new()
   add_test(edit sheet, TestView {
     id: "1",
@@ -27,7 +27,8 @@ fn row_for(name: Str) -> List<Text> {
     ignore_columns: [name],
   })
 
-  csv.rows(sheet.take_text(), ',')[1]
+  rows = csv.rows(sheet.take_text(), ',')
+  Map.of_pairs(List.filled_by(rows[0].size, at => (rows[0][at], rows[1][at])))
 }
 
 // A cell with just the marks that keep it from running, or from being read as a number.
@@ -39,13 +40,16 @@ fn as_words(name: Str) -> Text {
 
 // A date has just one ' before it, even if it could also run. No other cell gains one.
 fn expect_row(name: Str, is_date: Bool) {
-  row = row_for(name)
-
   // Behind a letter, as behind a ', a name only has the marks that follow a separator in it.
   cell = if is_date { "'{as_words("x{name}")[1..]}" } else { as_words(name) }
-  expect [row[0], row[17], row[18]] == List.filled(3, cell)
-  expect row[1..12] == row_for("A")[1..12] and row[13..17] == ["/1", "1dec0", "false", "-100"]
-  expect row[12] == as_words("{name} (1.7 V)")
+  var expected = row_for("A")
+  for heading in ["string", "load_column", "ignore_columns"] { expected[heading] = cell }
+  expected["weakest_jars"] = as_words("{name} (1.7 V)")
+  expected["recording_url"] = "/1"
+  expected["recording_sha256"] = "1dec0"
+  expected["stopped"] = "false"
+  expected["load_amps"] = "-100"
+  expect row_for(name) == expected
 }
 
 const months =
@@ -67,7 +71,7 @@ test "every start of a month's name is a date from three letters on, in any case
 
 test "a date that could also run has just one mark" {
   name = each("=Sep0", "-Sep0", "'Sep0", "\"=Sep0")
-  expect row_for(name)[0] == "'{name}"
+  expect row_for(name).get("string") == "'{name}"
 }
 
 type Filler = Int where 0 <= it < fillers.size

@@ -30,10 +30,17 @@ pub fn listed(reply: Reply) -> List<Text> {
   })
 }
 
+// Each test's row in the sheet, as its cells under these headings with a | between them.
+pub fn in_sheet(client: TestClient, site: Str, headings: [Str], query: Str = "") -> List<Text> {
+  rows = csv.rows(client.get("{site}/history.csv{query}").body, ',')
+  columns = headings.map(heading => rows[0].find(heading) else panic("there's no such heading"))
+  rows[1..].map(row => columns.map(at => row[at]).join("|"))
+}
+
 // Expects the list and the sheet to have just these uploads' tests, in this order.
 pub fn expect_history(client: TestClient, site: Str, tests: [Reply], query: Str = "") {
   expect client.get("{site}/tests{query}").json_at("tests")
     == "[{tests.map(test => test.body).join(",")}]"
-  expect csv.rows(client.get("{site}/history.csv{query}").body, ',').map(row => row[13])
-    == [Text("recording_url")] + tests.map(test => test.text_at("recording.url"))
+  expect in_sheet(client, site, ["recording_url"], query)
+    == tests.map(test => test.text_at("recording.url"))
 }
