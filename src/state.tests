@@ -15,17 +15,22 @@ fn test_at(site: Str, string: Name = "A") -> Private<Test> {
   Private(site, Test(tx, string, hour_rate, report, attachments.fake_file()))
 }
 
-// Returns whether the rules let `user_id` make this edit. Ann owns a depot that has one test in
-// its history and one that she withdrew, and Bo is a technician there.
+// Returns whether the rules let `user_id` make this edit to `before`.
+fn is_allowed_on(before: State, user_id: Str, make_edit: fn(edit State)) -> Bool {
+  var after = copy before, tx = saved_state.fake_tx(user_id, Moment.epoch())
+  make_edit(edit after)
+  saved_state.run_rules(before, after, edit tx)
+  tx.broken_rule is none
+}
+
+// The same, where Ann owns a depot that has one test in its history and one that she withdrew, and
+// Bo is a technician there.
 fn is_allowed(user_id: Str, make_edit: fn(edit State)) -> Bool {
   var before = State {}
   before.put_site("depot", depot)
   before.tests.insert(("depot", "first"), test_at("depot"))
   before.withdrawn.insert(("depot", "mistake"), test_at("depot", "M"))
-  var after = copy before, tx = saved_state.fake_tx(user_id, Moment.epoch())
-  make_edit(edit after)
-  saved_state.run_rules(before, after, edit tx)
-  tx.broken_rule is none
+  is_allowed_on(before, user_id, state => make_edit(edit state))
 }
 
 test "only its owner creates or renames a site" {
@@ -55,13 +60,9 @@ test "anyone but a site's owner may take themself off it, and change nothing els
 
   var before = State {}
   before.put_site("depot", site)
-  var after = copy before, tx = saved_state.fake_tx(user, Moment.epoch())
-  after.put_site("depot", edited)
-  saved_state.run_rules(before, after, edit tx)
-
   has_left = (user, edited) == ("bo", Site { ..site, technicians: ["cy"] })
     or (user, edited) == ("cy", Site { ..site, technicians: ["bo"] })
-  expect (tx.broken_rule is none) == has_left
+  expect is_allowed_on(before, user, state => state.put_site("depot", edited)) == has_left
 }
 
 test "a site keeps its owner, and is never removed" {
@@ -81,10 +82,7 @@ fn may_create_site(owned: Int, added_to: Int) -> Bool {
   for i in 0..owned { before.add_site("yard {i}", own) }
   for i in 0..added_to { before.add_site("depot {i}", depot) }
 
-  var after = copy before, tx = saved_state.fake_tx("bo", Moment.epoch())
-  after.add_site("new", own)
-  saved_state.run_rules(before, after, edit tx)
-  tx.broken_rule is none
+  is_allowed_on(before, "bo", state => state.add_site("new", own))
 }
 
 test "a stranger can't stop a member from creating sites, by adding them to 10,000" {
@@ -174,8 +172,8 @@ test "a test may be withdrawn from a site that's full" {
     before.tests.insert(("depot", "{i}"), test_at("depot", "S{i}"))
   }
 
-  var after = copy before, tx = saved_state.fake_tx("ann", Moment.epoch())
-  after.withdraw("depot", "0")
-  saved_state.run_rules(before, after, edit tx)
-  expect tx.broken_rule is none and after.is_withdrawn("depot", "0")
+  expect is_allowed_on(before, "ann", state => {
+    state.withdraw("depot", "0")
+    expect state.is_withdrawn("depot", "0")
+  })
 }
