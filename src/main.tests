@@ -11,7 +11,7 @@ import server/scenarios {
 }
 import server/two_worlds
 import ./helpers/forms { at_load, fields, file, ignoring, jars, passing_form, upload }
-import ./helpers/logs { each_minute_to, sampled_at, Log }
+import ./helpers/logs { each_minute_to, Log, sampled_at }
 import ./helpers/people { add_technician, in_browser, new_site, sign_up, staffed_site }
 import ./helpers/recordings {
   after_float, cold_and_worn, one_sample, passing, run_in, stopped_on_time, with_note_and_total,
@@ -20,58 +20,7 @@ import ./helpers/replies {
   expect_bad_field, expect_history, in_sheet, listed, path_of, report_page, verdict,
 }
 
-fn with_server(scenario: fn()) { scenarios.run(main, scenario) }
-
-test "a session lasts from logging in to logging out" with scenarios {
-  with_server(() => {
-    _ = sign_up("ann")
-    login = anonymous().post("/login", "name=ann&password=ann+password", :form)
-    ann = as_user("ann").with_login(login)
-    expect ann.get("/sites").status() == 200
-    expect ann.post("/logout", "").status() == 204
-    expect ann.get("/sites").status() == 401
-  })
-}
-
-test "a member creates a site, which needs a name" with scenarios {
-  with_server(() => {
-    ann = sign_up("ann")
-    expect ann.post("/sites", `{"name":"Depot"}`).text_at("name") == "Depot"
-    expect ann.post("/sites", `{"name":" "}`).status() == 400
-    expect anonymous().post("/sites", `{"name":"Depot"}`).status() == 401
-  })
-}
-
-test "a technician sees a site from when its owner adds them until they're removed" with scenarios {
-  with_server(() => {
-    (ann, bo) = (sign_up("ann"), sign_up("bo"))
-    site = new_site(ann, "Depot")
-    expect bo.get(site).status() == 404
-
-    bo_id = add_technician(ann, site, "bo").text_at("id")
-    expect bo.get(site).text_at("owner.name") == "ann"
-    expect bo.get("/sites").text_at("sites.0.role") == "technician"
-    expect ann.get("/sites").text_at("sites.0.role") == "owner"
-
-    expect ann.delete("{site}/technicians/{bo_id}").status() == 204
-    expect ann.delete("{site}/technicians/{bo_id}").status() == 404
-    expect bo.get(site).status() == 404 and bo.get("/sites").int_at("sites.size") == 0
-  })
-}
-
-test "only the owner chooses technicians, from members who aren't there yet" with scenarios {
-  with_server(() => {
-    (ann, tom, site) = staffed_site()
-    _ = sign_up("cy")
-    ann_id = ann.get(site).text_at("owner.id")
-    expect add_technician(tom, site, each("cy", "tom")).status() == 403
-    expect tom.delete("{site}/technicians/{each(ann_id, "nobody")}").status() == 403
-    expect ann.delete("{site}/technicians/{ann_id}").status() == 404
-    expect add_technician(ann, site, "nobody").status() == 422
-    expect add_technician(ann, site, each("ann", "tom")).status() == 409
-    expect ann.get(site).int_at("technicians.size") == 1
-  })
-}
+pub fn with_server(scenario: fn()) { scenarios.run(main, scenario) }
 
 test "an upload is graded, wherever its file is in the form" with scenarios {
   with_server(() => {
@@ -706,96 +655,6 @@ test "a technician logs in, uploads and reads the grade in a browser" with scena
       upload(bo, site, fields("A", rate: "3") + file(passing.replace("09:02:00", "09:02:01")))
     expect refused.status() == 422 and refused.body.contains("<p>line 4: ")
     expect bo.post("/logout", "", :form).header("location") == "/"
-  })
-}
-
-// The line of a member's home page that links to a site.
-fn home_line(member: TestClient, site: Str) -> Text {
-  lines = member.get("/").body.split_text("<p>").map(line => Text(line))
-  lines.first_where(line => line.contains("{site}/upload")) else panic("the site isn't listed")
-}
-
-test "a stranger's site can't pose as a real one of the same name" with scenarios {
-  with_server(() => {
-    (ann, mal, bob) = (sign_up("ann"), sign_up("mal"), sign_up("bob"))
-    (real, fake) = (new_site(ann, "Depot"), new_site(mal, "Depot"))
-    _ = add_technician(ann, real, "bob")
-    _ = add_technician(mal, fake, "bob")
-    expect home_line(bob, real).contains("ann") and home_line(bob, fake).contains("mal")
-    expect [0, 1].map(i => bob.get("/sites").text_at("sites.{i}.owner_name")) == ["ann", "mal"]
-  })
-}
-
-test "a technician can leave a stranger's site, and their tests stay" with scenarios {
-  with_server(() => {
-    (ann, mal, bob, _) = (sign_up("ann"), sign_up("mal"), sign_up("bob"), sign_up("cy"))
-    (real, fake) = (new_site(ann, "Depot"), new_site(mal, "Depot"))
-    bob_id = add_technician(ann, real, "bob").text_at("id")
-    cy_id = add_technician(ann, real, "cy").text_at("id")
-    _ = add_technician(mal, fake, "bob")
-    uploaded = upload(bob, fake, passing_form("A"))
-
-    expect bob.delete("{fake}/technicians/{bob_id}").status() == 204
-    if each(false, true) {
-      power_loss()
-      start([])
-    }
-
-    expect bob.get(fake).status() == 404 and upload(bob, fake, passing_form("B")).status() == 404
-    expect bob.delete("{fake}/technicians/{bob_id}").status() == 404
-    expect bob.get("/sites").int_at("sites.size") == 1 and not bob.get("/").contains(fake)
-    expect mal.get("{fake}/tests").json_at("tests.0") == uploaded.body
-
-    expect bob.delete("{real}/technicians/{cy_id}").status() == 403
-    expect bob.get(real).int_at("technicians.size") == 2
-  })
-}
-
-test "technicians who leave while the owner adds and removes people undo nothing" with scenarios {
-  with_server(() => {
-    (ann, bo, cy, _) = (sign_up("ann"), sign_up("bo"), sign_up("cy"), sign_up("di"))
-    site = new_site(ann, "Depot")
-    paths =
-      ["bo", "cy"].map(name => "{site}/technicians/{add_technician(ann, site, name).text_at("id")}")
-    statuses = simulate(only: [], () => tasks.map_index(4, i => match i {
-      0 => bo.delete(paths[0]).status()
-      1 => ann.delete(paths[0]).status()
-      2 => cy.delete(paths[1]).status()
-      else => add_technician(ann, site, "di").status()
-    }))
-
-    expect statuses.sorted() == [201, 204, 204, 404]
-    left = ann.get(site)
-    expect left.int_at("technicians.size") == 1 and left.text_at("technicians.0.name") == "di"
-  })
-}
-
-test "wherever a member picks a site, it has its true owner, whatever it's called" with scenarios {
-  with_server(() => {
-    names = ["ann", "mal", "<i>"]
-    people = names.map(name => sign_up(name))
-    var sites = List<(Text, Text)>()
-    for i, owner in people {
-      for title in ["Depot", "Depot, owned by <b>ann</b>"] {
-        site = new_site(owner, title)
-        for name in names { _ = add_technician(owner, site, name) }
-        sites.push((site, names[i]))
-      }
-    }
-
-    for member in people {
-      list = member.get("/sites")
-      for i, (site, owner) in sites {
-        expect site.ends_with(list.text_at("sites.{i}.id"))
-        expect list.text_at("sites.{i}.owner_name") == owner
-
-        // Only the owner's name is in bold, so a site's name can't imitate it.
-        bold = "<b>{owner.replace("<", "&lt;").replace(">", "&gt;")}</b>"
-        for page in [home_line(member, site), member.get("{site}/upload").body] {
-          expect page.contains(bold) and page.count("<b>") == 1
-        }
-      }
-    }
   })
 }
 
