@@ -1,4 +1,5 @@
-// These tests run the real server on a simulated network, disk and clock.
+// Runs the real server on a simulated network, disk and clock, and tries every route as every kind
+// of caller. Each other subject has its file in scenes/, and what those share is in helpers/.
 import server/access_test { Customer }
 import server/request_search
 import server/scenarios { anonymous }
