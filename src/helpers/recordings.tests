@@ -29,6 +29,9 @@ pub const cold_and_worn = """
 
 pub const one_sample = "time,temperature_c,amps,J1,J2\n2027-01-05T09:00:00Z,25,100,2.00,1.70\n"
 
+// A string that carries 100 A until minute 170, which passes the 3-hour rate at 94.4%.
+pub fn sound_at_load() -> Log { each_minute_to(170).with_amps("100") }
+
 // At the 3-hour rate, this passes at 94.4%. It has a note before the jars, and an empty total
 // after.
 pub fn with_note_and_total() -> Log {

@@ -46,6 +46,21 @@ test "a technician logs in, uploads and reads the grade in a browser" {
   })
 }
 
+test "the home page has 50 sites, and a link to any more" {
+  with_server(() => {
+    ann = sign_up("ann")
+    sites = List.filled_by(51, i => new_site(ann, "Depot {i}"))
+    first_page = ann.get("/").body
+    expect first_page.count("upload a test") == 50
+
+    (up_to_link, _) = first_page.cut_text("'>More sites</a>")
+    link = up_to_link.cut_last('\'').1 else panic("it has a link")
+    last_page = ann.get(link).body
+    expect last_page.count("upload a test") == 1 and not last_page.contains("More sites")
+    expect sites.all(site => first_page.contains(site) != last_page.contains(site))
+  })
+}
+
 test "a test's report page has each of its figures, and links to what backs them" {
   with_server(() => {
     (ann, _, site) = staffed_site()

@@ -1,10 +1,10 @@
 // Which of a recording's columns are jars: `jars` and `ignore_columns`.
 import multipart
 import server/scenarios { power_loss, start }
-import ../helpers/forms { fields, file, ignoring, jars, upload }
+import ../helpers/forms { at_load, fields, file, ignoring, jars, upload }
 import ../helpers/logs { each_minute_to }
 import ../helpers/people { in_browser, staffed_site }
-import ../helpers/recordings { cold_and_worn, with_note_and_total }
+import ../helpers/recordings { cold_and_worn, sound_at_load, with_note_and_total }
 import ../helpers/replies { expect_bad_field, in_sheet, listed, report_page, verdict }
 import ../main { with_server }
 
@@ -115,6 +115,24 @@ test "ignored columns have to be in the header, and leave a jar" {
     }
 
     expect listed(ann.get("{site}/tests")) == []
+  })
+}
+
+test "a refusal names the column that's missing, or says that no jar is left" {
+  with_server(() => {
+    (ann, _, site) = staffed_site()
+    form = fields("A", rate: "180") + jars("2") + at_load() + file(sound_at_load().csv())
+    missing = upload(ann, site, form + ignoring("Xyzzy"))
+    expect missing.status() == 422
+    expect missing.body
+      == `{"error":"no_such_column","message":"line 1: `
+        + `the header has no column after temperature_c with this name: Xyzzy"}`
+
+    no_jar = upload(ann, site, form + ignoring("J1,J2"))
+    expect verdict(no_jar) == "422 bad_header, line 1"
+    expect no_jar.text_at("message")
+      == "line 1: the header must be time, temperature_c, and then "
+        + "a column for each jar. The form leaves it with no jar"
   })
 }
 

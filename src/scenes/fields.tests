@@ -4,7 +4,7 @@ import server/scenarios { Reply, TestClient, power_loss, start }
 import ../helpers/forms { at_load, fields, file, ignoring, jars, passing_form, upload }
 import ../helpers/logs { each_minute_to, sampled_at }
 import ../helpers/people { in_browser, staffed_site }
-import ../helpers/recordings { after_float, one_sample, passing }
+import ../helpers/recordings { after_float, one_sample, passing, sound_at_load }
 import ../helpers/replies { expect_bad_field, listed, verdict }
 import ../main { with_server }
 
@@ -22,6 +22,35 @@ test "a form with a missing or bad field is refused" {
       _ = parts.remove(at)
       expect_bad_field(upload(ann, site, parts), name)
     }
+  })
+}
+
+test "of several bad fields, the reply names them in a fixed order" {
+  with_server(() => {
+    (ann, _, site) = staffed_site()
+    var form = ignoring(",")
+    for name in ["jars", "load_amps", "interval_seconds", "end_volts", "rate_minutes"] {
+      form.push(:field(name, "0"))
+    }
+
+    form.push(:field("string", " "))
+    form.push(:field("load_column", "amps"))
+    recording = file(sound_at_load().csv())
+    for (name, right) in [
+      ("string", "A"),
+      ("rate_minutes", "180"),
+      ("end_volts", "1.75"),
+      ("interval_seconds", "60"),
+      ("load_amps", "100"),
+      ("jars", "2"),
+      ("ignore_columns", ""),
+    ] {
+      expect_bad_field(upload(ann, site, form + recording), name)
+      at = form.find_where(part => name_of(part) == name) else panic("it's in the form")
+      form[at] = :field(name, right)
+    }
+
+    expect verdict(upload(ann, site, form + recording)) == "201 pass 94.4"
   })
 }
 

@@ -4,7 +4,7 @@ import server/scenarios
 import ../helpers/forms { at_load, fields, file, ignoring, jars, passing_form, upload }
 import ../helpers/logs { each_minute_to, Log, sampled_at }
 import ../helpers/people { sign_up, staffed_site }
-import ../helpers/recordings { after_float, passing }
+import ../helpers/recordings { after_float, passing, sound_at_load }
 import ../helpers/replies { listed, verdict }
 import ../main { with_server }
 
@@ -46,6 +46,30 @@ test "times that are finer than a microsecond are graded" {
 
     instant = first + "2027-01-05T09:00:00.0000009Z,25,2.00,1.70\n"
     expect verdict(upload(ann, site, form + file(instant))) == "422 out_of_order, line 3"
+  })
+}
+
+test "a time may have a space for its T, and a number a plus sign or an exponent" {
+  with_server(() => {
+    (ann, _, site) = staffed_site()
+    form = fields("A", rate: "180") + jars("2") + at_load()
+    log = each_minute_to(170)
+      .with_amps("1E2")
+      .with_cell(170, "J1", "+2.1")
+      .with_cell(170, "J2", "17E-1")
+    reply = upload(ann, site, form + file(log.csv().replace("T", " ")))
+    expect verdict(reply) == "201 pass 94.4"
+    expect reply.json_at("weakest_jars")
+      == `[{"name":"J2","volts":1.700000},{"name":"J1","volts":2.100000}]`
+  })
+}
+
+test "a temperature is needed in every sample, though only the first is corrected from" {
+  with_server(() => {
+    (ann, _, site) = staffed_site()
+    form = fields("A", rate: "180") + jars("2") + at_load()
+    log = sound_at_load().with_cell(100, "temperature_c", "")
+    expect verdict(upload(ann, site, form + file(log.csv()))) == "422 bad_temperature, line 102"
   })
 }
 
@@ -152,7 +176,7 @@ test "an end voltage is refused only if every jar starts at over twice it" {
   with_server(() => {
     (ann, _, site) = staffed_site()
     form = fields("A", rate: "180") + jars("2") + at_load()
-    high = each_minute_to(170).with_amps("100").with_cell(0, "J1", "12.00")
+    high = sound_at_load().with_cell(0, "J1", "12.00")
     over = high.with_cell(0, "J2", "3.500001")
     high_float =
       sound_after_float().with_cells("J1", "4.00", until: 15).with_cells("J2", "4.00", until: 15)

@@ -2,10 +2,10 @@
 import codec
 import sha256
 import server/scenarios { Reply, power_loss, start }
-import ../helpers/forms { fields, file, passing_form, upload }
+import ../helpers/forms { at_load, fields, file, jars, passing_form, upload }
 import ../helpers/people { new_site, sign_up, staffed_site }
-import ../helpers/recordings { cold_and_worn, run_in }
-import ../helpers/replies { expect_history, listed, path_of }
+import ../helpers/recordings { cold_and_worn, run_in, sound_at_load }
+import ../helpers/replies { expect_history, listed, path_of, verdict }
 import ../main { with_server }
 
 with scenarios
@@ -51,6 +51,34 @@ test "a history is in order of string and test date, whatever the order of uploa
 
     next = ann.get("{site}/tests?limit=2").text_at("next")
     expect listed(ann.get("{site}/tests?limit=2&from={next}")) == ["A1 2024"]
+  })
+}
+
+test "a logger's date isn't questioned, and one discharge in two files is two tests" {
+  with_server(() => {
+    (ann, _, site) = staffed_site()
+    form = fields("A", rate: "180") + jars("2") + at_load()
+    sound = sound_at_load().csv()
+    tests = [sound.replace("2027", "2099"), sound, sound.replace("\n", "\r\n")].map(
+      recording => upload(ann, site, form + file(recording))
+    )
+    expect tests.map(test => verdict(test)) == List.filled(3, Text("201 pass 94.4"))
+    expect_history(ann, site, [tests[1], tests[2], tests[0]])
+  })
+}
+
+test "a page of a list has 50 tests, unless its limit is another from 1 to 200" {
+  with_server(() => {
+    (ann, _, site) = staffed_site()
+    strings = List.filled_by(51, i => "S{i.zero_pad(2)}")
+    for string in strings { _ = upload(ann, site, passing_form(string)) }
+
+    first_page = ann.get("{site}/tests")
+    last_page = ann.get("{site}/tests?from={first_page.text_at("next")}")
+    expect listed(first_page) == strings[..50].map(string => "{string} 2027")
+    expect listed(last_page) == ["S50 2027"] and last_page.json_at("next") == "null"
+    expect [200, 0, 201].map(limit => ann.get("{site}/tests?limit={limit}").status())
+      == [200, 400, 400]
   })
 }
 

@@ -3,7 +3,7 @@ import server/scenarios { power_loss, start }
 import ../helpers/forms { at_load, fields, file, ignoring, jars, upload }
 import ../helpers/logs { each_minute_to, sampled_at }
 import ../helpers/people { staffed_site }
-import ../helpers/recordings { after_float, stopped_on_time, with_note_and_total }
+import ../helpers/recordings { after_float, sound_at_load, stopped_on_time, with_note_and_total }
 import ../helpers/replies { in_sheet, listed, path_of, report_page, verdict }
 import ../main { with_server }
 
@@ -138,6 +138,25 @@ test "a current in the last column can look cut off" {
   })
 }
 
+test "a recording that's cut off is told which of its readings is short" {
+  with_server(() => {
+    (ann, _, site) = staffed_site()
+    form = fields("A", rate: "180") + jars("2") + at_load()
+    for (log, reading) in [
+      (sound_at_load().with_cell(170, "J2", "1.7"), "its last voltage"),
+      (
+        each_minute_to(170).with_column("amps", "100.0").with_cell(170, "amps", "100"),
+        "its current",
+      ),
+    ] {
+      refused = upload(ann, site, form + file(log.csv().trim_end()))
+      expect verdict(refused) == "422 cut_off, line 172"
+      expect refused.text_at("message")
+        == "line 172: {reading} looks cut off. If it's whole, add a line ending after it"
+    }
+  })
+}
+
 test "an owner sees a test's load in its JSON, its row and its page" {
   with_server(() => {
     (ann, _, site) = staffed_site()
@@ -207,6 +226,23 @@ test "a stop is refused if it's early or implausible, or its own sample is bad" 
     }
 
     expect listed(ann.get("{site}/tests")) == []
+  })
+}
+
+test "sense leads that come off with the load end a test that would otherwise be refused" {
+  with_server(() => {
+    (ann, _, site) = staffed_site()
+    form = fields("A", rate: "180") + jars("2") + at_load()
+    abandoned = each_minute_to(121).with_no_low_jar().with_amps("100").with_cell(121, "amps", "0")
+    unhooked = abandoned.with_cell(121, "J1", "0.00").with_cell(121, "J2", "0.00")
+    ended = upload(ann, site, form + file(unhooked.csv()))
+    expect verdict(ended) == "201 replace 67.2"
+    expect ended.json_at("stopped") == "false" and ended.int_at("jars_below_end") == 2
+
+    refused = upload(ann, site, form + file(abandoned.csv()))
+    expect verdict(refused) == "422 load_not_held, line 123"
+    expect refused.text_at("message")
+      == "line 123: the load wasn't held long enough for a grade. The current here is 0.000000 A"
   })
 }
 
