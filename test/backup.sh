@@ -1,17 +1,9 @@
 #!/bin/sh
 # Backs the server's data up with README.md's own command, and restores the copies.
-set -e
+. "$(dirname "$0")/common.sh"
 
 readme=$(cd "$(dirname "$0")/.." && pwd)/README.md
 
-start() {
-  DATA=data MORE_DATA=$more_data "$PROGRAM" >>server.log 2>&1 &
-  server=$!
-  curl -fsS -o /dev/null --retry 30 --retry-delay 1 --retry-connrefused "$URL/healthz" 2>/dev/null
-}
-
-stop() { kill $server; wait $server; }
-call() { curl -fsS -b cookies -c cookies "$@"; }
 fail() { echo "$layout: $1"; exit 1; }
 
 # Prints the nth command in README.md's section on backups, with backups/ as the other disk.
@@ -44,10 +36,10 @@ back_up_at() {
   fi
 }
 
-upload() {
+add_test() {
   printf 'time,temperature_c,J1\n2027-01-05T09:00:00Z,25,1.7\nstring %s\n' "$1" >"$1.csv"
-  call "$site/tests" -F recording=@"$1.csv" \
-    -F string="$1" -F rate_minutes=180 -F end_volts=1.75 -F interval_seconds=60 -o "$1.json"
+  upload 201 "$1.csv" string="$1" rate_minutes=180 interval_seconds=60
+  mv reply.json "$1.json"
 }
 
 # These run README.md's other two commands on a copy.
@@ -59,34 +51,29 @@ expect_tests() {
   start
   found=$(call "$site/tests" | grep -o '"string":"[^"]*' | cut -d '"' -f 4 | paste -s -d ' ')
   test "$found" = "$*" || fail "it has the tests \"$found\", and not \"$*\""
-  for string; do
-    call "$site/tests/$(cut -d '"' -f 4 "$string.json")/recording" | cmp - "$string.csv"
-  done
+  for string; do expect_recording "$(ids_in "$string.json")" "$string.csv"; done
   stop
 }
 
-trap 'kill $server 2>/dev/null || true' EXIT
+export MORE_DATA
 for layout in folder link linked_blobs; do
   mkdir -m 700 "$layout" "$layout/backups" "$layout/elsewhere"
   cd "$layout"
-  more_data=
+  MORE_DATA=
   case $layout in
     link) ln -s "$PWD/elsewhere" data ;;
-    linked_blobs) more_data=$PWD/elsewhere && mkdir -m 700 data && ln -s "$more_data" data/blobs ;;
+    linked_blobs) MORE_DATA=$PWD/elsewhere && mkdir -m 700 data && ln -s "$MORE_DATA" data/blobs ;;
   esac
 
   start
-  call "$URL/join" -d 'name=ann&password=a+long+password' -o /dev/null
-  site="$URL/sites/$(call "$URL/sites" -H 'content-type: application/json' -d '{"name":"Depot"}' |
-    cut -d '"' -f 4)"
-
-  upload A
+  sign_up
+  add_test A
   stop
   back_up_at 09:00:00
   first=$made
 
   start
-  upload B
+  add_test B
   stop
   back_up_at 09:00:00  # The clock was put back.
   back_up_at 10:00:00 'trap "" XFSZ; ulimit -f 8'  # The disk fills up.
@@ -101,7 +88,7 @@ for layout in folder link linked_blobs; do
   expect_tests A B
 
   rm -rf data elsewhere
-  more_data=
+  MORE_DATA=
   restore "$second"
   expect_tests A B
 
