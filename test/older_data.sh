@@ -58,5 +58,32 @@ before_start_checks() {
   expect_recording "$2" cold_start.csv
 }
 
+# Expects a test's JSON and report page to be NAME.json and NAME.html, and its recording to be FILE.
+expect_as_before() {
+  id=$(ids_in "$1.json")
+  call "$site/tests/$id" | cmp - "$1.json"
+  call "$site/tests/$id/report" | cmp - "$1.html"
+  expect_recording "$id" "$2"
+}
+
+# It has a stopped test with an ignored note, one with no load, and one that was withdrawn.
+before_tidying() {
+  call "$site/tests" | cmp - tests.json
+  call "$site/history.csv" | cmp - history.csv
+  expect stopped.json '"grade":"pass","corrected_percent":90.0,'
+  expect stopped.json '"stopped":true'
+  expect_as_before stopped stopped.csv
+  expect_as_before no_load sound.csv
+  expect_as_before withdrawn sound.csv
+
+  form='jars=2 rate_minutes=180 interval_seconds=60'
+  upload 200 stopped.csv string=A $form load_amps=100 load_column=amps ignore_columns=note
+  cmp reply.json stopped.json
+  upload 200 sound.csv string=A $form ignore_columns=amps
+  cmp reply.json no_load.json
+  upload 201 sound.csv string=B $form load_amps=100 load_column=amps
+}
+
 try_archive before_capacity_checks
 try_archive before_start_checks
+try_archive before_tidying
