@@ -1,6 +1,5 @@
 // Sorts the columns that follow `temperature_c` into jars and the rest.
-
-pub type BadColumns = missing(Text) | no_jar
+import ./refusals { Reason }
 
 // `jars` and `load` are positions in `names`.
 pub type Columns {
@@ -33,9 +32,12 @@ pub fn Columns.new(names: [Text], load_name: Str?, ignored: [Text]) -> Columns {
   }
 
   var load: Size? = none
-  if load_name is some(name) { load = names.find(name) else fail BadColumns.missing(name) }
+  if load_name is some(name) {
+    load = names.find(name) else fail Reason.no_such_column(name)
+  }
+
   if ignored.first_where(name => not names.has(name)) is some(name) {
-    fail BadColumns.missing(name)
+    fail Reason.no_such_column(name)
   }
 
   var jars = List<Size>()
@@ -43,7 +45,7 @@ pub fn Columns.new(names: [Text], load_name: Str?, ignored: [Text]) -> Columns {
     if name != load_name and not ignored.has(name) { jars.push(at) }
   }
 
-  if jars.is_empty() { fail BadColumns.no_jar }
+  if jars.is_empty() { fail Reason.bad_header(:no_jar_left) }
   Columns { names, jars, load, ignored: names.filter(name => ignored.has(name)) }
 }
 

@@ -2,6 +2,7 @@
 import server/store
 import ./capacity { Celsius, Grade, Percent, RateMinutes }
 import ./load { Amps, Load }
+import ./refusals { Reason }
 
 // A reading may be negative, since an exhausted jar can reverse.
 pub type Volts = Decimal(6)
@@ -19,9 +20,6 @@ pub data Setup {
 
 // `volts` has a reading for each jar. `current` is only read if there's a load.
 pub data Sample { at: Moment, temperature: Celsius, volts: List<Volts>, current: Amps? = none }
-
-// Why a sample can't follow the one before it.
-pub type Break = not_later | gap
 
 pub spec fn has_low_jar(sample: Sample, setup: Setup) -> Bool {
   any volts in sample.volts { volts < setup.end_volts }
@@ -111,8 +109,8 @@ pub fn Setup.check_step(self, earlier: Sample, later: Sample) {
   claim succeeds == follows(earlier, later, self)
 
   step = later.at - earlier.at
-  if step <= 0s { fail Break.not_later }
-  if step > Duration.from_ms(@interval_seconds.units) { fail Break.gap }
+  if step <= 0s { fail Reason.out_of_order }
+  if step > Duration.from_ms(@interval_seconds.units) { fail Reason.gap }
 }
 
 // `counted` is every sample that counts toward the result. `previous_at` is the time of the one

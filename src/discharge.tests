@@ -31,11 +31,11 @@ test "a string that starts with a low jar has no capacity" {
 }
 
 test "a gap is refused, even if it leads to the end" {
-  expect after([sample(0s, [2.1]), sample(5m + 1us, [each(2.0, 1.7)])]) fails Break.gap
+  expect after([sample(0s, [2.1]), sample(5m + 1us, [each(2.0, 1.7)])]) fails Reason.gap
 }
 
 test "time has to move forward" {
-  expect after([sample(1m, [2.1]), sample(each(0s, 1m), [2.0])]) fails Break.not_later
+  expect after([sample(1m, [2.1]), sample(each(0s, 1m), [2.0])]) fails Reason.out_of_order
 }
 
 test "the correction uses the first sample's temperature" {

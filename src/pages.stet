@@ -1,13 +1,11 @@
 // What a member sees in a browser: their sites, the upload form, and a test's grade.
 import error
-import json
 import markup
 import server/http { IfSignedIn, Request, Response, SignedIn }
 import server/page
 import server/verbs { Verbs }
 import ./access
 import ./paging { Paging }
-import ./recording
 import ./state { database, member_name, Site }
 import ./views { TestView }
 
@@ -26,18 +24,17 @@ pub fn is_from_browser(request: Request) -> Bool {
 pub fn errors(request: Request, failure: error.Error) -> Response {
   // The failure may be that the accept header can't be read.
   wants_page = is_from_browser(request) catch _ { false }
-  column = recording.missing_column(failure)
-  message = failure.public_message() + if column is some(name) { ": {name}" } else { "" }
   response = if wants_page {
-    layout(failure.status, "That didn't work", "<p>{message}</p>")
-  } else if column is not none {
-    body = json.object().put("error", failure.client_code()).put("message", message)
-    http.json(failure.status, body.finish())
+    error_page(failure.status, failure.public_message())
   } else {
     http.coded_errors(request, failure)
   }
 
   response.header("vary", "accept")
+}
+
+pub fn error_page(status: u16, message: Str) -> Response {
+  layout(status, "That didn't work", "<p>{message}</p>")
 }
 
 fn layout(status: u16, title: Str, content: Html) -> Response {

@@ -8,15 +8,15 @@ import streams
 import time
 import server/store
 import ./capacity { Celsius, Degrees }
-import ./columns { BadColumns, Columns }
+import ./columns { Columns }
 import ./discharge {
   follows, has_low_jar, held_up_late, is_at_load, is_implausible, is_outcome_of, is_over_twice_end,
-  may_stop, owes_grade_to_long_step, temperature_jumps, Break, Discharge, Outcome, Sample, Setup,
-  Volts,
+  may_stop, owes_grade_to_long_step, temperature_jumps, Discharge, Outcome, Sample, Setup, Volts,
 }
 import ./jars { Jar }
 import ./load { Amps }
 import ./names { trim }
+import ./refusals { Reading, Reason, Refusal }
 
 const max_jars = 1_000
 const max_jar_name_bytes = 100
@@ -26,50 +26,6 @@ pub type JarCount = Int where 1 <= it <= max_jars
 
 // The jars' columns, and any others, come after these.
 const leading_columns: List<Text> = ["time", "temperature_c"]
-
-pub table Reason        | message: Literal {
-  bad_csv               | "it isn't a row of CSV in UTF-8"
-  too_long              | "it's over 256 KiB, or has more than 1,000 jars"
-  bad_header            | "the header must be time, temperature_c, and then a column for each jar"
-  bad_jar_name          | "each jar needs a name of its own, of 1 to 100 bytes"
-  no_such_column        | "the header has no column after temperature_c with this name"
-  wrong_jar_count       | "the header must have just one column for each jar"
-  wrong_width           | "it doesn't have one cell for each column"
-  bad_time              | "the time must be like 2027-01-05T09:00:00Z, with a zone"
-  bad_temperature       | "the temperature must be -40 to 60 °C, with at most six decimal places"
-  bad_voltage           | "each voltage must be a number with at most six decimal places"
-  bad_current           | "the current must be a number with at most six decimal places"
-  cut_off               | "its last voltage looks cut off. If it's whole, add a line ending after it"
-  current_cut_off       | "its current looks cut off. If it's whole, add a line ending after it"
-  out_of_order          | "its time isn't later than the previous sample's"
-  gap                   | "the time since the previous sample is longer than the declared interval"
-  implausible_end_volts | "the end voltage is per jar, not per cell, and every jar is over twice it"
-  temperature_jump      | "the temperature changes by over 10 °C between the test's first two samples"
-  no_load               | "no sample is within 2% of the load before a jar is low or the file ends"
-  load_not_held         | "the load wasn't held long enough for a grade"
-  no_end                | "the recording stops before any jar is below the end voltage"
-  implausible_capacity  | "the rate is in minutes, and this one gives an implausible capacity"
-  too_coarse            | "the grade is in doubt, so samples near the end must be closer together"
-}
-
-// Why a recording can't be graded. Lines are counted from 1. `figures` ends the reason's message
-// with any numbers that it rests on, and `column` is the name that the header lacks.
-pub data Refusal { line: Int, reason: Reason, figures: error.Sentence = "", column: Text? = none }
-
-pub fn Refusal.error(self) -> error.Error {
-  code: Reason = if @reason is :current_cut_off { :cut_off } else { @reason }
-  failure = error.new(422, "line {@line}: {@reason.message}{@figures}", code: "{code}")
-
-  // A message is logged, so it can't hold what the client wrote.
-  column = @column else return failure
-  error.with_sentence(failure, `{column}`, [("column", column)])
-}
-
-// Returns the name that a `no_such_column` error is about.
-pub fn missing_column(failure: error.Error) -> Text? {
-  (_, values) = try failure.sentence()
-  values.first_where(((key, _)) => key == "column")?.1
-}
 
 // `end_line` is where the last sample that counts is in the file, and `weakest` is as of then.
 // `ignored_columns` is in the header's order.
@@ -247,7 +203,7 @@ pub fn grade(
   var rows = Rows()
   columns = rows.read_header(setup.load?.column, ignored, source)
   if declared_jars is some(count) and count != columns.jars.size {
-    fail rows.refusal(:wrong_jar_count, ". It has {columns.jars.size}, and the form says {count}")
+    fail rows.refusal(:wrong_jar_count(columns.jars.size, count))
   }
 
   first = rows.find_start(setup, columns, source)
@@ -269,11 +225,10 @@ pub fn grade(
     }
 
     sample = rows.sample(columns)
-    discharge.add(sample) catch broken { fail rows.refusal_for(broken) }
+    discharge.add(sample) catch reason { fail rows.refusal(reason) }
     if discharge.doubts_first_temperature() {
       prove starts_badly(discharge.counted, setup) and discharge.counted == counted(setup)
-      (from, to) = (first.temperature, discharge.latest.temperature)
-      fail rows.refusal(:temperature_jump, ", from {from} °C to {to} °C")
+      fail rows.refusal(:temperature_jump(first.temperature, discharge.latest.temperature))
     }
 
     if discharge.off_load is none { end_line = rows.lines.number }
@@ -281,16 +236,11 @@ pub fn grade(
 
   outcome = discharge.outcome() else {
     current = discharge.off_load?.current else fail rows.refusal(:no_end)
-    fail rows.refusal(:load_not_held, ". The current here is {current} A")
+    fail rows.refusal(:load_not_held(current))
   }
 
   if outcome.corrected > capacity.max_plausible {
-    tenths = outcome.corrected.units
-    fail Refusal {
-      line: end_line,
-      reason: :implausible_capacity,
-      figures: " of {tenths / 10}.{tenths % 10}%",
-    }
+    fail Refusal { line: end_line, reason: :implausible_capacity(outcome.corrected) }
   }
 
   if not outcome.stopped and discharge.is_too_coarse() { fail rows.refusal(:too_coarse) }
@@ -324,7 +274,7 @@ fn Rows.find_start(
 
     sample = @sample(columns)
     if previous is some(earlier) {
-      setup.check_step(earlier, sample) catch broken { fail @refusal_for(broken) }
+      setup.check_step(earlier, sample) catch reason { fail @refusal(reason) }
     }
 
     if setup.sees_load(sample) { return sample }
@@ -369,16 +319,7 @@ fn Rows.new() -> Rows {
   }
 }
 
-fn Rows.refusal(self, reason: Reason, figures: error.Sentence = "") -> Refusal {
-  Refusal { line: @lines.number, reason, figures }
-}
-
-fn Rows.refusal_for(self, broken: Break) -> Refusal {
-  @refusal(match broken {
-    :gap => :gap
-    :not_later => :out_of_order
-  })
-}
+fn Rows.refusal(self, take reason: Reason) -> Refusal { Refusal { line: @lines.number, reason } }
 
 // Moves to the next line that isn't blank, or returns false if there's none.
 fn Rows.next(edit self, source: fn() -> List<u8>? fails error.Error) -> Bool {
@@ -421,21 +362,18 @@ fn Rows.read_header(
     any Columns.new returned columns { columns == result }
   }
 
-  if not @next(source) { fail Refusal { line: 1, reason: :bad_header } }
+  if not @next(source) { fail Refusal { line: 1, reason: :bad_header(:malformed) } }
   cells = @parser.row.map(cell => Text(trim(cell)))
   leading = cells.first_items(leading_columns.size).map(cell => cell.lower_ascii())
-  if leading != leading_columns or cells.size == leading.size { fail @refusal(:bad_header) }
+  if leading != leading_columns or cells.size == leading.size {
+    fail @refusal(:bad_header(:malformed))
+  }
 
   names = copy cells[leading.size..]
   all_fit = names.all(name => 1 <= name.size <= max_jar_name_bytes)
   if not all_fit or Set.of(names).size != names.size { fail @refusal(:bad_jar_name) }
 
-  Columns(names, load_column, ignored) catch bad {
-    fail match bad {
-      :missing(name) => Refusal { ..@refusal(:no_such_column), column: name }
-      :no_jar => @refusal(:bad_header, ". The form leaves it with no jar")
-    }
-  }
+  Columns(names, load_column, ignored) catch reason { fail @refusal(reason) }
 }
 
 // Reads the row that `next` moved to.
@@ -467,8 +405,8 @@ fn Rows.sample(edit self, columns: Columns) -> Sample {
   }
 
   if not columns.is_last_ignored() {
-    reason: Reason = if columns.is_load_last() { :current_cut_off } else { :cut_off }
-    @check_not_cut(decimal_places(cells[cells.size - 1].trim()), reason)
+    last: Reading = if columns.is_load_last() { :current } else { :voltage }
+    @check_not_cut(decimal_places(cells[cells.size - 1].trim()), last)
   }
 
   Sample { at, temperature, volts, current }
@@ -477,10 +415,10 @@ fn Rows.sample(edit self, columns: Columns) -> Sample {
 // A file that's cut off in its last cell can leave a number, such as 1 for 1.95, which would end
 // the test on a sound jar. But a whole file may lack its last line ending too. So without one, the
 // last reading has to be written as fully as that column's earlier ones.
-fn Rows.check_not_cut(edit self, places: Int, reason: Reason) {
+fn Rows.check_not_cut(edit self, places: Int, last: Reading) {
   is_whole =
     @lines.line_with_ending().ends_with("\n") or (@most_places is some(most) and places >= most)
-  if not is_whole { fail @refusal(reason) }
+  if not is_whole { fail @refusal(:cut_off(last)) }
   @most_places = max(places, @most_places else 0)
 }
 

@@ -86,10 +86,10 @@ test "nor does a line after the end that's too long, or a quote that's never clo
 
 test "a bad header is refused" {
   (text, reason) = each(
-    ("", Reason.bad_header),
-    ("time,temperature_c\n", :bad_header),
-    ("time,temperature_f,A\n", :bad_header),
-    ("time;temperature_c;A\n", :bad_header),
+    ("", Reason.bad_header(:malformed)),
+    ("time,temperature_c\n", :bad_header(:malformed)),
+    ("time,temperature_f,A\n", :bad_header(:malformed)),
+    ("time;temperature_c;A\n", :bad_header(:malformed)),
     ("time,temperature_c,A,\n", :bad_jar_name),
     ("time,temperature_c,A, A\n", :bad_jar_name),
     ("time,temperature_c,{"A".repeat(101)}\n", :bad_jar_name),
@@ -230,6 +230,13 @@ fn modeled_per_cell(readings: [Int], end_volts: EndVolts) -> Bool {
   readings.all(millivolts => millivolts * 500 > end_volts.units)
 }
 
+fn modeled_jump(first: Row, second: Row) -> Reason {
+  :temperature_jump(
+    Degrees.units(first.degrees * 1_000_000),
+    Degrees.units(second.degrees * 1_000_000),
+  )
+}
+
 fn modeled_weakest(readings: [Int]) -> List<Jar> {
   var ranked = List<Jar>()
   for millivolts in 1_740..1_760 {
@@ -262,9 +269,11 @@ test "grading matches a plain model" (drawn: List<Row>, jar_count: FewJars) {
     }
 
     if at == 1 and (rows[1].degrees - rows[0].degrees).abs() > 10 {
-      expect (refusal?.line, refusal?.reason) == (last_line(rows[..2]), :temperature_jump)
-      expect "{refusal?.figures else ""}"
-        == ", from {rows[0].degrees}.000000 °C to {rows[1].degrees}.000000 °C"
+      expect refusal
+        == Refusal { line: last_line(rows[..2]), reason: modeled_jump(rows[0], rows[1]) }
+      expect (refusal?.view().message else "").ends_with(
+        ", from {rows[0].degrees}.000000 °C to {rows[1].degrees}.000000 °C"
+      )
       return
     }
   }
@@ -277,8 +286,9 @@ test "grading matches a plain model" (drawn: List<Row>, jar_count: FewJars) {
   seconds = counted[1..].sum(row => Int(row.pause))
   tenths = modeled_tenths(seconds, rate, rows[0].degrees)
   if tenths > 2_000 {
-    expect (refusal?.line, refusal?.reason) == (last_line(counted), :implausible_capacity)
-    expect "{refusal?.figures else ""}" == " of {Percent.units(tenths)}%"
+    expect refusal
+      == Refusal { line: last_line(counted), reason: :implausible_capacity(Percent.units(tenths)) }
+    expect (refusal?.view().message else "").ends_with(" of {tenths / 10}.{tenths % 10}%")
     return
   }
 
@@ -313,7 +323,7 @@ test "a damaged recording is graded or refused, and never panics" (at: u8, byte:
 test "a recording that's cut off inside its last reading doesn't condemn a sound jar" {
   // The logger was writing 1.95.
   cut = "{header}2027-01-05T09:00:00Z,25,2.10,2.10\n2027-01-05T09:01:00Z,25,2.00,{each("1", "1.")}"
-  expect refusal_of(cut) == Refusal { line: 3, reason: :cut_off }
+  expect refusal_of(cut) == Refusal { line: 3, reason: :cut_off(:voltage) }
 }
 
 test "if a logger drops trailing zeros, a short last reading needs its line ending" {
@@ -323,7 +333,7 @@ test "if a logger drops trailing zeros, a short last reading needs its line endi
     2027-01-05T09:01:30Z,25,1.9,1.7
     """
 
-  expect refusal_of(short) == Refusal { line: 4, reason: :cut_off }
+  expect refusal_of(short) == Refusal { line: 4, reason: :cut_off(:voltage) }
   expect refusal_of(short + each("\n", "4")) is none
 }
 
@@ -362,7 +372,7 @@ test "no text in an ignored cell changes the result, or looks cut off" (note: Te
 test "only a last column that isn't ignored can look cut off" {
   cut = "{header}2027-01-05T09:00:00Z,25,2.10,2.10\n2027-01-05T09:01:00Z,25,1.70,1"
   expect grade_bytes(cut, ignored: ["B"]).weakest == [Jar { name: "A", volts: 1.7 }]
-  expect grade_bytes(cut, ignored: ["A"]) fails Refusal { line: 3, reason: :cut_off, .. }
+  expect grade_bytes(cut, ignored: ["A"]) fails Refusal { line: 3, reason: :cut_off(:voltage) }
 }
 
 test "a line with an ignored cell still has to be one row of CSV" {
@@ -370,7 +380,6 @@ test "a line with an ignored cell still has to be one row of CSV" {
   expect grade_bytes("{start}2027-01-05T09:01:00Z,25,1.7,{cell}\n", ignored: ["B"]) fails Refusal {
     line: 3,
     reason: :bad_csv,
-    ..,
   }
 }
 
@@ -421,7 +430,7 @@ fn grade_at_load(bytes: [u8], rate: RateMinutes, sign: Int, end_volts: EndVolts 
 }
 
 // README.md's rules for a load, done the slow way. Returns the rows of the start and the end.
-fn modeled_span(rows: [LoggedRow], rate: Int, end_volts: EndVolts) -> (Int, Int) {
+fn modeled_span(rows: [LoggedRow], rate: Int, sign: Int, end_volts: EndVolts) -> (Int, Int) {
   first = rows.find_where(logged => logged.is_at_load()) else rows.size
   low = rows.find_where(logged => modeled_low(logged.row.readings(2), end_volts)) else rows.size
   off_load =
@@ -435,7 +444,7 @@ fn modeled_span(rows: [LoggedRow], rate: Int, end_volts: EndVolts) -> (Int, Int)
 
     is_second = at == first + 1 and (at == low or rows[at].is_at_load())
     if is_second and (rows[at].row.degrees - rows[first].row.degrees).abs() > 10 {
-      fail Refusal { line: at + 2, reason: :temperature_jump }
+      fail Refusal { line: at + 2, reason: modeled_jump(rows[first].row, rows[at].row) }
     }
   }
 
@@ -446,12 +455,13 @@ fn modeled_span(rows: [LoggedRow], rate: Int, end_volts: EndVolts) -> (Int, Int)
   seconds = rows[first + 1..end + 1].sum(logged => logged.pause())
   tenths = modeled_tenths(seconds, rate, rows[first].row.degrees)
   if tenths > 2_000 {
-    fail Refusal { line: end + 2, reason: :implausible_capacity }
+    fail Refusal { line: end + 2, reason: :implausible_capacity(Percent.units(tenths)) }
   }
 
   if is_stopped and tenths < 900 {
-    reason: Reason = if off_load == rows.size { :no_end } else { :load_not_held }
-    fail Refusal { line: last_read + 2, reason }
+    if off_load == rows.size { fail Refusal { line: last_read + 2, reason: :no_end } }
+    current = Amps.units(sign * 1_000 * logged_milliamps[rows[off_load].current])
+    fail Refusal { line: last_read + 2, reason: :load_not_held(current) }
   }
 
   // Every step here is over 2% of the rate.
@@ -470,9 +480,9 @@ test "grading with a load matches a plain model" (drawn: List<LoggedRow>, is_neg
   (rate, sign) = (each(1, 2, 4), if is_negative { -1 } else { 1 })
   text = as_logged_csv(rows, each_order(), sign)
   end_volts = each_end_volts()
-  (first, end) = modeled_span(rows, rate, end_volts) catch modeled {
+  (first, end) = modeled_span(rows, rate, sign, end_volts) catch modeled {
     _ = grade_at_load(text, rate, sign, end_volts) catch Refusal(refusal) {
-      expect (refusal.line, refusal.reason) == (modeled.line, modeled.reason)
+      expect refusal == modeled
       return
     }
 

@@ -1,10 +1,11 @@
 // The route that takes a technician's form, grades its recording, and saves the two together.
 import error
 import file_changes { Spool }
+import json
 import multipart
 import tasks
 import server/attachments
-import server/http { Request, SignedIn }
+import server/http { Request, Response, SignedIn }
 import server/rules
 import server/slots
 import server/verbs { Verbs }
@@ -15,7 +16,8 @@ import ./field_names { Watcher }
 import ./load { Amps, Load, LoadAmps }
 import ./names
 import ./pages
-import ./recording { agrees_with, JarCount, Refusal, Report }
+import ./recording { agrees_with, JarCount, Report }
+import ./refusals { Refusal }
 import ./state { database, Name, Test }
 import ./views { TestView }
 
@@ -43,22 +45,39 @@ fn upload(caller: SignedIn<Text>, edit out: http.Stream, site: Str, request: Req
 
   _ = access.viewer_for(database.state(), caller, site)  // Turn a stranger away before the body.
   wants_page = pages.is_from_browser(request)
-  saved = slots.try_run(uploads_at_once, caller.id, () => {
+  reply = slots.try_run(uploads_at_once, caller.id, () => {
     // The recording waits on disk, since the fields that grade it may come after it in the form.
     file_changes.spool_with(database.upload_folder().path, held: 256 << 10, spool => {
       declared = read_form(request, edit out, edit spool)
-      report = grade(declared, edit spool)
-      save(caller, site, declared, report, edit spool)
+      report = grade(declared, edit spool) catch Refusal(refusal) {
+        return refused_reply(refusal, wants_page)
+      }
+
+      saved_reply(site, save(caller, site, declared, report, edit spool), wants_page)
     })
   }) else fail error.new(429, "you have too many uploads under way", code: "too_many_uploads")
 
-  out.send(
-    if wants_page {
-      http.redirect("/sites/{site}/tests/{saved.view.id}/report")
-    } else {
-      http.json_of(if saved.is_new { 201 } else { 200 }, saved.view)
-    }
-  )
+  out.send(reply)
+}
+
+fn saved_reply(site: Str, saved: Saved, wants_page: Bool) -> Response {
+  if wants_page {
+    return http.redirect("/sites/{site}/tests/{saved.view.id}/report")
+  }
+
+  http.json_of(if saved.is_new { 201 } else { 200 }, saved.view)
+}
+
+// A refusal is a reply and not an `error.Error`, whose message can't quote the form.
+fn refused_reply(refusal: Refusal, wants_page: Bool) -> Response {
+  view = refusal.view()
+  reply = if wants_page {
+    pages.error_page(422, view.message)
+  } else {
+    http.json(422, json.encode(view))
+  }
+
+  reply.header("vary", "accept")
 }
 
 // `jars` only checks the recording, so it isn't saved, and doesn't tell one form from another.
@@ -188,14 +207,7 @@ fn grade(declared: Declared, edit spool: Spool) -> Report {
 
   Declared { setup, jars, ignored, .. } = declared
   var at: Size = 0
-  recording.grade(
-    setup,
-    jars,
-    ignored,
-    () => next_chunk(edit spool, edit at),
-  ) catch Refusal(refusal) {
-    fail refusal.error()
-  }
+  recording.grade(setup, jars, ignored, () => next_chunk(edit spool, edit at))
 }
 
 fn next_chunk(edit spool: Spool, edit at: Size) -> List<u8>? {
