@@ -1,5 +1,6 @@
 import ./capacity { Grade, Percent, RateMinutes }
-import ./discharge { EndVolts }
+import ./discharge { EndVolts, Outcome }
+import ./jars { Jar }
 import ./load { Load }
 
 const header = "time,temperature_c,A,B\n"
@@ -366,7 +367,7 @@ test "no text in an ignored cell changes the result, or looks cut off" (note: Te
   cell = quoted(note.replace("\n", " "))
   noted = whole.replace("\n", ",{cell}\n").replace("B,{cell}", "B,note")
   report = grade_bytes(each(noted, Text(noted.trim_end())), ignored: ["note"])
-  expect report == Report { ..grade_bytes(whole), ignored_columns: ["note"] }
+  expect report == reports.with_ignored(grade_bytes(whole), ["note"])
 }
 
 test "only a last column that isn't ignored can look cut off" {

@@ -6,7 +6,7 @@ import server/saved_state { Tx }
 import server/store
 import ./discharge { Setup }
 import ./names
-import ./recording { agrees_with, Report }
+import ./reports { agrees_with, Report }
 
 // A name that a person chooses, for a site or a string.
 pub type Name = Text where 1 <= it.size <= 100 and not it.is_blank(), "must be 1 to 100 bytes"

@@ -1,5 +1,6 @@
 // These tests break each rule in `State.rules` on purpose. The routes never do, so nothing else
 // would notice if a rule were weakened or removed.
+import ./recording
 
 const depot = Site { name: "Depot", owner: "ann", technicians: ["bo"] }
 

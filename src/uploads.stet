@@ -16,8 +16,9 @@ import ./field_names { Watcher }
 import ./load { Amps, Load, LoadAmps }
 import ./names
 import ./pages
-import ./recording { agrees_with, JarCount, Report }
+import ./recording { JarCount }
 import ./refusals { Refusal }
+import ./reports { agrees_with, Report }
 import ./state { database, Name, Test }
 import ./views { TestView }
 
