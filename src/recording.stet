@@ -1,30 +1,16 @@
-// Reads a logger's recording as far as the test's end, and grades it. A recording is CSV:
-//
-//     time,temperature_c,J1,J2
-//     2027-01-05T09:00:00Z,21.5,2.08,2.07
-import csv
+// Grades a logger's recording, which is read as far as the test's end.
 import error
-import streams
-import time
-import ./capacity { Celsius, Degrees }
+import ./capacity
 import ./columns { Columns }
+import ./csv_rows { max_named_columns, Rows }
 import ./discharge {
   follows, has_low_jar, held_up_late, is_at_load, is_implausible, is_outcome_of, is_over_twice_end,
-  may_stop, owes_grade_to_long_step, temperature_jumps, Discharge, Sample, Setup, Volts,
+  may_stop, owes_grade_to_long_step, temperature_jumps, Discharge, Sample, Setup,
 }
-import ./load { Amps }
-import ./names { trim }
-import ./refusals { Reading, Reason, Refusal }
+import ./refusals { Refusal }
 import ./reports { agrees_with, has_jars_of, Report }
 
-const max_jars = 1_000
-const max_jar_name_bytes = 100
-const max_line_bytes = 256 << 10
-
-pub type JarCount = Int where 1 <= it <= max_jars
-
-// The jars' columns, and any others, come after these.
-const leading_columns: List<Text> = ["time", "temperature_c"]
+pub type JarCount = Int where 1 <= it <= max_named_columns
 
 // The samples that `grade` has read so far, in order.
 spec fn samples_read() -> [Sample] { Rows.sample.calls.filter_map(call => call.result) }
@@ -167,11 +153,11 @@ pub fn grade(
     fail rows.refusal(:wrong_jar_count(columns.jars.size, count))
   }
 
-  first = rows.find_start(setup, columns, source)
+  first = find_start(edit rows, setup, columns, source)
   if setup.sees_over_twice_end(first) { fail rows.refusal(:implausible_end_volts) }
 
   var discharge = Discharge(setup, first)
-  var end_line = rows.lines.number
+  var end_line = rows.line()
   while not discharge.has_ended() and rows.next(source) {
     invariant discharge.setup == setup and discharge.counted == counted(setup)
     invariant not starts_badly(discharge.counted, setup)
@@ -192,7 +178,7 @@ pub fn grade(
       fail rows.refusal(:temperature_jump(first.temperature, discharge.latest.temperature))
     }
 
-    if discharge.off_load is none { end_line = rows.lines.number }
+    if discharge.off_load is none { end_line = rows.line() }
   }
 
   outcome = discharge.outcome() else {
@@ -217,14 +203,14 @@ pub fn grade(
 }
 
 // Reads as far as the first sample that's at load, and returns it.
-fn Rows.find_start(
-  edit self,
+fn find_start(
+  edit rows: Rows,
   setup: Setup,
   columns: Columns,
   source: fn() -> List<u8>? fails error.Error,
 ) -> Sample {
   var previous: Sample? = none
-  while @next(source) {
+  while rows.next(source) {
     invariant previous == samples_read().last() and is_unbroken(samples_read(), setup)
     invariant every sample in samples_read() {
       not is_at_load(sample, setup)
@@ -233,130 +219,15 @@ fn Rows.find_start(
         and sample.at <= latest.at
     }
 
-    sample = @sample(columns)
+    sample = rows.sample(columns)
     if previous is some(earlier) {
-      setup.check_step(earlier, sample) catch reason { fail @refusal(reason) }
+      setup.check_step(earlier, sample) catch reason { fail rows.refusal(reason) }
     }
 
     if setup.sees_load(sample) { return sample }
-    if setup.sees_low_jar(sample) { fail @refusal(:no_load) }
+    if setup.sees_low_jar(sample) { fail rows.refusal(:no_load) }
     previous = sample
   }
 
-  fail @refusal(if setup.load is none { :no_end } else { :no_load })
+  fail rows.refusal(if setup.load is none { :no_end } else { :no_load })
 }
-
-// `most_places` is the most decimal places that the last column has had in a sample so far.
-type Rows { lines: streams.LineReader, parser: csv.LineReader, most_places: Int? = none }
-
-fn Rows.new() -> Rows {
-  Rows {
-    lines: streams.LineReader.new_fail_fast(max_line_bytes),
-    parser: csv.line_reader_with(csv.Options { max_cells: leading_columns.size + max_jars }),
-  }
-}
-
-fn Rows.refusal(self, take reason: Reason) -> Refusal { Refusal { line: @lines.number, reason } }
-
-// Moves to the next line that isn't blank, or returns false if there's none.
-fn Rows.next(edit self, source: fn() -> List<u8>? fails error.Error) -> Bool {
-  // It never passes over a row, or a line that isn't CSV.
-  claim before csv.LineReader.add_line {
-    every csv.LineReader.add_line returned earlier { earlier is :need_input }
-  }
-
-  claim if succeeds {
-    result == (csv.LineReader.add_line returned :row)
-      and csv.LineReader.add_line never returned :invalid(_)
-  }
-
-  loop {
-    has_line = @lines.next(() => source()) catch streams.LineTooLong(long) {
-      fail Refusal { line: long.number, reason: :too_long }
-    }
-
-    if not has_line { return false }
-    if is_blank(@lines.line()) { continue }
-    match @parser.add_line(@lines.line_with_ending()) {
-      :row => return true
-      :need_input => if @parser.is_mid_row() { fail @refusal(:bad_csv) }
-      :invalid(:too_many_cells) => fail @refusal(:too_long)
-      :invalid(_) => fail @refusal(:bad_csv)
-    }
-  }
-}
-
-// A file's first line may begin with a byte-order mark.
-fn is_blank(line: [u8]) -> Bool { (line.strip_prefix("\u{feff}") else line).trim().is_empty() }
-
-fn Rows.read_header(
-  edit self,
-  load_column: Str?,
-  ignored: [Text],
-  source: fn() -> List<u8>? fails error.Error,
-) -> Columns {
-  claim if succeeds {
-    any Columns.new returned columns { columns == result }
-  }
-
-  if not @next(source) { fail Refusal { line: 1, reason: :bad_header(:malformed) } }
-  cells = @parser.row.map(cell => Text(trim(cell)))
-  leading = cells.first_items(leading_columns.size).map(cell => cell.lower_ascii())
-  if leading != leading_columns or cells.size == leading.size {
-    fail @refusal(:bad_header(:malformed))
-  }
-
-  names = copy cells[leading.size..]
-  all_fit = names.all(name => 1 <= name.size <= max_jar_name_bytes)
-  if not all_fit or Set.of(names).size != names.size { fail @refusal(:bad_jar_name) }
-
-  Columns(names, load_column, ignored) catch reason { fail @refusal(reason) }
-}
-
-// Reads the row that `next` moved to.
-fn Rows.sample(edit self, columns: Columns) -> Sample {
-  // Each reading comes from its own column of the row.
-  claim if succeeds {
-    row = @parser.row
-    row.size == 2 + columns.names.size
-      and result.volts.size == columns.jars.size
-      and time.parse(row[0].trim()) == result.at
-      and Degrees.read(row[1].trim()) == result.temperature
-      and every i, at in columns.jars { Volts.read(row[2 + at].trim()) == result.volts[i] }
-      and result.current
-        == (if columns.load is some(at) { Amps.read(row[2 + at].trim()) } else { none })
-  }
-
-  cells = @parser.row
-  if cells.size != leading_columns.size + columns.names.size { fail @refusal(:wrong_width) }
-
-  at = time.parse(cells[0].trim()) else fail @refusal(:bad_time)
-  degrees = Degrees.read(cells[1].trim()) else fail @refusal(:bad_temperature)
-  temperature = Celsius.of(degrees) else fail @refusal(:bad_temperature)
-  readings = cells[leading_columns.size..]
-  volts = columns.jars.map(jar => Volts.read(readings[jar].trim()) else fail @refusal(:bad_voltage))
-
-  var current: Amps? = none
-  if columns.load is some(load) {
-    current = Amps.read(readings[load].trim()) else fail @refusal(:bad_current)
-  }
-
-  if not columns.is_last_ignored() {
-    last: Reading = if columns.is_load_last() { :current } else { :voltage }
-    @check_not_cut(decimal_places(cells[cells.size - 1].trim()), last)
-  }
-
-  Sample { at, temperature, volts, current }
-}
-
-// A file that's cut off in its last cell can leave a number, such as 1 for 1.95, which would end
-// the test on a sound jar. But a whole file may lack its last line ending too. So without one, the
-// last reading has to be written as fully as that column's earlier ones.
-fn Rows.check_not_cut(edit self, places: Int, last: Reading) {
-  is_whole =
-    @lines.line_with_ending().ends_with("\n") or (@most_places is some(most) and places >= most)
-  if not is_whole { fail @refusal(:cut_off(last)) }
-  @most_places = max(places, @most_places else 0)
-}
-
-fn decimal_places(number: Str) -> Int { number.cut('.').1?.size else 0 }

@@ -1,7 +1,9 @@
-import ./capacity { Grade, Percent, RateMinutes }
-import ./discharge { EndVolts, Outcome }
+import time
+import ./capacity { Degrees, Grade, Percent, RateMinutes }
+import ./discharge { EndVolts, Outcome, Volts }
 import ./jars { Jar }
-import ./load { Load }
+import ./load { Amps, Load }
+import ./refusals { Reason }
 
 const header = "time,temperature_c,A,B\n"
 const start = header + "2027-01-05T09:00:00Z,25,2.1,2.1\n"
@@ -211,7 +213,8 @@ fn as_csv(rows: [Row], jar_count: FewJars) -> Text {
 // The line that the last of these rows is on.
 fn last_line(rows: [Row]) -> Int { 1 + rows.size + rows.count(row => row.follows_blank_line) }
 
-// The rest is SPEC.md, README.md and NOTES.md, done the slow way.
+// The functions whose names begin with `modeled_` are the rules of SPEC.md, README.md and NOTES.md,
+// done the slow way. They mustn't call the code that they check.
 fn modeled_tenths(seconds: Int, rate_minutes: Int, degrees: Int) -> Int {
   expected_ms = rate_minutes * 60 * (1_000 + 6 * (degrees - 25))
   var tenths = 0
