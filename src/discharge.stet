@@ -1,6 +1,6 @@
 // Follows a discharge test one sample at a time, finds its end, and grades it.
 import server/store
-import ./capacity { Celsius, Grade, Percent, RateMinutes }
+import ./capacity { Celsius, Degrees, Grade, Percent, RateMinutes }
 import ./load { Amps, Load }
 import ./refusals { Reason }
 
@@ -9,6 +9,9 @@ pub type Volts = Decimal(6)
 pub type EndVolts = Volts where 0 < it <= 100
 pub type Seconds = Decimal(3)
 pub type IntervalSeconds = Seconds where 0 < it <= 86_400
+
+// The most that a test's first two temperatures may differ by, in °C.
+const max_temperature_jump: Degrees = 10
 
 // What the technician declares about a test.
 pub data Setup {
@@ -182,7 +185,15 @@ pub fn Discharge.add(edit self, take sample: Sample) {
 pub fn Discharge.doubts_first_temperature(self) -> Bool {
   claim result == (@counted.size == 2 and temperature_jumps(@counted[0], @counted[1]))
 
-  @previous_at == @first.at and (@latest.temperature - @first.temperature).abs() > 10
+  @is_at_second_sample() and (@latest.temperature - @first.temperature).abs() > max_temperature_jump
+}
+
+// No two samples have the same time. So the latest is the second if it isn't the first, and the one
+// before it is.
+fn Discharge.is_at_second_sample(self) -> Bool {
+  claim result == (@counted.size == 2)
+
+  @latest.at != @first.at and @previous_at == @first.at
 }
 
 // A jar may have failed at any time since the previous sample. Returns whether that step is long,

@@ -1,4 +1,4 @@
-// How the name of a string or a jar is read.
+// How the name of a string or a column is read.
 import unicode
 
 // A pasted name often brings a no-break or zero-width space, which `Str.trim` would keep. It would

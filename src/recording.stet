@@ -1,73 +1,18 @@
 // Grades a logger's recording, which is read as far as the test's end.
 import error
-import ./capacity
+import ./capacity { Celsius }
 import ./columns { Columns }
 import ./csv_rows { max_named_columns, Rows }
 import ./discharge {
   follows, has_low_jar, held_up_late, is_at_load, is_implausible, is_outcome_of, is_over_twice_end,
-  may_stop, owes_grade_to_long_step, temperature_jumps, Discharge, Sample, Setup,
+  may_stop, owes_grade_to_long_step, temperature_jumps, Discharge, Outcome, Sample, Setup,
 }
 import ./refusals { Refusal }
 import ./reports { agrees_with, has_jars_of, Report }
 
+part recording_terms
+
 pub type JarCount = Int where 1 <= it <= max_named_columns
-
-// The samples that `grade` has read so far, in order.
-spec fn samples_read() -> [Sample] { Rows.sample.calls.filter_map(call => call.result) }
-
-// Whether each sample follows the one before with no gap.
-spec fn is_unbroken(samples: [Sample], setup: Setup) -> Bool {
-  every i in 1..samples.size { follows(samples[i - 1], samples[i], setup) }
-}
-
-// Whether a jar has been low, or the load has dropped.
-spec fn is_over(samples: [Sample], setup: Setup) -> Bool {
-  (any sample in samples { has_low_jar(sample, setup) })
-    or (any i in 1..samples.size {
-      is_at_load(samples[i - 1], setup) and not is_at_load(samples[i], setup)
-    })
-}
-
-// The samples that count. No line is read once the test `is_over`, so these are next to each other.
-spec fn counted(setup: Setup) -> [Sample] {
-  samples_read().filter(sample => is_at_load(sample, setup) or has_low_jar(sample, setup))
-}
-
-// Whether the samples that count start at load, and support a grade.
-spec fn can_be_graded(samples: [Sample], setup: Setup) -> Bool {
-  samples.size > 0
-    and is_at_load(samples[0], setup)
-    and not is_implausible(samples, setup)
-    and if has_low_jar(samples[samples.size - 1], setup) {
-      not owes_grade_to_long_step(samples, setup)
-    } else {
-      may_stop(samples, setup)
-    }
-}
-
-spec fn was_unreadable() -> Bool {
-  Rows.read_header failed _ or Rows.next failed _ or Rows.sample failed _
-}
-
-spec fn was_miscounted(declared_jars: JarCount?) -> Bool {
-  declared_jars is some(count)
-    and any Rows.read_header returned columns { columns.jars.size != count }
-}
-
-// Whether the samples that count begin in a way that no true test does.
-spec fn starts_badly(samples: [Sample], setup: Setup) -> Bool {
-  (samples.size > 0 and is_over_twice_end(samples[0], setup))
-    or (samples.size > 1 and temperature_jumps(samples[0], samples[1]))
-}
-
-spec fn has_bad_line(setup: Setup, declared_jars: JarCount?) -> Bool {
-  was_unreadable()
-    or was_miscounted(declared_jars)
-    or not is_unbroken(samples_read(), setup)
-    or starts_badly(counted(setup), setup)
-}
-
-spec fn ran_out() -> Bool { Rows.next returned false }
 
 // Holds one line at a time, and reads no line after the one that ends or stops the test. So
 // whatever a logger wrote while it was being unhooked can't get a recording refused.
@@ -131,13 +76,7 @@ pub fn grade(
   // One reading never makes the difference between pass and replace: the second sample's
   // temperature wouldn't have given the opposite grade.
   claim if succeeds and counted(setup).size > 1 {
-    lasted = result.outcome.ended_at.micros() - result.outcome.started_at.micros()
-    second = counted(setup)[1].temperature
-    match result.outcome.grade {
-      :pass => capacity.reaches(800, lasted, setup.rate_minutes, second)
-      :watch => true
-      :replace => not capacity.reaches(900, lasted, setup.rate_minutes, second)
-    }
+    bears_out(counted(setup)[1].temperature, result.outcome, setup)
   }
 
   // No capacity is over 200.0%. In a room at 25 °C or more, a string only passes if every jar was
@@ -153,6 +92,29 @@ pub fn grade(
     fail rows.refusal(:wrong_jar_count(columns.jars.size, count))
   }
 
+  (discharge, end_line) = read_test(edit rows, setup, columns, source)
+  outcome = supported_outcome(discharge, end_line, rows.line())
+  proof one_reading_moves_a_grade_one_step(outcome, setup, discharge.counted)
+  Report(setup, outcome, end_line, columns, discharge.latest)
+}
+
+// Reads samples until the test is over or the file runs out. Returns those that count, and the line
+// of the last of them.
+fn read_test(
+  edit rows: Rows,
+  setup: Setup,
+  columns: Columns,
+  source: fn() -> List<u8>? fails error.Error,
+) -> (Discharge, Int) {
+  claim has_bad_row(setup) or is_over(samples_read(), setup) or ran_out()
+  claim if fails {
+    has_bad_row(setup) or not can_be_graded(counted(setup), setup)
+  }
+
+  claim if succeeds {
+    not has_bad_row(setup) and result.0.setup == setup and result.0.counted == counted(setup)
+  }
+
   first = find_start(edit rows, setup, columns, source)
   if setup.sees_over_twice_end(first) { fail rows.refusal(:implausible_end_volts) }
 
@@ -161,10 +123,10 @@ pub fn grade(
   while not discharge.has_ended() and rows.next(source) {
     invariant discharge.setup == setup and discharge.counted == counted(setup)
     invariant not starts_badly(discharge.counted, setup)
-    invariant not has_bad_line(setup, declared_jars) and not ran_out()
+    invariant not has_bad_row(setup) and not ran_out()
     invariant is_over(samples_read(), setup) == discharge.has_ended()
     invariant samples_read().last() == (discharge.off_load else discharge.latest)
-    invariant Rows.next.calls.size == 1 + samples_read().size
+    invariant Rows.next.calls.size == samples_read().size
     invariant every sample in samples_read() {
       is_at_load(sample, setup)
         or sample.at < discharge.counted[0].at
@@ -181,25 +143,7 @@ pub fn grade(
     if discharge.off_load is none { end_line = rows.line() }
   }
 
-  outcome = discharge.outcome() else {
-    current = discharge.off_load?.current else fail rows.refusal(:no_end)
-    fail rows.refusal(:load_not_held(current))
-  }
-
-  if outcome.corrected > capacity.max_plausible {
-    fail Refusal { line: end_line, reason: :implausible_capacity(outcome.corrected) }
-  }
-
-  if not outcome.stopped and discharge.is_too_coarse() { fail rows.refusal(:too_coarse) }
-  proof capacity.ten_degrees_move_a_grade_one_step(
-    outcome.corrected,
-    outcome.ended_at.micros() - outcome.started_at.micros(),
-    setup.rate_minutes,
-    outcome.temperature,
-    discharge.counted[min(1, discharge.counted.size - 1)].temperature,
-  )
-
-  Report(setup, outcome, end_line, columns, discharge.latest)
+  (discharge, end_line)
 }
 
 // Reads as far as the first sample that's at load, and returns it.
@@ -230,4 +174,25 @@ fn find_start(
   }
 
   fail rows.refusal(if setup.load is none { :no_end } else { :no_load })
+}
+
+// Returns the outcome of a test that's over, or refuses one whose samples can't support a grade.
+// `last_line` is the last that was read, which is after `end_line` if it stopped the test.
+fn supported_outcome(discharge: Discharge, end_line: Int, last_line: Int) -> Outcome {
+  claim succeeds == can_be_graded(discharge.counted, discharge.setup)
+
+  outcome = discharge.outcome() else {
+    current = discharge.off_load?.current else fail Refusal { line: last_line, reason: :no_end }
+    fail Refusal { line: last_line, reason: :load_not_held(current) }
+  }
+
+  if outcome.corrected > capacity.max_plausible {
+    fail Refusal { line: end_line, reason: :implausible_capacity(outcome.corrected) }
+  }
+
+  if not outcome.stopped and discharge.is_too_coarse() {
+    fail Refusal { line: last_line, reason: :too_coarse }
+  }
+
+  outcome
 }
