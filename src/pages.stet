@@ -7,11 +7,12 @@ import server/verbs { Verbs }
 import ./access
 import ./paging { Paging }
 import ./state { database, member_name, Site }
+import ./upload_form
 import ./views { TestView }
 
 pub fn add_routes(edit router: http.Router<Text>) {
   router.read("GET /", home)
-  router.read("GET /sites/:site/upload", upload_form)
+  router.read("GET /sites/:site/upload", upload_page)
   router.read("GET /sites/:site/tests/:id/report", report)
   router.read("GET /sites/:site/tests/:id/withdraw", withdrawal_form)
 }
@@ -85,32 +86,14 @@ fn home(visitor: IfSignedIn<Text>, paging: Paging) -> Response {
   layout(200, "Your sites", "{lines}")
 }
 
-fn upload_form(caller: SignedIn<Text>, site: Str) -> Response {
+fn upload_page(caller: SignedIn<Text>, site: Str) -> Response {
   found = access.viewer_for(database.state(), caller, site).site
   layout(
     200,
     "Upload a test at {found.name}",
     """
       <p>This test will go to {with_owner(found)}.</p>
-      <form method="post" action="/sites/{site}/tests" enctype="multipart/form-data">
-        <p><label>String <input name="string" required></label></p>
-        <p><label>Number of jars in the string
-          <input name="jars" type="number" min="1" max="1000" required></label></p>
-        <p><label>Test rate in minutes, such as 180 for the 3-hour rate
-          <input name="rate_minutes" type="number" min="1" required></label></p>
-        <p><label>End voltage per jar
-          <input name="end_volts" type="number" min="0" step="any" required></label></p>
-        <p><label>Sample interval in seconds
-          <input name="interval_seconds" type="number" min="0" step="any" required></label></p>
-        <p><label>Load in amps, if the logger recorded it, with the sign that it gives a discharge
-          <input name="load_amps" type="number" min="-100000" max="100000" step="any"></label></p>
-        <p><label>The column that has that current <input name="load_column"></label></p>
-        <p><label>Columns to ignore, if any, with commas between
-          <input name="ignore_columns"></label></p>
-        <p><label>Recording, as CSV with the columns time, temperature_c, and one for each jar
-          <input name="recording" type="file" required></label></p>
-        <p><button>Grade it</button></p>
-      </form>
+      {upload_form.html(site)}
       """,
   )
 }
