@@ -1,11 +1,9 @@
-// The route that takes a technician's form, grades its recording, and saves the two together.
+// The route that takes a technician's form, has its recording graded and saved, and replies.
 import error
 import file_changes { Spool }
 import json
 import tasks
-import server/attachments
 import server/http { Request, Response, SignedIn }
-import server/rules
 import server/slots
 import server/verbs { Verbs }
 import ./access
@@ -13,9 +11,9 @@ import ./pages
 import ./recording
 import ./refusals { Refusal }
 import ./reports { agrees_with, Report }
-import ./state { database, Test }
+import ./saving { save, Saved }
+import ./state { database }
 import ./upload_form { Declared }
-import ./views { TestView }
 
 pub const max_bytes_per_site = 16 << 30
 
@@ -54,7 +52,9 @@ fn upload(caller: SignedIn<Text>, edit out: http.Stream, site: Str, request: Req
         return refused_reply(refusal, wants_page)
       }
 
-      saved_reply(site, save(caller, site, declared, report, edit spool), wants_page)
+      var at: Size = 0
+      saved = save(caller, site, declared, report, () => next_from_spool(edit spool, edit at))
+      saved_reply(site, saved, wants_page)
     })
   }) else fail error.new(429, "you have too many uploads under way", code: "too_many_uploads")
 
@@ -95,40 +95,4 @@ fn grade(declared: Declared, edit spool: Spool) -> Report {
 fn next_from_spool(edit spool: Spool, edit at: Size) -> List<u8>? {
   if not tasks.yield_now() { fail error.unavailable("the upload was stopped") }
   spool.next(edit at) catch failure { fail failure.error() }
-}
-
-data Saved { view: TestView, is_new: Bool }
-
-// A client that got no reply sends its form again, so a repeat gets the first test and adds
-// nothing.
-fn save(
-  caller: SignedIn<Text>,
-  site: Str,
-  declared: Declared,
-  report: Report,
-  edit spool: Spool,
-) -> Saved {
-  proved require agrees_with(report, declared.setup) and report.outcome.corrected <= 200
-
-  var at: Size = 0
-  attachments.create(
-    rules.caller(caller),
-    site,
-    database.upload_folder(),
-    upload_form.max_bytes,
-    () => next_from_spool(edit spool, edit at),
-    database,
-    (state, tx, file) => {
-      viewer = access.writer_for(state, tx, site)  // They may have been removed meanwhile.
-      test = Test(tx, declared.string, declared.setup, report, file)
-      if state.find_repeated(site, test) is some(first_id) {
-        first = viewer.test(state, first_id)
-        return Saved { view: views.of_test(site, first_id, first), is_new: false }
-      }
-
-      id = tx.new_id()
-      state.add_test(site, id, test)
-      Saved { view: views.of_test(site, id, test), is_new: true }
-    },
-  )
 }
