@@ -3,14 +3,51 @@ import csv
 import unicode
 import ./views { short, TestView }
 
-const headings: List<Text> = [
-  "string", "started_at", "ended_at", "grade", "corrected_percent", "delivered_percent",
-  "temperature_c", "rate_minutes", "end_volts", "interval_seconds", "jar_count", "jars_below_end",
-  "weakest_jars", "recording_url", "recording_sha256", "stopped", "load_amps", "load_column",
-  "ignore_columns",
-]
+// The columns in order. Each one's heading is its name.
+type Column =
+  | string
+  | started_at
+  | ended_at
+  | grade
+  | corrected_percent
+  | delivered_percent
+  | temperature_c
+  | rate_minutes
+  | end_volts
+  | interval_seconds
+  | jar_count
+  | jars_below_end
+  | weakest_jars
+  | recording_url
+  | recording_sha256
+  | stopped
+  | load_amps
+  | load_column
+  | ignore_columns
 
-const name_headings: List<Text> = ["string", "load_column", "ignore_columns"]
+fn Column.cell_of(self, test: TestView) -> Text {
+  match self {
+    :string => test.string
+    :started_at => "{test.started_at}"
+    :ended_at => "{test.ended_at}"
+    :grade => test.grade.name
+    :corrected_percent => "{test.corrected_percent}"
+    :delivered_percent => "{test.delivered_percent}"
+    :temperature_c => short(test.temperature_c)
+    :rate_minutes => "{test.rate_minutes}"
+    :end_volts => short(test.end_volts)
+    :interval_seconds => short(test.interval_seconds)
+    :jar_count => "{test.jar_count}"
+    :jars_below_end => "{test.jars_below_end}"
+    :weakest_jars => test.weakest_jars.map(jar => "{jar.name} ({short(jar.volts)} V)").join("; ")
+    :recording_url => test.recording.url
+    :recording_sha256 => test.recording.sha256
+    :stopped => "{test.stopped}"
+    :load_amps => test.load_amps.map(amps => short(amps)) else ""
+    :load_column => test.load_column else ""
+    :ignore_columns => test.ignore_columns.join("; ")
+  }
+}
 
 const month_names: List<Text> = [
   "january", "february", "march", "april", "may", "june", "july", "august", "september", "october",
@@ -20,43 +57,22 @@ const month_names: List<Text> = [
 // People name the strings and jars, so no cell may run as a spreadsheet's formula.
 pub fn new() -> csv.Writer {
   var sheet = csv.Writer.for_people(',')
-  sheet.write_row(headings)
+  sheet.write_row(Column.all.map(column => Text(column.name)))
   sheet
 }
 
 pub fn add_test(edit sheet: csv.Writer, test: TestView) {
-  weakest = test.weakest_jars.map(jar => "{jar.name} ({short(jar.volts)} V)")
-  cells: List<Text> = [
-    test.string,
-    "{test.started_at}",
-    "{test.ended_at}",
-    test.grade.name,
-    "{test.corrected_percent}",
-    "{test.delivered_percent}",
-    short(test.temperature_c),
-    "{test.rate_minutes}",
-    short(test.end_volts),
-    short(test.interval_seconds),
-    "{test.jar_count}",
-    "{test.jars_below_end}",
-    weakest.join("; "),
-    test.recording.url,
-    test.recording.sha256,
-    "{test.stopped}",
-    test.load_amps.map(amps => short(amps)) else "",
-    test.load_column else "",
-    test.ignore_columns.join("; "),
-  ]
+  cells = Column.all.map(column => column.cell_of(test))
 
   // This is the writer's only way to take a format for each cell. None is null.
-  formats = List.filled_by(cells.size, i => format_of(headings[i], cells[i]))
+  formats = List.filled_by(cells.size, i => Column.all[i].format_of(cells[i]))
   sheet.write_row_with_nulls(cells, [], formats)
 }
 
 // A string's or a column's name is kept from being converted, as 3-4 or MAR12 would be to a date.
 // :words marks the first. :codes marks any cell with a digit, so it's kept for those with a month.
-fn format_of(heading: Str, cell: Str) -> csv.ColumnFormat {
-  if not name_headings.has(heading) { return :general }
+fn Column.format_of(self, cell: Str) -> csv.ColumnFormat {
+  if self is not :string | :load_column | :ignore_columns { return :general }
   if is_only_word_a_month(cell) { :codes } else { :words }
 }
 
