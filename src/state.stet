@@ -4,7 +4,9 @@ import server/attachments
 import server/private_rows { Private }
 import server/saved_state { Tx }
 import server/store
-import ./discharge { Setup }
+import ./capacity { RateMinutes }
+import ./discharge { EndVolts, IntervalSeconds, Setup }
+import ./load { Amps }
 import ./names
 import ./reports { agrees_with, Report }
 
@@ -57,22 +59,37 @@ pub fn Test.new(
   Test { string, setup, report, recording, uploaded_by: tx.user_id, uploaded_at: tx.now }
 }
 
-// Two uploads with the same key are one form that was sent twice.
-pub type UploadKey = (Text, Text, Text, Int, Int, Int, (Int, Text), [u8; 32])
+// Two uploads with the same key are one form that was sent twice. An index's key can't hold an
+// optional, so `has_load` says whether the load's two fields mean anything.
+pub data UploadKey {
+  site: Text,
+  string: Text,
+  recording_sha256: Text,
+  rate_minutes: RateMinutes,
+  end_volts: EndVolts,
+  interval_seconds: IntervalSeconds,
+  has_load: Bool,
+  load_amps: Amps,
+  load_column: Text,
+  ignored_hash: [u8; 32],
+}
+
+UploadKey is Ordered
 
 fn Test.upload_key(self, site: Str) -> UploadKey {
   Setup { rate_minutes, end_volts, interval_seconds, load } = @setup
-  (
+  UploadKey {
     site,
-    @string,
-    @recording.sha256,
+    string: @string,
+    recording_sha256: @recording.sha256,
     rate_minutes,
-    end_volts.units,
-    interval_seconds.units,
-    // No load is 0 A.
-    if load is some(given) { (given.amps.units, given.column) } else { (0, "") },
-    @ignored_hash(),
-  )
+    end_volts,
+    interval_seconds,
+    has_load: load is not none,
+    load_amps: load?.amps else 0,
+    load_column: load?.column else "",
+    ignored_hash: @ignored_hash(),
+  }
 }
 
 // The names can be too long for an index's key. None has a comma, and they're in the header's
