@@ -3,6 +3,7 @@ import error
 import file_changes { Spool }
 import markup
 import multipart
+import tasks
 import extra/mime
 import server/http { Request }
 import ./capacity { RateMinutes }
@@ -91,6 +92,12 @@ fn next_from_client(
   chunk = try client.next_chunk(request)
   watcher.check(chunk)
   chunk
+}
+
+// Returns the recording's next piece, starting from `at`. Grading and saving each read it through.
+pub fn next_from_spool(edit spool: Spool, edit at: Size) -> List<u8>? {
+  if not tasks.yield_now() { fail error.unavailable("the upload was stopped") }
+  spool.next(edit at) catch failure { fail failure.error() }
 }
 
 fn missing_file() -> error.Error {

@@ -2,7 +2,6 @@
 import error
 import file_changes { Spool }
 import json
-import tasks
 import server/http { Request, Response, SignedIn }
 import server/slots
 import server/verbs { Verbs }
@@ -13,7 +12,7 @@ import ./refusals { Refusal }
 import ./reports { agrees_with, Report }
 import ./saving { save, Saved }
 import ./state { database }
-import ./upload_form { Declared }
+import ./upload_form { next_from_spool, Declared }
 
 pub const max_bytes_per_site = 16 << 30
 
@@ -52,9 +51,7 @@ fn upload(caller: SignedIn<Text>, edit out: http.Stream, site: Str, request: Req
         return refused_reply(refusal, wants_page)
       }
 
-      var at: Size = 0
-      saved = save(caller, site, declared, report, () => next_from_spool(edit spool, edit at))
-      saved_reply(site, saved, wants_page)
+      saved_reply(site, save(caller, site, declared, report, edit spool), wants_page)
     })
   }) else fail error.new(429, "you have too many uploads under way", code: "too_many_uploads")
 
@@ -89,10 +86,4 @@ fn grade(declared: Declared, edit spool: Spool) -> Report {
   Declared { setup, jars, ignored, .. } = declared
   var at: Size = 0
   recording.grade(setup, jars, ignored, () => next_from_spool(edit spool, edit at))
-}
-
-// Returns the recording's next piece, starting from `at`. Grading and saving each read it through.
-fn next_from_spool(edit spool: Spool, edit at: Size) -> List<u8>? {
-  if not tasks.yield_now() { fail error.unavailable("the upload was stopped") }
-  spool.next(edit at) catch failure { fail failure.error() }
 }
