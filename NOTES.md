@@ -73,8 +73,6 @@ They apply to a recording's times as they're read, which is to the microsecond.
 - A line's own faults, and a gap before it, come before `no_load`, `load_not_held`,
   `implausible_end_volts` and `temperature_jump` on that line. Those come before any later line's
   faults, and `implausible_capacity` and `too_coarse` come last of all.
-- Without a load, a recording in which no jar falls below the end voltage is refused, even if it
-  outlasted its rate.
 - A jar that's exactly at the end voltage doesn't end the test. If one is below it in the sample
   that starts the test, the capacity is 0.0%. Capacity can be over 100%.
 - Of two jars that tie for weakest, the earlier column comes first. `jars_below_end` counts all that

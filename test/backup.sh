@@ -2,15 +2,10 @@
 # Backs the server's data up with README.md's own command, and restores the copies.
 . "$(dirname "$0")/common.sh"
 
-readme=$(cd "$(dirname "$0")/.." && pwd)/README.md
-
 fail() { echo "$layout: $1"; exit 1; }
 
 # Prints the nth command in README.md's section on backups, with backups/ as the other disk.
-from_readme() {
-  awk -v RS= -v n="$1" '/^## / { on = /^## Backing it up/ } on && /^    / && ++seen == n' "$readme" |
-    sed 's|/mnt/backup|backups|g'
-}
+from_readme() { readme_block 'Backing it up' "$1" | sed 's|/mnt/backup|backups|g'; }
 
 contents() { for copy; do find "$copy" -type f -exec sha256sum {} + -o -print; done | sort; }
 

@@ -2,6 +2,7 @@
 # Each function works in the current folder, which has the server's data, its log and the cookies.
 set -e
 
+project=$(cd "$(dirname "$0")/.." && pwd)
 trap 'kill $server 2>/dev/null || true' EXIT
 
 start() {
@@ -49,3 +50,11 @@ upload() {
 
 # expect_recording ID FILE
 expect_recording() { call "$site/tests/$1/recording" | cmp - "$2"; }
+
+# readme_block HEADING N
+# Prints the nth indented block that follows this heading in README.md, without its indent.
+readme_block() {
+  awk -v RS= -v heading="# $1" -v n="$2" \
+    '/^#/ && index($0, heading) { on = 1 } on && /^    / && ++seen == n' "$project/README.md" |
+    sed 's/^    //'
+}

@@ -3,13 +3,11 @@
 # data folder, the recordings that it was sent, and what it answered. tests.json is its history.
 . "$(dirname "$0")/common.sh"
 
-archives=$(cd "$(dirname "$0")" && pwd)/older_data
-
 # Starts the server on an archive's data, and runs the function of the same name.
 try_archive() {
   mkdir "$1"
   cd "$1"
-  tar -xzf "$archives/$1.tar.gz"
+  tar -xzf "$project/test/older_data/$1.tar.gz"
   start
   log_in
   "$1"
