@@ -26,7 +26,7 @@ claim never uses private_rows.read_as except [access.viewer_for, access.writer_f
 claim never uses private_rows.Private.read_for_index except [state.TestIndexes.add_keys]
 
 // The store is told to hold each site to 16 GiB of recordings. No test could fill that, so
-// main.tests tries the quota at a smaller size.
+// scenes/saving.tests tries the quota at a smaller size.
 claim before saved_state.Database.open(_, options) {
   options.files.max_bytes_per_owner == 16 * 1_024 * 1_024 * 1_024
 }
